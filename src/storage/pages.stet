@@ -1,0 +1,63 @@
+// An append-only file of pages. A page is never changed once it's written, so a reader needs no
+// lock, and a crash can only harm pages that nothing refers to yet.
+import crc
+import io
+
+// The checksum is kept by whoever refers to a page, so a whole page in the wrong place is caught
+// too.
+pub data PageRef { at: Size, size: Size, checksum: u32 }
+
+pub data Damaged { detail: Text }
+
+// `unwritten` has the newest pages, which follow the file's first `written` bytes.
+pub type PageFile { file: io.File, written: Size, unwritten: List<u8> = [] }
+
+const write_buffer_bytes = 1 << 20
+
+// `size` is where the last committed page ends.
+pub fn PageFile.new(take file: io.File, size: Size) -> PageFile {
+  if file.size() < size {
+    fail Damaged { detail: "the file of pages has been cut short" }
+  }
+
+  PageFile { file, written: size }
+}
+
+pub fn PageFile.size(self) -> Size { @written + @unwritten.size }
+
+pub fn PageFile.read(self, page: PageRef) -> List<u8> {
+  if page.size > @size() - page.at { fail bad_page(page, "is past the end of its file") }
+
+  contents = if page.at >= @written {
+    copy @unwritten[page.at - @written..][..page.size]
+  } else {
+    @file.read_exact(page.at, page.size) else fail bad_page(page, "has been cut short")
+  }
+
+  if crc.crc32c(0, contents) != page.checksum { fail bad_page(page, "has the wrong checksum") }
+  contents
+}
+
+pub fn PageFile.append(edit self, contents: [u8]) -> PageRef {
+  page = PageRef { at: @size(), size: contents.size, checksum: crc.crc32c(0, contents) }
+  @unwritten.extend(contents)
+  if @unwritten.size >= write_buffer_bytes { @flush() }
+  page
+}
+
+// Makes every page durable, and drops whatever an interrupted writer left after them.
+pub fn PageFile.sync(edit self) {
+  @flush()
+  @file.resize(@written)
+  @file.sync()
+}
+
+fn PageFile.flush(edit self) {
+  @file.write_at(@written, @unwritten)
+  @written += @unwritten.size
+  @unwritten.clear()
+}
+
+pub fn bad_page(page: PageRef, problem: Str) -> Damaged {
+  Damaged { detail: "the page at byte {page.at} {problem}" }
+}
