@@ -1,0 +1,88 @@
+// A store is a folder that holds one tree. `pages.N` has its pages, and `head` says which root is
+// current. A change appends pages, syncs them and then replaces `head`, which is what commits it.
+import bytes { Bytes }
+import crc
+import io
+import ./pages { Damaged, PageFile }
+import ./tree { Root, Tree }
+
+// The committed pages are the first `file_bytes` of pages.`generation`.
+data Head { generation: Size, file_bytes: Size, root: Root }
+Head is Bytes { is_saved = true }
+
+const magic = "fifm store 1\n"
+const pages_prefix = "pages."
+
+pub table Unusable | message: LogLine {
+  no_store         | "there's no store here: `init` makes one"
+  occupied         | "there's already a store here"
+}
+
+// The change may or may not have been committed.
+pub data Unconfirmed { cause: io.Error }
+
+pub fn create(folder: Path) {
+  io.make_folders(folder)
+  _lock = io.lock("{folder}/")
+
+  // Pages that have lost their head may be the only copy of someone's data.
+  has_pages =
+    io.list(folder).any(file => generation_of(file.name) is not none and file.stat.size > 0)
+  if has_pages or io.exists("{folder}/head") { fail Unusable.occupied }
+
+  commit(folder, 1, Tree(PageFile(io.open_to_write(pages_path(folder, 1)), 0), Root {}))
+}
+
+// Returns the tree as it's committed now. Later changes neither show in it nor wait for it.
+pub fn snapshot(folder: Path) -> Tree {
+  _lock = lock(folder, shared: true)
+  head = read_head(folder)
+  Tree(PageFile(io.open(pages_path(folder, head.generation)), head.file_bytes), head.root)
+}
+
+// Commits all that `work` writes, or none of it if it fails. Changes take turns.
+pub fn change<T: Owned, E>(folder: Path, work: fn(edit Tree) -> T fails E) -> T {
+  _lock = lock(folder, shared: false)
+  head = read_head(folder)
+  file = io.open_to_write(pages_path(folder, head.generation), create: false)
+  var changed = Tree(PageFile(file, head.file_bytes), head.root)
+  outcome = work(edit changed)
+
+  // This is needed even if nothing was written, since a killed run may not have synced its head.
+  commit(folder, head.generation, changed)
+  outcome
+}
+
+fn commit(folder: Path, generation: Size, take changed: Tree) {
+  changed.sync()
+  head = Head { generation, file_bytes: changed.file_bytes(), root: changed.root }
+  body = concat([magic, bytes.encode(head)])
+  io.save("{folder}/head", concat([crc.crc32c(0, body).be_bytes(), body])) catch cause {
+    fail Unconfirmed { cause }
+  }
+}
+
+fn read_head(folder: Path) -> Head {
+  saved = io.read("{folder}/head") catch io.Error { reason: :missing, .. } {
+    fail Unusable.no_store
+  }
+
+  decode_head(saved) else fail Damaged { detail: "its head can't be read" }
+}
+
+fn decode_head(saved: [u8]) -> Head? {
+  checksum = try saved.be32(0)
+  body = saved[4..]
+  if crc.crc32c(0, body) != checksum { return none }
+  bytes.try_decode<Head>(try body.strip_prefix(magic))
+}
+
+fn lock(folder: Path, shared: Bool) -> io.Lock {
+  io.lock("{folder}/", shared: shared) catch io.Error { reason: :missing, .. } {
+    fail Unusable.no_store
+  }
+}
+
+fn pages_path(folder: Path, generation: Size) -> Path { "{folder}/{pages_prefix}{generation}" }
+
+fn generation_of(name: Str) -> Int? { (try name.strip_prefix(pages_prefix)).parse_digits(10) }
