@@ -1,5 +1,6 @@
 // A store is a folder that holds one tree. `pages.N` has its pages, and `head` says which root is
 // current. A change appends pages, syncs them and then replaces `head`, which is what commits it.
+// Once most of the file is garbage, a change moves the tree to pages.N+1 as it commits.
 import bytes { Bytes }
 import crc
 import io
@@ -12,6 +13,9 @@ Head is Bytes { is_saved = true }
 
 const magic = "fifm store 1\n"
 const pages_prefix = "pages."
+
+// Without this, a small store would be copied all the time.
+const tolerated_garbage_bytes = 1 << 16
 
 pub table Unusable | message: LogLine {
   no_store         | "there's no store here: `init` makes one"
@@ -30,7 +34,7 @@ pub fn create(folder: Path) {
     io.list(folder).any(file => generation_of(file.name) is not none and file.stat.size > 0)
   if has_pages or io.exists("{folder}/head") { fail Unusable.occupied }
 
-  commit(folder, 1, Tree(PageFile(io.open_to_write(pages_path(folder, 1)), 0), Root {}))
+  commit(folder, 1, Tree(empty_pages(folder, 1), Root {}))
 }
 
 // Returns the tree as it's committed now. Later changes neither show in it nor wait for it.
@@ -48,9 +52,32 @@ pub fn change<T: Owned, E>(folder: Path, work: fn(edit Tree) -> T fails E) -> T 
   var changed = Tree(PageFile(file, head.file_bytes), head.root)
   outcome = work(edit changed)
 
+  var generation = head.generation
+  if changed.file_bytes() > 2 * changed.root.live_bytes + tolerated_garbage_bytes {
+    generation += 1
+    changed = changed.compacted(empty_pages(folder, generation))
+  }
+
   // This is needed even if nothing was written, since a killed run may not have synced its head.
-  commit(folder, head.generation, changed)
+  commit(folder, generation, changed)
+
+  // The change is saved, so it mustn't be reported as failed. The next one tries this again.
+  remove_other_generations(folder, generation) catch e {
+    Log.line("couldn't remove pages that are no longer needed: {e}")
+  }
+
   outcome
+}
+
+// A snapshot that has one of them open can still read it.
+fn remove_other_generations(folder: Path, current: Size) {
+  for name in io.list_names(folder) {
+    if generation_of(name) is some(other) and other != current { io.remove("{folder}/{name}") }
+  }
+}
+
+fn empty_pages(folder: Path, generation: Size) -> PageFile {
+  PageFile(io.open_to_write(pages_path(folder, generation)), 0)
 }
 
 fn commit(folder: Path, generation: Size, take changed: Tree) {

@@ -26,6 +26,18 @@ test "a change is seen by later snapshots, and not by earlier ones" {
   expect earlier.get("key") == "one".bytes
 }
 
+test "garbage is reclaimed, even under a snapshot" {
+  create("db")
+  put("one")
+  var earlier = snapshot("db")
+
+  for round in 0..50 { put("{round}".repeat(5000)) }
+  expect saved_value() == "49".repeat(5000).bytes
+  expect earlier.get("key") == "one".bytes
+  expect io.list_names("db").size == 2
+  expect io.list("db").sum(file => file.stat.size) < 25_000 + tolerated_garbage_bytes
+}
+
 data Refused {}
 
 test "a change that fails saves nothing" {
@@ -51,14 +63,17 @@ test "a store has to be created, and only once" {
 
 test "a power cut leaves the old value or the new, and the new once it's acknowledged" {
   create("db")
-  put("one")
 
-  Disk.power_loss_after = each(0..12)
+  // Replacing the long value leaves so much garbage that the change compacts the store.
+  first = "one".repeat(each(1, tolerated_garbage_bytes))
+  put(first)
+
+  Disk.power_loss_after = each(0..16)
   var is_acknowledged = true
   put("two") catch _ { is_acknowledged = false }
   Disk.restart(each(0..10))
 
-  expect saved_value() == "two".bytes or (not is_acknowledged and saved_value() == "one".bytes)
+  expect saved_value() == "two".bytes or (not is_acknowledged and saved_value() == first.bytes)
   put("three")
   expect saved_value() == "three".bytes
 }

@@ -182,6 +182,20 @@ fn page_ranges(sizes: [Int], min_items: Int) -> List<(Int, Int)> {
   ranges
 }
 
+// Returns the same tree in `file`, without the garbage.
+pub fn Tree.compacted(edit self, take file: PageFile) -> Tree {
+  var target = Tree(file, Root {})
+  if @root.page is some(page) { target.root.page = @copy_below(page, edit target) }
+  target
+}
+
+fn Tree.copy_below(edit self, page: PageRef, edit target: Tree) -> PageRef {
+  node = @load(page)
+  :branch(children) = node.value else return target.store(node.value)
+  copies = children.map(child => Child { ..child, page: @copy_below(child.page, edit target) })
+  target.store(:branch(copies))
+}
+
 fn Tree.store(edit self, node: Node) -> PageRef {
   page = @file.append(bytes.encode(node))
   @root.live_bytes += page.size

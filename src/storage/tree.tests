@@ -56,6 +56,10 @@ test "a tree agrees with a map" (
   expect tree.last_before(high) == expected.last_where(entry => entry.key < high)
   expect tree.root.live_bytes
     == if tree.root.page is some(page) { tree.bytes_below(page) } else { 0 }
+
+  var compacted = tree.compacted(PageFile(io.open_to_write("compacted"), 0))
+  expect compacted.entries() == expected
+  expect compacted.file_bytes() == compacted.root.live_bytes
 }
 
 fn numbered(number: Int, value: Str?) -> Write {
