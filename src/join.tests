@@ -1,4 +1,4 @@
-import ./model
+import ./model { Small, table_of }
 
 fn row(id: Str, day: Day, stems: Stems) -> Row { Row { key: RowKey { day, id }, stems } }
 
@@ -33,14 +33,6 @@ test "the largest quantities, dates and shelf life don't overflow" {
   lots: List<Row> = [row("H1", -719_528, most), row("H2", 0, most)]
   joined = join(lots, [row("S1", 2_932_896, most)], most, 2_932_896)
   expect describe(joined) == "S1 takes {most} of H1; {most} of H2 remain"
-}
-
-type Small = Int where 0 <= it <= 12
-
-fn table_of(prefix: Str, drawn: [(Small, Small)]) -> List<Row> {
-  var rows = List<Row>()
-  for at, (day, extra) in drawn { rows.push(row("{prefix}{at}", day, 1 + extra)) }
-  rows.sorted_by(row => (row.key.day, row.key.id[..]))
 }
 
 test "the join agrees with moving one stem at a time" (

@@ -1,5 +1,6 @@
 // A slow model of SPEC.md, which moves one stem at a time, a day at a time. It shares only its
 // types with the program.
+import ./changes { Change }
 import ./join { Link, Pairing }
 import ./rows { Day, Row, RowKey }
 
@@ -32,4 +33,30 @@ pub fn pairings(harvests: [Row], shipments: [Row], shelf_life: Int, today: Day) 
 
 fn rows_of_day(rows: [Row], day: Int) -> List<Row> {
   rows.filter(row => row.key.day == day).sorted_by(row => row.key.id[..])
+}
+
+// Returns the pairings that differ, in no particular order.
+pub fn differences(before: [Pairing], after: [Pairing]) -> Set<Change> {
+  var found = Set<Change>()
+  for pairing in before + after {
+    stems_in_before = before.filter(each => each.link == pairing.link).sum(each => each.stems)
+    stems_in_after = after.filter(each => each.link == pairing.link).sum(each => each.stems)
+    if stems_in_before != stems_in_after {
+      found.add(Change { link: pairing.link, before: stems_in_before, after: stems_in_after })
+    }
+  }
+
+  found
+}
+
+// Few values, so that generated rows often share a day or use up a lot exactly.
+pub type Small = Int where 0 <= it <= 12
+
+pub fn table_of(prefix: Str, drawn: [(Small, Small)]) -> List<Row> {
+  var rows = List<Row>()
+  for at, (day, extra) in drawn {
+    rows.push(Row { key: RowKey { day, id: "{prefix}{at}" }, stems: 1 + extra })
+  }
+
+  rows.sorted_by(row => (row.key.day, row.key.id[..]))
 }
