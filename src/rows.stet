@@ -2,12 +2,33 @@
 import time
 
 pub type Day = time.DayNumber
-pub type Stems = Int where it >= 1
+pub const start_of_time: Day = -719_528
+pub const end_of_time: Day = 2_932_896
+
+pub type Stems = Int where it >= 1, "must be at least 1"
 
 // How many days after its harvest a stem can still ship.
-pub type ShelfLife = Int where it >= 0
+pub type ShelfLife = Int where it >= 0, "can't be negative"
+
+// A variety's name, or a row's id. Keys rely on it having no zero byte.
+pub type Name = Text
+  where is_name(it), "can't be empty, have a space at either end or hold a control character"
+
+fn is_name(text: Str) -> Bool {
+  not text.is_empty() and text.trim() == text and not text.chars.any(c => c.is_unsafe_to_print())
+}
+
+pub type Kind = harvest | shipment
 
 // A row's identity, and its place in its table.
 pub data RowKey { day: Day, id: Text }
 
 pub data Row { key: RowKey, stems: Stems }
+
+// A row, and the table that it's in. No two rows of one kind share an id, whatever their varieties.
+pub data Record { kind: Kind, variety: Name, row: Row }
+
+// One variety's rows for a run of days, each list in order of date and then of id.
+pub data Rows { harvests: List<Row> = [], shipments: List<Row> = [] }
+
+pub fn Rows.size(self) -> Int { @harvests.size + @shipments.size }

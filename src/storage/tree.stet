@@ -58,13 +58,27 @@ fn Tree.last_where(edit self, is_early: fn([u8]) -> Bool) -> Entry? {
   }
 }
 
-// Visits the entries from `from` up to but not including `until`, for as long as `visit` returns
-// true.
-pub fn Tree.scan<E>(edit self, from: [u8], until: [u8], visit: fn(Entry) -> Bool fails E) {
-  if @root.page is some(page) { _ = @scan_below(page, from, until, visit) }
+// Visits the entries from `from` up to but not including `until`.
+pub fn Tree.each<E>(edit self, from: [u8], until: [u8], visit: fn(Entry) fails E) {
+  page = @root.page else return
+  _ = @scan_below(page, from, until, entry => {
+    visit(entry)
+    true
+  })
 }
 
-// Returns false once the scan is over.
+// Returns the first entry that `each` would visit.
+pub fn Tree.first(edit self, from: [u8], until: [u8]) -> Entry? {
+  var found: Entry? = none
+  _ = @scan_below(try @root.page, from, until, entry => {
+    found = entry
+    false
+  })
+
+  found
+}
+
+// Returns false once the scan has reached `until`, or `visit` has returned false.
 fn Tree.scan_below<E>(
   edit self,
   page: PageRef,

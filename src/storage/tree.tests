@@ -7,11 +7,7 @@ fn empty_tree() -> Tree { Tree(PageFile(io.open_to_write("pages"), 0), Root {}) 
 
 fn Tree.entries(edit self, from: [u8] = [], until: [u8] = [255]) -> List<Entry> {
   var found = List<Entry>()
-  @scan(from, until, entry => {
-    found.push(entry)
-    true
-  })
-
+  @each(from, until, entry => found.push(entry))
   found
 }
 
@@ -52,6 +48,7 @@ test "a tree agrees with a map" (
   (low, high) = (key_of(from), key_of(until))
   expect tree.entries() == expected
   expect tree.entries(low, high) == expected.filter(entry => low <= entry.key < high)
+  expect tree.first(low, high) == expected.first_where(entry => low <= entry.key < high)
   expect tree.get(low) == model.get(low)
   expect tree.last_before(high) == expected.last_where(entry => entry.key < high)
   expect tree.root.live_bytes

@@ -1,0 +1,191 @@
+// Lays the tables out in a store's tree. A key starts with its table's letter:
+//
+//   d variety              its Variety
+//   h variety 0 day id     a harvest's stems
+//   i kind id              the Location of the row that has this id
+//   s variety 0 day id     a shipment's stems
+//   v variety 0 day        the Stretch of the view that ends with this day
+import bytes { Bytes }
+import ./join { Pairing }
+import ./rows { Day, Kind, Name, Record, Row, RowKey, Rows, ShelfLife, Stems }
+import ./storage/pages { Damaged }
+import ./storage/tree { Entry, Tree, Write }
+
+// The fewest rows that are meant to lie between two markers.
+pub type Spacing = Int where it >= 1, "must be at least 1"
+
+// `last_day` is the date of its latest row.
+pub data Variety { name: Name, shelf_life: ShelfLife, spacing: Spacing, last_day: Day? = none }
+Variety is Bytes { is_saved = true }
+
+// A piece of a variety's view: the pairings from the rows after the previous stretch, up to the end
+// of the day `through`. `marker` is the stock that remains after the last of those rows. Every
+// variety has a stretch that runs to the end of time.
+pub data Stretch { through: Day, pairings: List<Pairing> = [], marker: List<Row> = [] }
+Stretch is Bytes { is_saved = true }
+
+data Location { variety: Name, day: Day }
+Location is Bytes { is_saved = true }
+
+table letter_of(kind: Kind) -> u8 {
+  :harvest  => 'h'
+  :shipment => 's'
+}
+
+const view_letter: u8 = 'v'
+const day_bytes = 4
+
+// Varieties
+
+pub fn find_variety(edit db: Tree, name: Str) -> Variety? {
+  decode<Variety>(try db.get(variety_key(name)))
+}
+
+// Returns them in order of name.
+pub fn varieties(edit db: Tree) -> List<Variety> {
+  var found = List<Variety>()
+  db.each("d", "e", entry => found.push(decode<Variety>(entry.value)))
+  found
+}
+
+pub fn put_variety(variety: Variety) -> Write {
+  Write { key: variety_key(variety.name), value: bytes.encode(variety) }
+}
+
+fn variety_key(name: Str) -> List<u8> { concat(["d", name]) }
+
+// Harvests and shipments
+
+pub fn find_record(edit db: Tree, kind: Kind, id: Str) -> Record? {
+  location = decode<Location>(try db.get(id_key(kind, id)))
+  key = RowKey { day: location.day, id }
+  value = db.get(row_key(kind, location.variety, key))
+    else fail Damaged { detail: "{kind} {id} is in the index but not in its table" }
+  Record { kind, variety: location.variety, row: Row { key, stems: decode_stems(value) } }
+}
+
+pub fn each_row<E>(
+  edit db: Tree,
+  kind: Kind,
+  variety: Name,
+  from: Day,
+  through: Day,
+  visit: fn(Row) fails E,
+) {
+  letter = letter_of(kind)
+  db.each(
+    day_key(letter, variety, from),
+    day_key(letter, variety, through + 1),
+    entry => visit(decode_row(variety, entry)),
+  )
+}
+
+pub fn rows_between(edit db: Tree, variety: Name, from: Day, through: Day) -> Rows {
+  var found = Rows {}
+  each_row(edit db, :harvest, variety, from, through, row => found.harvests.push(row))
+  each_row(edit db, :shipment, variety, from, through, row => found.shipments.push(row))
+  found
+}
+
+pub fn last_row_day(edit db: Tree, variety: Name) -> Day? {
+  days = Kind.all.filter_map(kind => {
+    entry = try last_before(edit db, letter_of(kind), variety, rows.end_of_time + 1)
+    some(decode_row(variety, entry).key.day)
+  })
+
+  days.max()
+}
+
+pub fn put_record(record: Record) -> [Write; 2] {
+  Record { kind, variety, row } = record
+  [
+    Write { key: row_key(kind, variety, row.key), value: copy u64(row.stems).be_bytes()[..] },
+    Write {
+      key: id_key(kind, row.key.id),
+      value: bytes.encode(Location { variety, day: row.key.day }),
+    },
+  ]
+}
+
+pub fn remove_record(record: Record) -> [Write; 2] {
+  [
+    Write { key: row_key(record.kind, record.variety, record.row.key), value: none },
+    Write { key: id_key(record.kind, record.row.key.id), value: none },
+  ]
+}
+
+fn id_key(kind: Kind, id: Str) -> List<u8> { concat([['i', letter_of(kind)], id]) }
+
+fn row_key(kind: Kind, variety: Name, key: RowKey) -> List<u8> {
+  day_key(letter_of(kind), variety, key.day) + key.id.bytes
+}
+
+fn decode_row(variety: Name, entry: Entry) -> Row {
+  key = decode_row_key(entry.key[variety.size + 2..]) else fail unreadable()
+  Row { key, stems: decode_stems(entry.value) }
+}
+
+fn decode_row_key(day_and_id: [u8]) -> RowKey? {
+  day = try Day.of(Int(try day_and_id.be32(0)) + rows.start_of_time)
+  RowKey { day, id: try day_and_id[day_bytes..].utf8() }
+}
+
+fn decode_stems(value: [u8]) -> Stems {
+  Stems.of(value.be64(0) else fail unreadable()) else fail unreadable()
+}
+
+// The view
+
+// Returns the stretch whose marker is the nearest one before `day`.
+pub fn stretch_before(edit db: Tree, variety: Name, day: Day) -> Stretch? {
+  decode<Stretch>((try last_before(edit db, view_letter, variety, day)).value)
+}
+
+// Returns the stretch that `day` is in.
+pub fn stretch_at(edit db: Tree, variety: Name, day: Day) -> Stretch {
+  until = day_key(view_letter, variety, rows.end_of_time + 1)
+  entry = db.first(day_key(view_letter, variety, day), until)
+    else fail Damaged { detail: "the pairings of {variety} end too soon" }
+  decode<Stretch>(entry.value)
+}
+
+// Visits the stretches that end on one of these days.
+pub fn each_stretch<E>(
+  edit db: Tree,
+  variety: Name,
+  from: Day,
+  through: Day,
+  visit: fn(Stretch) fails E,
+) {
+  db.each(
+    day_key(view_letter, variety, from),
+    day_key(view_letter, variety, through + 1),
+    entry => visit(decode<Stretch>(entry.value)),
+  )
+}
+
+pub fn put_stretch(variety: Name, stretch: Stretch) -> Write {
+  Write { key: day_key(view_letter, variety, stretch.through), value: bytes.encode(stretch) }
+}
+
+pub fn remove_stretch(variety: Name, through: Day) -> Write {
+  Write { key: day_key(view_letter, variety, through), value: none }
+}
+
+// What the tables share
+
+// The keys of one variety sort by day, and lie together.
+fn day_key(letter: u8, variety: Name, day: Int) -> List<u8> {
+  concat([[letter], variety, [0], u32(day - rows.start_of_time).be_bytes()])
+}
+
+fn last_before(edit db: Tree, letter: u8, variety: Name, day: Int) -> Entry? {
+  entry = try db.last_before(day_key(letter, variety, day))
+  if entry.key >= day_key(letter, variety, rows.start_of_time) { entry } else { none }
+}
+
+fn decode<T: Bytes<bytes.Anywhere> + Owned>(value: [u8]) -> T {
+  bytes.try_decode<T>(value) else fail unreadable()
+}
+
+fn unreadable() -> Damaged { Damaged { detail: "a saved value can't be read" } }

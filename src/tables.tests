@@ -1,0 +1,51 @@
+import system { FakeDisk }
+import ./rows { end_of_time, start_of_time }
+import ./storage/store
+
+with Fs, Disk, FileInfo, FileControl = FakeDisk.new()
+
+fn saved(writes: [Write]) -> Tree {
+  store.create("db")
+  store.change("db", (edit db) => db.write(copy writes))
+  store.snapshot("db")
+}
+
+test "any row reads back, by its id and from its table" (record: Record) {
+  var db = saved(put_record(record))
+  day = record.row.key.day
+  expect find_record(edit db, record.kind, record.row.key.id) == record
+  expect last_row_day(edit db, record.variety) == day
+
+  found = rows_between(edit db, record.variety, day, day)
+  expect found.harvests + found.shipments == [record.row]
+}
+
+fn harvest(variety: Name, id: Str, day: Day) -> Record {
+  Record { kind: :harvest, variety, row: Row { key: RowKey { day, id }, stems: 1 } }
+}
+
+test "rows are in order of date and id, apart from those of a variety with a longer name" {
+  records = [
+    harvest("Red", "a", end_of_time),
+    harvest("Red", "c", 0),
+    harvest("Red", "b", 0),
+    harvest("Red Naomi", "d", 0),
+    harvest("Red", "e", -1),
+    harvest("Red", "f", start_of_time),
+  ]
+
+  var db = saved(records.flat_map(record => copy put_record(record)[..]))
+  found = rows_between(edit db, "Red", start_of_time, end_of_time)
+  expect found.harvests.map(row => row.key.id).join(" ") == "f e b c a"
+  expect last_row_day(edit db, "Red Naomi") == 0
+  expect last_row_day(edit db, "White") is none
+}
+
+test "a marker is at the end of its day" {
+  ends = [("Pink", end_of_time), ("Red", 10), ("Red", 20), ("Red", end_of_time)]
+  var db = saved(ends.map(((variety, through)) => put_stretch(variety, Stretch { through })))
+  expect stretch_before(edit db, "Red", 10) is none
+  expect stretch_before(edit db, "Red", 11)?.through == 10
+  expect stretch_at(edit db, "Red", 10).through == 10
+  expect stretch_at(edit db, "Red", 21).through == end_of_time
+}
