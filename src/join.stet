@@ -1,5 +1,5 @@
 // The join operator: it pairs one variety's harvests with its shipments, oldest first.
-import ./rows { Day, Row, RowKey, ShelfLife, Stems }
+import ./rows { Day, Row, RowKey, Rows, ShelfLife, Stems }
 
 // What became of some stems.
 pub type Link =
@@ -24,6 +24,18 @@ pub fn join(take lots: List<Row>, shipments: [Row], shelf_life: ShelfLife, today
 
   queue.set_aside(today, shelf_life, edit pairings)
   Joined { pairings, stock: copy queue.lots[queue.front..] }
+}
+
+// Carries on from a marker's `stock`, as far as the last of `next`.
+pub fn advance(take stock: List<Row>, next: Rows, shelf_life: ShelfLife) -> Joined {
+  today = next.last_day() else return Joined { pairings: [], stock }
+  join(stock + next.harvests, next.shipments, shelf_life, today)
+}
+
+// Says what has become of `stock` by `today`, if nothing more is shipped.
+pub fn settle(take stock: List<Row>, shelf_life: ShelfLife, today: Day) -> List<Pairing> {
+  aged = join(stock, [], shelf_life, today)
+  aged.pairings + aged.stock.map(lot => Pairing { link: :in_stock(lot.key), stems: lot.stems })
 }
 
 // The lots before `front` are gone.

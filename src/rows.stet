@@ -32,3 +32,29 @@ pub data Record { kind: Kind, variety: Name, row: Row }
 pub data Rows { harvests: List<Row> = [], shipments: List<Row> = [] }
 
 pub fn Rows.size(self) -> Int { @harvests.size + @shipments.size }
+
+pub fn Rows.append(edit self, take later: Rows) {
+  @harvests.append(take later.harvests)
+  @shipments.append(take later.shipments)
+}
+
+pub fn Rows.last_day(self) -> Day? {
+  [@harvests.last(), @shipments.last()].filter_map(row => row?.key.day).max()
+}
+
+// Returns the date of each row, in order.
+pub fn Rows.days(self) -> List<Day> {
+  (@harvests.map(row => row.key.day) + @shipments.map(row => row.key.day)).sorted()
+}
+
+pub fn Rows.between(self, from: Day, through: Day) -> Rows {
+  Rows {
+    harvests: copy dated(@harvests, from, through),
+    shipments: copy dated(@shipments, from, through),
+  }
+}
+
+fn dated(all: [Row], from: Day, through: Day) -> [Row] {
+  early = all[..all.partition_point(row => row.key.day <= through)]
+  early[early.partition_point(row => row.key.day < from)..]
+}

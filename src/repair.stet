@@ -1,0 +1,108 @@
+// Brings a variety's view up to date after its rows have changed, by replaying the join from the
+// nearest marker until the stock is what it was before.
+import ./changes { Change }
+import ./join { Pairing }
+import ./rows { Day, Name, Row, Rows, ShelfLife, end_of_time, start_of_time }
+import ./storage/tree { Tree, Write }
+import ./tables { Stretch, Variety }
+
+// One run of the join. It began at the marker of the day `after`, or with the first row, and it
+// stopped at the marker of the day `stopped_at`, or after the last row.
+pub data Replay { after: Day?, rows: Int, stopped_at: Day? }
+
+pub data Repaired { variety: Name, replays: List<Replay>, changes: List<Change> }
+
+// Every stretch that has one of the `disturbed` days is replayed. The view was made with
+// `old_shelf_life`. Stock is reported as it stands on `today`, so that time passing isn't a change.
+pub fn repair(
+  edit db: Tree,
+  variety: Variety,
+  disturbed: [Day],
+  old_shelf_life: ShelfLife,
+  today: Day,
+) -> Repaired {
+  var work = Repair { variety, old_shelf_life, today }, replays = List<Replay>()
+  var repaired_through: Int = start_of_time - 1
+  for day in disturbed.sorted() {
+    if day <= repaired_through { continue }
+    replay = work.replay(edit db, day)
+    repaired_through = replay.stopped_at else end_of_time
+    replays.push(replay)
+  }
+
+  db.write(take work.writes)
+  Repaired { variety: variety.name, replays, changes: changes.between(work.before, work.after) }
+}
+
+// `before` and `after` are the pairings of the stretches that have been replayed. The writes can
+// wait until the end, because no replay reads anything that an earlier one has changed.
+type Repair {
+  variety: Variety,
+  old_shelf_life: ShelfLife,
+  today: Day,
+  before: List<Pairing> = [],
+  after: List<Pairing> = [],
+  writes: List<Write> = [],
+}
+
+fn Repair.replay(edit self, edit db: Tree, disturbed: Day) -> Replay {
+  name = @variety.name
+  start = tables.stretch_before(edit db, name, disturbed)
+  var stock: List<Row> = start?.marker else [], waiting = Rows {}, replayed = 0
+  var from: Day = if start is some(earlier) { earlier.through + 1 } else { start_of_time }
+  loop {
+    Stretch { through, pairings, marker } = take tables.stretch_at(edit db, name, from)
+    @before.append(pairings)
+    @writes.push(tables.remove_stretch(name, through))
+    waiting.append(tables.rows_between(edit db, name, from, through))
+
+    // A marker that's now too close to the one before is dropped, and its rows go with the next.
+    if through == end_of_time or 2 * waiting.size() >= @spacing(stock) {
+      replayed += waiting.size()
+      stock = @rebuild(stock, replace(edit waiting, Rows {}), through)
+
+      if through == end_of_time {
+        @before.append(join.settle(marker, @old_shelf_life, @today))
+        @after.append(join.settle(stock, @variety.shelf_life, @today))
+        return Replay { after: start?.through, rows: replayed, stopped_at: none }
+      }
+
+      // The lots have to match one by one. An equal total could be of other harvests, or other
+      // ages.
+      if stock == marker {
+        return Replay { after: start?.through, rows: replayed, stopped_at: through }
+      }
+    }
+
+    from = through + 1
+  }
+}
+
+// Joins `next` into a stretch that ends with `through`, or into several if it's long. Returns the
+// stock that remains.
+fn Repair.rebuild(edit self, take opening: List<Row>, next: Rows, through: Day) -> List<Row> {
+  days = next.days()
+  var stock = opening, from = start_of_time, done = 0
+  while (days.size - done) / 2 >= @spacing(stock) {
+    marker_day = days[done + @spacing(stock) - 1]
+    if marker_day == days.last() { break }
+
+    stock = @add_stretch(stock, next.between(from, marker_day), marker_day)
+    from = marker_day + 1
+    done = days.partition_point(day => day <= marker_day)
+  }
+
+  @add_stretch(stock, next.between(from, through), through)
+}
+
+fn Repair.add_stretch(edit self, take opening: List<Row>, next: Rows, through: Day) -> List<Row> {
+  joined = join.advance(opening, next, @variety.shelf_life)
+  var stretch = Stretch { through, pairings: take joined.pairings, marker: take joined.stock }
+  @writes.push(tables.put_stretch(@variety.name, stretch))
+  @after.append(take stretch.pairings)
+  take stretch.marker
+}
+
+// A marker lists every lot, so where lots pile up the markers are further apart. That keeps their
+// size in proportion to the rows.
+fn Repair.spacing(self, stock: [Row]) -> Int { max(@variety.spacing, stock.size) }
