@@ -1,0 +1,116 @@
+// The changes that a user can make. Each one updates the tables and then repairs the views that it
+// has disturbed.
+import ./repair { Repaired }
+import ./rows { Day, Kind, Name, Record, ShelfLife, end_of_time, start_of_time }
+import ./storage/tree { Tree, Write }
+import ./tables { Spacing, Stretch, Variety }
+
+pub type Refusal =
+  | unknown_variety(Text)
+  | unknown_id(Kind, Text)
+  | repeated_id(Kind, Text)
+  | id_in_use(Record)
+
+const default_spacing = 64
+
+// Adds a variety, or changes its terms. With no `spacing`, an existing one keeps what it has.
+pub fn set_variety(
+  edit db: Tree,
+  name: Name,
+  shelf_life: ShelfLife,
+  spacing: Spacing?,
+) -> List<Repaired> {
+  was = tables.find_variety(edit db, name) else {
+    db.write([
+      tables.put_variety(Variety { name, shelf_life, spacing: spacing else default_spacing }),
+      tables.put_stretch(name, Stretch { through: end_of_time }),
+    ])
+    return []
+  }
+
+  variety = Variety { ..was, shelf_life, spacing: spacing else was.spacing }
+  if variety == was { return [] }
+  db.write([tables.put_variety(variety)])
+
+  // Under new terms, equal stock doesn't mean an equal future, so every stretch is disturbed.
+  var disturbed = List<Day>()
+  tables.each_stretch(
+    edit db,
+    name,
+    start_of_time,
+    end_of_time,
+    each => disturbed.push(each.through),
+  )
+  today = latest_day(edit db)
+  [repair.repair(edit db, variety, disturbed, was.shelf_life, today)]
+}
+
+// Adds rows. One that's already there is left alone, so it's safe to repeat this. One that differs
+// from the row with its id replaces that row if `is_correction`, and is otherwise refused.
+pub fn record(edit db: Tree, take records: List<Record>, is_correction: Bool) -> List<Repaired> {
+  records.sort_by(each => (Int(each.kind), each.row.key.id[..]))
+  for at in 1..records.size {
+    (kind, id) = (records[at].kind, records[at].row.key.id)
+    if kind == records[at - 1].kind and id == records[at - 1].row.key.id {
+      fail Refusal.repeated_id(kind, id)
+    }
+  }
+
+  var removed = List<Record>(), added = List<Record>()
+  for each in take records {
+    if tables.find_record(edit db, each.kind, each.row.key.id) is some(existing) {
+      if existing == each { continue }
+      if not is_correction { fail Refusal.id_in_use(existing) }
+      removed.push(existing)
+    }
+
+    added.push(each)
+  }
+
+  apply(edit db, removed, added)
+}
+
+pub fn void(edit db: Tree, kind: Kind, id: Str) -> List<Repaired> {
+  existing = known_record(edit db, kind, id)
+  apply(edit db, [existing], [])
+}
+
+pub fn known_variety(edit db: Tree, name: Str) -> Variety {
+  tables.find_variety(edit db, name) else fail Refusal.unknown_variety(name)
+}
+
+pub fn known_record(edit db: Tree, kind: Kind, id: Str) -> Record {
+  tables.find_record(edit db, kind, id) else fail Refusal.unknown_id(kind, id)
+}
+
+// The date of the latest row of any variety, which stands in for today.
+pub fn latest_day(edit db: Tree) -> Day {
+  tables.varieties(edit db).filter_map(variety => variety.last_day).max() else start_of_time
+}
+
+fn apply(edit db: Tree, removed: [Record], added: [Record]) -> List<Repaired> {
+  // A row that moves disturbs both the day that it leaves and the day that it joins.
+  var writes = List<Write>(), disturbed = Map<Name, List<Day>>()
+  for each in removed {
+    writes.extend(tables.remove_record(each))
+    disturbed.get_or_insert(each.variety, []).push(each.row.key.day)
+  }
+
+  for each in added {
+    writes.extend(tables.put_record(each))
+    disturbed.get_or_insert(each.variety, []).push(each.row.key.day)
+  }
+
+  var varieties = disturbed.keys().sorted().map(name => known_variety(edit db, name))
+  db.write(writes)
+  for edit variety in varieties {
+    variety.last_day = tables.last_row_day(edit db, variety.name)
+  }
+
+  db.write(varieties.map(tables.put_variety))
+
+  today = latest_day(edit db)
+  varieties.map(
+    variety => repair.repair(edit db, variety, disturbed[variety.name], variety.shelf_life, today)
+  )
+}

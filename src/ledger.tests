@@ -1,0 +1,112 @@
+import io
+import random
+import system { FakeDisk }
+import ./join { Pairing }
+import ./model { Small }
+import ./rows { Row, RowKey, Stems }
+import ./storage/pages { PageFile }
+
+with Fs, Disk, FileInfo, FileControl = FakeDisk.new()
+
+fn two_varieties(spacing: Spacing) -> Tree {
+  var db = Tree(PageFile(io.open_to_write("pages"), 0), tree.Root {})
+  for name in ["Red", "White"] { _ = set_variety(edit db, name, 2, spacing) }
+  db
+}
+
+fn harvest(variety: Name, id: Str, day: Day, stems: Stems) -> Record {
+  Record { kind: :harvest, variety, row: Row { key: RowKey { day, id }, stems } }
+}
+
+test "what would lose or misfile a row is refused" {
+  var db = two_varieties(1)
+  first = harvest("Red", "H1", 1, 10)
+  _ = record(edit db, [first], false)
+
+  expect record(edit db, [first], false) == []
+  expect record(edit db, [harvest("White", "H1", 1, 10)], false) fails Refusal.id_in_use(_)
+  expect record(edit db, [first, harvest("Red", "H1", 2, 5)], true) fails Refusal.repeated_id(_, _)
+  expect record(edit db, [harvest("Blue", "H1", 1, 10)], true) fails Refusal.unknown_variety(_)
+  expect void(edit db, :shipment, "H1") fails Refusal.unknown_id(_, _)
+  expect known_record(edit db, :harvest, "H1") == first
+}
+
+// What the store should hold, kept in the plainest way.
+data Books { records: List<Record> = [], shelf_lives: Map<Text, Int> }
+
+fn Books.pairings(self, variety: Str, today: Day) -> List<Pairing> {
+  own = @records.filter(each => each.variety == variety)
+  model.pairings(
+    own.filter(each => each.kind == :harvest).map(each => each.row),
+    own.filter(each => each.kind == :shipment).map(each => each.row),
+    @shelf_lives[variety],
+    own.map(each => each.row.key.day).max().map(day => max(day, today)) else today,
+  )
+}
+
+fn Books.remove(edit self, kind: Kind, id: Str) {
+  @records.retain(each => each.kind != kind or each.row.key.id != id)
+}
+
+fn stored_pairings(edit db: Tree, name: Name, today: Day) -> List<Pairing> {
+  var pairings = List<Pairing>(), stock = List<Row>()
+  tables.each_stretch(edit db, name, start_of_time, end_of_time, stretch => {
+    pairings += stretch.pairings
+    stock = stretch.marker
+  })
+
+  pairings + join.settle(stock, known_variety(edit db, name).shelf_life, today)
+}
+
+fn any_variety(edit rng: random.Rng) -> Name {
+  if rng.below(5) == 0 { "White" } else { "Red" }
+}
+
+// Makes the same change to both.
+fn random_change(edit rng: random.Rng, edit db: Tree, edit books: Books) -> List<Repaired> {
+  choice = rng.below(10)
+  if choice == 0 {
+    name = any_variety(edit rng)
+    books.shelf_lives[name] = rng.below(8)
+    return set_variety(edit db, name, books.shelf_lives[name], Spacing.of(rng.below(5)))
+  }
+
+  if choice <= 2 and rng.choice(books.records) is some(chosen) {
+    books.remove(chosen.kind, chosen.row.key.id)
+    return void(edit db, chosen.kind, chosen.row.key.id)
+  }
+
+  var batch = Map<(Kind, Text), Record>()
+  for _ in 0..if choice == 3 { 15 } else { 1 } {
+    (kind, id) = (Kind.all[rng.below(2)], "{rng.below(20)}")
+    row = Row { key: RowKey { day: rng.below(30), id }, stems: 1 + rng.below(4) }
+    batch[(kind, id)] = Record { kind, variety: any_variety(edit rng), row }
+    books.remove(kind, id)
+  }
+
+  books.records += batch.values()
+  record(edit db, batch.values(), true)
+}
+
+test "after any corrections, the view and the report match starting over" (
+  seed: u64,
+  extra: Small,
+) {
+  var rng = random.new(seed), db = two_varieties(1 + extra % 4)
+  var books = Books { shelf_lives: Map.of_pairs([("Red", 2), ("White", 2)]) }
+  for _ in 0..25 {
+    earlier = copy books
+    repairs = random_change(edit rng, edit db, edit books)
+    today = books.records.map(each => each.row.key.day).max() else start_of_time
+    expect latest_day(edit db) == today
+
+    for name in ["Red", "White"] {
+      expected = books.pairings(name, today)
+      expect stored_pairings(edit db, name, today) == expected
+
+      differences = model.differences(earlier.pairings(name, today), expected)
+      reported = repairs.filter(each => each.variety == name).flat_map(each => each.changes)
+      expect Set.of(reported) == differences and reported.size == differences.size
+    }
+  }
+}
