@@ -28,6 +28,10 @@ pub data Row { key: RowKey, stems: Stems }
 // A row, and the table that it's in. No two rows of one kind share an id, whatever their varieties.
 pub data Record { kind: Kind, variety: Name, row: Row }
 
+pub fn Record.new(kind: Kind, id: Name, variety: Name, date: time.Date, stems: Stems) -> Record {
+  Record { kind, variety, row: Row { key: RowKey { day: date.day_number(), id }, stems } }
+}
+
 // One variety's rows for a run of days, each list in order of date and then of id.
 pub data Rows { harvests: List<Row> = [], shipments: List<Row> = [] }
 

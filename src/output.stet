@@ -1,0 +1,53 @@
+// What the commands print: tables as CSV, and a sentence about each repair.
+import csv
+import time
+import ./changes { Change }
+import ./join { Link }
+import ./repair { Repaired }
+import ./rows { Day, Name }
+
+const link_columns = "variety,date,outcome,shipment,harvest,harvested_on"
+pub const changes_header = "{link_columns},before,after\n"
+
+pub fn change_line(variety: Name, change: Change) -> Text {
+  line(link_cells(variety, change.link) + ["{change.before}", "{change.after}"])
+}
+
+fn link_cells(variety: Name, link: Link) -> List<Text> {
+  match link {
+    :shipped(shipment, harvest) => [
+      variety,
+      date(shipment.day),
+      "shipped",
+      shipment.id,
+      harvest.id,
+      date(harvest.day),
+    ]
+    :short(shipment) => [variety, date(shipment.day), "short", shipment.id, "", ""]
+    :expired(harvest, day) => [variety, date(day), "expired", "", harvest.id, date(harvest.day)]
+    :in_stock(harvest) => [variety, "", "in_stock", "", harvest.id, date(harvest.day)]
+  }
+}
+
+pub fn summary(repaired: Repaired) -> Text {
+  rows_replayed = repaired.replays.sum(replay => replay.rows).with_noun("row", "rows")
+  changed = repaired.changes.size.with_noun("pairing", "pairings")
+  span = match repaired.replays[..] {
+    [only] => {
+      start = only.after.map(day => "the marker of {date(day)}") else "the start"
+      end = only.stopped_at.map(day => "the marker of {date(day)}, which matched") else "the end"
+      "from {start} to {end}"
+    }
+    else => "in {repaired.replays.size} runs"
+  }
+
+  "{repaired.variety}: replayed {rows_replayed} {span}; {changed} changed"
+}
+
+pub fn date(day: Day) -> Text { time.Date.from_day_number(day).text() }
+
+fn line(cells: [Text]) -> Text {
+  var text = ""
+  csv.add_exact_row(edit text, cells, ',', :lf)
+  text
+}
