@@ -1,0 +1,56 @@
+import io
+import system { FakeDisk }
+import ./ledger
+import ./model { Small, table_of }
+import ./storage/pages { PageFile }
+
+with Fs, Disk, FileInfo, FileControl = FakeDisk.new()
+
+data Trade { cut: List<(Small, Small)>, sent: List<(Small, Small)>, shelf_life: Small }
+
+fn Trade.records(self) -> List<Record> {
+  table_of("", @cut).map(row => Record { kind: :harvest, variety: "Red", row })
+    + table_of("", @sent).map(row => Record { kind: :shipment, variety: "Red", row })
+}
+
+fn Trade.stored(self) -> (Tree, Variety) {
+  var db = Tree(PageFile(io.open_to_write("pages"), 0), tree.Root {})
+  _ = ledger.set_variety(edit db, "Red", @shelf_life, 2)
+  _ = ledger.record(edit db, @records(), false)
+  variety = ledger.known_variety(edit db, "Red")
+  (db, variety)
+}
+
+fn Trade.expected(self, on: Day) -> List<Pairing> {
+  model.pairings(table_of("", @cut), table_of("", @sent), @shelf_life, on)
+}
+
+test "any run of days reads as the model has it" (trade: Trade, from: Small, days: Small) {
+  var (db, variety) = trade.stored()
+  var found = List<Pairing>()
+  each_pairing(edit db, variety, from, from + days, pairing => found.push(pairing))
+
+  earlier = trade.expected(from - 1).count(pairing => pairing.link is not :in_stock(_))
+  expect found == trade.expected(from + days)[earlier..]
+}
+
+test "the books balance on every day" (trade: Trade) {
+  var (db, variety) = trade.stored()
+  for on in -1..=26 {
+    totals = balance(edit db, variety, on)
+    expect totals.harvested == totals.shipped + totals.expired + totals.in_stock
+    expect totals.ordered == totals.shipped + totals.short
+    expect totals.in_stock
+      == trade.expected(on).filter(each => each.link is :in_stock(_)).sum(each => each.stems)
+  }
+}
+
+test "a trace accounts for every stem of its row" (trade: Trade, days_later: Small) {
+  var (db, variety) = trade.stored()
+  expected = trade.expected(12 + days_later)
+  for record in trade.records() {
+    found = trace_row(edit db, variety, record, 12 + days_later)
+    expect found.sum(pairing => pairing.stems) == record.row.stems
+    expect found.all(pairing => expected.has(pairing))
+  }
+}
