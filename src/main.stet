@@ -6,6 +6,7 @@ import time
 import ./ledger
 import ./output
 import ./repair { Repaired }
+import ./reports
 import ./rows { Kind, Name, Record, Row, RowKey, ShelfLife, Stems }
 import ./storage/pages
 import ./storage/store
@@ -22,7 +23,10 @@ type Command =
   | harvest(id: Name, variety: Name, date: time.Date, stems: Stems, Recording)  // record a harvest
   // record a shipment
   | shipment(id: Name, variety: Name, date: time.Date, stems: Stems, Recording)
-  | void(kind: Kind, id: Name)  // remove a harvest or a shipment
+  | void(kind: Kind, id: Name)   // remove a harvest or a shipment
+  | pairings(Listing)            // list what was shipped, short, expired and left in stock
+  | trace(kind: Kind, id: Name)  // list the pairings of one harvest or shipment
+  | balance(Scope)               // print each variety's totals
 
 data Markers {
   marker_every: Spacing?,  // save a marker of the stock about every N rows (64 at first)
@@ -31,6 +35,17 @@ data Markers {
 data Recording {
   correct: Bool,  // replace the row that has the same id, if there is one
 }
+
+data Scope {
+  variety: Name?,  // only this variety
+  on: time.Date?,  // as of the end of this day, and not of the latest row's
+}
+
+data Listing {
+  variety: Name?,    // only this variety
+  from: time.Date?,  // leave out what happened before this day
+  on: time.Date?,    // as of the end of this day, and not of the latest row's
+} where not (from is some(first) and on is some(last) and first > last), "--from is after --on"
 
 table Exit    | code: u8 {
   refused     | 1
@@ -72,6 +87,9 @@ fn run(folder: Path, command: Command) {
     :shipment(id, variety, date, stems, recording) =>
       record(folder, [Record.new(:shipment, id, variety, date, stems)], recording)
     :void(kind, id) => change(folder, (edit db) => ledger.void(edit db, kind, id))
+    :pairings(listing) => reports.print_pairings(folder, listing.variety, listing.from, listing.on)
+    :trace(kind, id) => reports.print_trace(folder, kind, id)
+    :balance(scope) => reports.print_balance(folder, scope.variety, scope.on)
   }
 }
 

@@ -2,6 +2,8 @@
 import server/scenarios { CommandResult, run_command }
 
 const changes_header = "variety,date,outcome,shipment,harvest,harvested_on,before,after\n"
+const pairings_header = "variety,date,outcome,shipment,harvest,harvested_on,stems\n"
+const balance_header = "variety,harvested,shipped,expired,in_stock,ordered,short\n"
 
 fn succeed(command: Str) -> Text {
   ran = run_command("db {command}")
@@ -89,5 +91,54 @@ test "mistakes are refused, and repeats are harmless" with scenarios {
     ] {
       expect run_command("db harvest {operands}").exit_code == 2
     }
+  })
+}
+
+test "pairings can be listed for a run of days, or traced from one row" with scenarios {
+  with_roses(() => {
+    expect succeed("pairings") == pairings_header + """
+      Freedom,2027-01-02,shipped,S1,H1,2027-01-01,60
+      Freedom,2027-01-04,shipped,S2,H1,2027-01-01,40
+      Freedom,2027-01-04,shipped,S2,H2,2027-01-03,30
+      Freedom,,in_stock,,H2,2027-01-03,50
+
+      """
+    expect succeed("pairings --from 2027-01-05 --on 2027-01-11")
+      == pairings_header + "Freedom,2027-01-11,expired,,H2,2027-01-03,50\n"
+    expect succeed("trace harvest H2") == pairings_header + """
+      Freedom,2027-01-04,shipped,S2,H2,2027-01-03,30
+      Freedom,,in_stock,,H2,2027-01-03,50
+
+      """
+    expect succeed("trace shipment S1")
+      == pairings_header + "Freedom,2027-01-02,shipped,S1,H1,2027-01-01,60\n"
+    expect run_command("db trace harvest S1") == refusal("there's no harvest S1")
+    expect run_command("db pairings --from 2027-01-05 --on 2027-01-04").exit_code == 2
+  })
+}
+
+test "a balance shows shortages, and one variety never fills another's shipment" with scenarios {
+  with_roses(() => {
+    _ = succeed("variety 'Vendela, 50 cm' 5")
+    _ = succeed("shipment S3 'Vendela, 50 cm' 2027-01-11 25")
+    expect succeed("balance")
+      == balance_header + "Freedom,180,130,50,0,130,0\n\"Vendela, 50 cm\",0,0,0,0,25,25\n"
+    expect succeed("balance --variety Freedom --on 2027-01-03")
+      == balance_header + "Freedom,180,60,0,120,60,0\n"
+  })
+}
+
+test "the first and last dates and the largest numbers are exact" with scenarios {
+  most = Int.max_value()
+  with_roses(() => {
+    _ = succeed("variety Dried {most} --marker-every {most}")
+    _ = succeed("harvest A Dried 0000-01-01 {most}")
+    _ = succeed("harvest B Dried 9999-12-31 {most}")
+    _ = succeed("shipment C Dried 9999-12-31 1")
+    expect succeed("balance --variety Dried")
+      == balance_header + "Dried,18446744073709551614,1,0,18446744073709551613,1,0\n"
+    expect succeed("trace harvest A")
+      == pairings_header
+        + "Dried,9999-12-31,shipped,C,A,0000-01-01,1\nDried,,in_stock,,A,0000-01-01,{most - 1}\n"
   })
 }

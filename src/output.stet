@@ -2,15 +2,27 @@
 import csv
 import time
 import ./changes { Change }
-import ./join { Link }
+import ./join { Link, Pairing }
 import ./repair { Repaired }
 import ./rows { Day, Name }
+import ./view { Balance }
 
 const link_columns = "variety,date,outcome,shipment,harvest,harvested_on"
 pub const changes_header = "{link_columns},before,after\n"
+pub const pairings_header = "{link_columns},stems\n"
+pub const balance_header = "variety,harvested,shipped,expired,in_stock,ordered,short\n"
 
 pub fn change_line(variety: Name, change: Change) -> Text {
   line(link_cells(variety, change.link) + ["{change.before}", "{change.after}"])
+}
+
+pub fn pairing_line(variety: Name, pairing: Pairing) -> Text {
+  line(link_cells(variety, pairing.link) + ["{pairing.stems}"])
+}
+
+pub fn balance_line(variety: Name, totals: Balance) -> Text {
+  Balance { harvested, shipped, expired, in_stock, ordered, short } = totals
+  line([variety, "{harvested}", "{shipped}", "{expired}", "{in_stock}", "{ordered}", "{short}"])
 }
 
 fn link_cells(variety: Name, link: Link) -> List<Text> {

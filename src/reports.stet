@@ -1,0 +1,61 @@
+// The commands that only read. Each prints from one snapshot, so it keeps no writer waiting.
+import io
+import time
+import ./ledger
+import ./output
+import ./rows { Day, Kind, Name, start_of_time }
+import ./storage/store
+import ./storage/tree { Tree }
+import ./tables { Variety }
+import ./view
+
+pub fn print_pairings(folder: Path, only: Name?, from: time.Date?, on: time.Date?) {
+  var db = store.snapshot(folder)
+  varieties = chosen_varieties(edit db, only)
+  first_day = from?.day_number() else start_of_time
+  last_day = chosen_day(edit db, on)
+  io.with_stdout(add => {
+    add(output.pairings_header)
+    for variety in varieties {
+      view.each_pairing(
+        edit db,
+        variety,
+        first_day,
+        last_day,
+        pairing => add(output.pairing_line(variety.name, pairing)),
+      )
+    }
+  })
+}
+
+pub fn print_trace(folder: Path, kind: Kind, id: Name) {
+  var db = store.snapshot(folder)
+  record = ledger.known_record(edit db, kind, id)
+  variety = ledger.known_variety(edit db, record.variety)
+  today = ledger.latest_day(edit db)
+  pairings = view.trace_row(edit db, variety, record, today)
+  io.with_stdout(add => {
+    add(output.pairings_header)
+    for pairing in pairings { add(output.pairing_line(variety.name, pairing)) }
+  })
+}
+
+pub fn print_balance(folder: Path, only: Name?, on: time.Date?) {
+  var db = store.snapshot(folder)
+  varieties = chosen_varieties(edit db, only)
+  day = chosen_day(edit db, on)
+  io.with_stdout(add => {
+    add(output.balance_header)
+    for variety in varieties {
+      add(output.balance_line(variety.name, view.balance(edit db, variety, day)))
+    }
+  })
+}
+
+fn chosen_varieties(edit db: Tree, only: Name?) -> List<Variety> {
+  if only is some(name) { [ledger.known_variety(edit db, name)] } else { tables.varieties(edit db) }
+}
+
+fn chosen_day(edit db: Tree, on: time.Date?) -> Day {
+  on?.day_number() else ledger.latest_day(edit db)
+}
