@@ -8,6 +8,7 @@ import ./output
 import ./repair { Repaired }
 import ./reports
 import ./rows { Kind, Name, Record, Row, RowKey, ShelfLife, Stems }
+import ./sheet
 import ./storage/pages
 import ./storage/store
 import ./storage/tree { Tree }
@@ -23,10 +24,12 @@ type Command =
   | harvest(id: Name, variety: Name, date: time.Date, stems: Stems, Recording)  // record a harvest
   // record a shipment
   | shipment(id: Name, variety: Name, date: time.Date, stems: Stems, Recording)
-  | void(kind: Kind, id: Name)   // remove a harvest or a shipment
-  | pairings(Listing)            // list what was shipped, short, expired and left in stock
+  | void(kind: Kind, id: Name)  // remove a harvest or a shipment
+  | load(file: cli.FileOrDash, Recording)  // record all the rows of a CSV file, or none of them
+  | dump  // print every row, in the form that `load` reads
+  | pairings(Listing)  // list what was shipped, short, expired and left in stock
   | trace(kind: Kind, id: Name)  // list the pairings of one harvest or shipment
-  | balance(Scope)               // print each variety's totals
+  | balance(Scope)  // print each variety's totals
 
 data Markers {
   marker_every: Spacing?,  // save a marker of the stock about every N rows (64 at first)
@@ -62,6 +65,7 @@ fn main() -> u8 {
     folder = options.store.text()
     return match e {
       ledger.Refusal(refusal) => stop(:refused, explain(refusal))
+      sheet.BadSheet(bad) => stop(:refused, "the file can't be loaded: {bad.problem}")
       store.Unusable(reason) => stop(:refused, "{folder}: {reason.message}")
       pages.Damaged(damage) => stop(:file_error, "{folder}: the store is damaged: {damage.detail}")
       io.Error(cause) => stop(:file_error, "{cause}")
@@ -87,6 +91,11 @@ fn run(folder: Path, command: Command) {
     :shipment(id, variety, date, stems, recording) =>
       record(folder, [Record.new(:shipment, id, variety, date, stems)], recording)
     :void(kind, id) => change(folder, (edit db) => ledger.void(edit db, kind, id))
+    :load(file, recording) => {
+      records = sheet.parse(io.reader_or_stdin(file.path()).read_all())
+      record(folder, records, recording)
+    }
+    :dump => reports.print_rows(folder)
     :pairings(listing) => reports.print_pairings(folder, listing.variety, listing.from, listing.on)
     :trace(kind, id) => reports.print_trace(folder, kind, id)
     :balance(scope) => reports.print_balance(folder, scope.variety, scope.on)

@@ -142,3 +142,49 @@ test "the first and last dates and the largest numbers are exact" with scenarios
         + "Dried,9999-12-31,shipped,C,A,0000-01-01,1\nDried,,in_stock,,A,0000-01-01,{most - 1}\n"
   })
 }
+
+const rows_header = "kind,id,variety,date,stems\n"
+
+test "a file is loaded in any order, and dumped as it can be loaded" with scenarios {
+  with_roses(() => {
+    late = "stems,kind,id,variety,date,note\r\n5,shipment,\"S,0\",Freedom,2026-12-31,rush\r\n"
+      + "9,harvest,H0,Freedom,2026-12-30,\r\n"
+    expect run_command("db load -", input: late).exit_code == 0
+
+    dumped = succeed("dump")
+    expect dumped == rows_header + """
+      harvest,H0,Freedom,2026-12-30,9
+      harvest,H1,Freedom,2027-01-01,100
+      harvest,H2,Freedom,2027-01-03,80
+      shipment,"S,0",Freedom,2026-12-31,5
+      shipment,S1,Freedom,2027-01-02,60
+      shipment,S2,Freedom,2027-01-04,70
+
+      """
+    expect run_command("db load -", input: dumped) == CommandResult { stdout: changes_header }
+  })
+}
+
+test "one bad row refuses the whole file" with scenarios {
+  with_roses(() => {
+    before = succeed("dump")
+    for (bad_row, message) in [
+      ("harvest,H4,Freedom,2027-01-05,-1", "line 3"),
+      ("harvest,H4,Freedom,5 Jan,1", "line 3"),
+      ("return,H4,Freedom,2027-01-05,1", "line 3"),
+      ("harvest,H\u{0}4,Freedom,2027-01-05,1", "line 3"),
+      ("harvest,H4,Freedom", "line 3"),
+      ("harvest,H3,Freedom,2027-01-06,1", "harvest H3 is listed twice"),
+      ("harvest,H4,Fredom,2027-01-05,1", "there's no variety Fredom"),
+      ("harvest,H1,Freedom,2027-01-05,1", "harvest H1 is already"),
+    ] {
+      ran = run_command(
+        "db load -",
+        input: "{rows_header}harvest,H3,Freedom,2027-01-05,1\n{bad_row}\n",
+      )
+      expect ran.exit_code == 1 and ran.stderr.contains(message)
+    }
+
+    expect succeed("dump") == before
+  })
+}

@@ -4,13 +4,14 @@ import time
 import ./changes { Change }
 import ./join { Link, Pairing }
 import ./repair { Repaired }
-import ./rows { Day, Name }
+import ./rows { Day, Kind, Name, Row }
 import ./view { Balance }
 
 const link_columns = "variety,date,outcome,shipment,harvest,harvested_on"
 pub const changes_header = "{link_columns},before,after\n"
 pub const pairings_header = "{link_columns},stems\n"
 pub const balance_header = "variety,harvested,shipped,expired,in_stock,ordered,short\n"
+pub const rows_header = "kind,id,variety,date,stems\n"
 
 pub fn change_line(variety: Name, change: Change) -> Text {
   line(link_cells(variety, change.link) + ["{change.before}", "{change.after}"])
@@ -23,6 +24,10 @@ pub fn pairing_line(variety: Name, pairing: Pairing) -> Text {
 pub fn balance_line(variety: Name, totals: Balance) -> Text {
   Balance { harvested, shipped, expired, in_stock, ordered, short } = totals
   line([variety, "{harvested}", "{shipped}", "{expired}", "{in_stock}", "{ordered}", "{short}"])
+}
+
+pub fn row_line(kind: Kind, variety: Name, row: Row) -> Text {
+  line([kind.name, row.key.id, variety, date(row.key.day), "{row.stems}"])
 }
 
 fn link_cells(variety: Name, link: Link) -> List<Text> {

@@ -3,7 +3,7 @@ import io
 import time
 import ./ledger
 import ./output
-import ./rows { Day, Kind, Name, start_of_time }
+import ./rows { Day, Kind, Name, end_of_time, start_of_time }
 import ./storage/store
 import ./storage/tree { Tree }
 import ./tables { Variety }
@@ -48,6 +48,26 @@ pub fn print_balance(folder: Path, only: Name?, on: time.Date?) {
     add(output.balance_header)
     for variety in varieties {
       add(output.balance_line(variety.name, view.balance(edit db, variety, day)))
+    }
+  })
+}
+
+pub fn print_rows(folder: Path) {
+  var db = store.snapshot(folder)
+  varieties = tables.varieties(edit db)
+  io.with_stdout(add => {
+    add(output.rows_header)
+    for variety in varieties {
+      for kind in Kind.all {
+        tables.each_row(
+          edit db,
+          kind,
+          variety.name,
+          start_of_time,
+          end_of_time,
+          row => add(output.row_line(kind, variety.name, row)),
+        )
+      }
     }
   })
 }
