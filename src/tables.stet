@@ -2,7 +2,7 @@
 //
 //   d variety              its Variety
 //   h variety 0 day id     a harvest's stems
-//   i kind id              the Location of the row that has this id
+//   i kind id              the Indexed copy of the row that has this id
 //   s variety 0 day id     a shipment's stems
 //   v variety 0 day        the Stretch of the view that ends with this day
 import bytes { Bytes }
@@ -24,8 +24,9 @@ Variety is Bytes { is_saved = true }
 pub data Stretch { through: Day, pairings: List<Pairing> = [], marker: List<Row> = [] }
 Stretch is Bytes { is_saved = true }
 
-data Location { variety: Name, day: Day }
-Location is Bytes { is_saved = true }
+// It has the whole row, so that looking up many ids in order reads pages in order.
+data Indexed { variety: Name, day: Day, stems: Stems }
+Indexed is Bytes { is_saved = true }
 
 table letter_of(kind: Kind) -> u8 {
   :harvest  => 'h'
@@ -57,11 +58,12 @@ fn variety_key(name: Str) -> List<u8> { concat(["d", name]) }
 // Harvests and shipments
 
 pub fn find_record(edit db: Tree, kind: Kind, id: Str) -> Record? {
-  location = decode<Location>(try db.get(id_key(kind, id)))
-  key = RowKey { day: location.day, id }
-  value = db.get(row_key(kind, location.variety, key))
-    else fail Damaged { detail: "{kind} {id} is in the index but not in its table" }
-  Record { kind, variety: location.variety, row: Row { key, stems: decode_stems(value) } }
+  found = decode<Indexed>(try db.get(id_key(kind, id)))
+  Record {
+    kind,
+    variety: found.variety,
+    row: Row { key: RowKey { day: found.day, id }, stems: found.stems },
+  }
 }
 
 pub fn each_row<E>(
@@ -98,12 +100,10 @@ pub fn last_row_day(edit db: Tree, variety: Name) -> Day? {
 
 pub fn put_record(record: Record) -> [Write; 2] {
   Record { kind, variety, row } = record
+  indexed = Indexed { variety, day: row.key.day, stems: row.stems }
   [
     Write { key: row_key(kind, variety, row.key), value: copy u64(row.stems).be_bytes()[..] },
-    Write {
-      key: id_key(kind, row.key.id),
-      value: bytes.encode(Location { variety, day: row.key.day }),
-    },
+    Write { key: id_key(kind, row.key.id), value: bytes.encode(indexed) },
   ]
 }
 
