@@ -1,6 +1,7 @@
 import io
 import random
 import system { FakeDisk }
+import ./audit
 import ./join { Pairing }
 import ./model { Small }
 import ./rows { Row, RowKey, Stems }
@@ -99,6 +100,7 @@ test "after any corrections, the view and the report match starting over" (
     repairs = random_change(edit rng, edit db, edit books)
     today = books.records.map(each => each.row.key.day).max() else start_of_time
     expect latest_day(edit db) == today
+    expect audit.audit(edit db).rows == books.records.size
 
     for name in ["Red", "White"] {
       expected = books.pairings(name, today)

@@ -30,6 +30,7 @@ type Command =
   | pairings(Listing)  // list what was shipped, short, expired and left in stock
   | trace(kind: Kind, id: Name)  // list the pairings of one harvest or shipment
   | balance(Scope)  // print each variety's totals
+  | check  // replay everything from the start, and compare it with what's stored
 
 data Markers {
   marker_every: Spacing?,  // save a marker of the stock about every N rows (64 at first)
@@ -99,6 +100,7 @@ fn run(folder: Path, command: Command) {
     :pairings(listing) => reports.print_pairings(folder, listing.variety, listing.from, listing.on)
     :trace(kind, id) => reports.print_trace(folder, kind, id)
     :balance(scope) => reports.print_balance(folder, scope.variety, scope.on)
+    :check => reports.print_audit(folder)
   }
 }
 

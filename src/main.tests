@@ -188,3 +188,18 @@ test "one bad row refuses the whole file" with scenarios {
     expect succeed("dump") == before
   })
 }
+
+test "check passes a sound store, and no command reads a damaged one" with scenarios {
+  with_roses(() => {
+    expect succeed("check") == "ok: 4 rows, 4 markers\n"
+
+    var saved = scenarios.read_file_bytes("db/pages.1") else panic("the store has pages")
+    saved[saved.size - 1] ^= 1
+    scenarios.write_file("db/pages.1", saved)
+    for command in ["check", "pairings", "balance", "dump", "void harvest H1"] {
+      ran = run_command("db {command}")
+      expect ran.exit_code == 3 and ran.stderr.starts_with("fifm: db: the store is damaged")
+      expect ran.stdout == ""
+    }
+  })
+}

@@ -1,6 +1,7 @@
 // The commands that only read. Each prints from one snapshot, so it keeps no writer waiting.
 import io
 import time
+import ./audit
 import ./ledger
 import ./output
 import ./rows { Day, Kind, Name, end_of_time, start_of_time }
@@ -70,6 +71,14 @@ pub fn print_rows(folder: Path) {
       }
     }
   })
+}
+
+pub fn print_audit(folder: Path) {
+  var db = store.snapshot(folder)
+  audited = audit.audit(edit db)
+  row_count = audited.rows.with_noun("row", "rows")
+  marker_count = audited.markers.with_noun("marker", "markers")
+  io.with_stdout(add => add("ok: {row_count}, {marker_count}\n"))
 }
 
 fn chosen_varieties(edit db: Tree, only: Name?) -> List<Variety> {

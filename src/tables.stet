@@ -58,11 +58,18 @@ fn variety_key(name: Str) -> List<u8> { concat(["d", name]) }
 // Harvests and shipments
 
 pub fn find_record(edit db: Tree, kind: Kind, id: Str) -> Record? {
-  found = decode<Indexed>(try db.get(id_key(kind, id)))
-  Record {
-    kind,
-    variety: found.variety,
-    row: Row { key: RowKey { day: found.day, id }, stems: found.stems },
+  decode_indexed(kind, id, try db.get(id_key(kind, id)))
+}
+
+// Visits the index's copy of every row.
+pub fn each_indexed(edit db: Tree, visit: fn(Record)) {
+  for kind in Kind.all {
+    prefix = id_key(kind, "")
+    past_any_text = [u8(0xff)]
+    db.each(prefix, prefix + past_any_text, entry => {
+      id = entry.key[prefix.size..].utf8() else fail unreadable()
+      visit(decode_indexed(kind, id, entry.value))
+    })
   }
 }
 
@@ -118,6 +125,11 @@ fn id_key(kind: Kind, id: Str) -> List<u8> { concat([['i', letter_of(kind)], id]
 
 fn row_key(kind: Kind, variety: Name, key: RowKey) -> List<u8> {
   day_key(letter_of(kind), variety, key.day) + key.id.bytes
+}
+
+fn decode_indexed(kind: Kind, id: Str, value: [u8]) -> Record {
+  Indexed { variety, day, stems } = take decode<Indexed>(value)
+  Record { kind, variety, row: Row { key: RowKey { day, id }, stems } }
 }
 
 fn decode_row(variety: Name, entry: Entry) -> Row {

@@ -35,5 +35,6 @@ new_store fresh
 "$PROGRAM" roses pairings > repaired.csv
 "$PROGRAM" fresh pairings | cmp - repaired.csv
 
+"$PROGRAM" roses check | grep -q '^ok: 1,000,000 rows'
 "$PROGRAM" roses balance > balance.csv
 awk -F, 'NR > 1 && ($2 != $3 + $4 + $5 || $6 != $3 + $7) { exit 1 } END { if (NR != 11) exit 1 }' balance.csv

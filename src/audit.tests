@@ -1,0 +1,34 @@
+import io
+import system { FakeDisk }
+import ./ledger
+import ./rows { Record, RowKey, Stems }
+import ./storage/pages { PageFile }
+import ./tables { Stretch }
+
+with Fs, Disk, FileInfo, FileControl = FakeDisk.new()
+
+fn harvest(variety: Name, stems: Stems) -> Record {
+  Record { kind: :harvest, variety, row: Row { key: RowKey { day: 1, id: "H1" }, stems } }
+}
+
+test "a write that skips the ledger is found" {
+  var db = Tree(PageFile(io.open_to_write("pages"), 0), tree.Root {})
+  _ = ledger.set_variety(edit db, "Red", 7, none)
+  _ = ledger.record(edit db, [harvest("Red", 10)], false)
+  expect audit(edit db) == Audited { rows: 1, markers: 1 }
+
+  red = ledger.known_variety(edit db, "Red")
+  [row_write, index_write] = tables.put_record(harvest("Red", 11))
+  stray_writes: List<List<tree.Write>> = [
+    [row_write],
+    [index_write],
+    [row_write, index_write],
+    [tables.put_record(Record { ..harvest("Blue", 1), kind: :shipment })[1]],
+    [tables.put_variety(Variety { ..red, last_day: 2 })],
+    [tables.put_stretch("Red", Stretch { through: end_of_time })],
+    [tables.remove_stretch("Red", end_of_time)],
+  ]
+
+  db.write(stray_writes[each(0..stray_writes.size)])
+  expect audit(edit db) fails Damaged { .. }
+}
