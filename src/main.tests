@@ -1,5 +1,5 @@
 // These tests run the real main on a simulated machine.
-import server/scenarios { CommandResult, run_command }
+import server/scenarios { CommandResult, check_all_or_nothing, check_concurrent, run_command }
 
 const changes_header = "variety,date,outcome,shipment,harvest,harvested_on,before,after\n"
 const pairings_header = "variety,date,outcome,shipment,harvest,harvested_on,stems\n"
@@ -201,5 +201,74 @@ test "check passes a sound store, and no command reads a damaged one" with scena
       expect ran.exit_code == 3 and ran.stderr.starts_with("fifm: db: the store is damaged")
       expect ran.stdout == ""
     }
+  })
+}
+
+const state_commands: List<Text> = ["db check", "db dump", "db pairings --on 2027-01-09"]
+
+table Concurrent | arguments: Str {
+  correction     | "db harvest H1 Freedom 2027-01-02 50 --correct"
+  new_row        | "db shipment S3 Freedom 2027-01-03 30"
+  removal        | "db void shipment S1"
+  shelf_life     | "db variety Freedom 1"
+  listing        | "db pairings"
+}
+
+test "two commands at once act as if one ran after the other" with scenarios {
+  set_time_limit(120s)
+  (first, second) = (each(Concurrent.all), each(Concurrent.all))
+  with_roses(() => check_concurrent(first.arguments, second.arguments, reads: state_commands))
+}
+
+test "whatever fails, a change is made whole or not at all" with scenarios {
+  set_time_limit(120s)
+  command = each("db load late.csv --correct", "db void shipment S1", "db variety Freedom 1")
+  with_roses(() => {
+    late = "harvest,H1,Freedom,2027-01-02,50\nshipment,S3,Freedom,2027-01-03,30\n"
+    scenarios.write_file("late.csv", rows_header + late)
+    check_all_or_nothing(command, reads: state_commands)
+  })
+}
+
+test "whatever fails, a store is made whole or not at all" with scenarios {
+  scenarios.run(main, autostart: false, () => check_all_or_nothing("db init", reads: ["db check"]))
+}
+
+// Two changes may each compact it.
+fn has_been_compacted() -> Bool {
+  [2, 3].any(generation => scenarios.read_file_bytes("db/pages.{generation}") is not none)
+}
+
+// Voiding the row with the long id leaves enough garbage for the change to compact the store.
+fn with_compaction_due(scene: fn(Str)) {
+  with_roses(() => {
+    long_id = "x".repeat(25_000)
+    _ = succeed("shipment {long_id} Freedom 2026-01-01 1")
+    command = "db void shipment {long_id}"
+    expect not has_been_compacted()
+    scene(command)
+
+    // A scene may have put the disk back as it was.
+    _ = run_command(command)
+    expect has_been_compacted()
+  })
+}
+
+test "whatever fails, compaction loses nothing" with scenarios {
+  set_time_limit(120s)
+
+  // If removing the old pages fails, they stay until the next change.
+  with_compaction_due(
+    command => check_all_or_nothing(command, reads: state_commands, ignored_files: ["db/pages.1"])
+  )
+}
+
+test "compaction disturbs no other command" with scenarios {
+  set_time_limit(120s)
+  other = each(Concurrent.listing, Concurrent.new_row).arguments
+  is_other_first = each(true, false)
+  with_compaction_due(command => {
+    (first, second) = if is_other_first { (other, command) } else { (command, other) }
+    check_concurrent(first, second, reads: state_commands)
   })
 }

@@ -23,6 +23,14 @@ pub fn PageFile.new(take file: io.File, size: Size) -> PageFile {
   PageFile { file, written: size }
 }
 
+// Drops whatever an interrupted writer left after `size`. Writing over it wouldn't do: if its sync
+// failed, the system may never save that part of the file until it has been cut off.
+pub fn PageFile.for_writing(take file: io.File, size: Size) -> PageFile {
+  opened = PageFile(file, size)
+  opened.file.resize(size)
+  opened
+}
+
 pub fn PageFile.size(self) -> Size { @written + @unwritten.size }
 
 pub fn PageFile.read(self, page: PageRef) -> List<u8> {
@@ -45,10 +53,8 @@ pub fn PageFile.append(edit self, contents: [u8]) -> PageRef {
   page
 }
 
-// Makes every page durable, and drops whatever an interrupted writer left after them.
 pub fn PageFile.sync(edit self) {
   @flush()
-  @file.resize(@written)
   @file.sync()
 }
 

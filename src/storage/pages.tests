@@ -18,7 +18,7 @@ test "a page reads back before and after it reaches the file" {
 
 test "what an interrupted writer left is dropped" {
   io.save("pages", "kept, and then some torn bytes")
-  var file = PageFile(io.open_to_write("pages"), 4)
+  var file = PageFile.for_writing(io.open_to_write("pages"), 4)
   _ = file.append("!")
   file.sync()
   expect io.read_text("pages") == "kept!"

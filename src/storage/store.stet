@@ -49,7 +49,7 @@ pub fn change<T: Owned, E>(folder: Path, work: fn(edit Tree) -> T fails E) -> T 
   _lock = lock(folder, shared: false)
   head = read_head(folder)
   file = io.open_to_write(pages_path(folder, head.generation), create: false)
-  var changed = Tree(PageFile(file, head.file_bytes), head.root)
+  var changed = Tree(PageFile.for_writing(file, head.file_bytes), head.root)
   outcome = work(edit changed)
 
   var generation = head.generation
@@ -77,7 +77,7 @@ fn remove_other_generations(folder: Path, current: Size) {
 }
 
 fn empty_pages(folder: Path, generation: Size) -> PageFile {
-  PageFile(io.open_to_write(pages_path(folder, generation)), 0)
+  PageFile.for_writing(io.open_to_write(pages_path(folder, generation)), 0)
 }
 
 fn commit(folder: Path, generation: Size, take changed: Tree) {

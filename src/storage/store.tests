@@ -38,6 +38,13 @@ test "garbage is reclaimed, even under a snapshot" {
   expect io.list("db").sum(file => file.stat.size) < 25_000 + tolerated_garbage_bytes
 }
 
+test "a change removes the pages that an interrupted compaction left, and nothing else" {
+  create("db")
+  for name in ["pages.0", "pages.2", "pages.txt"] { io.save("db/{name}", "left over") }
+  put("one")
+  expect io.list_names("db") == ["head", "pages.1", "pages.txt"]
+}
+
 data Refused {}
 
 test "a change that fails saves nothing" {
