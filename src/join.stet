@@ -16,6 +16,9 @@ pub data Joined { pairings: List<Pairing>, stock: List<Row> }
 // Fills `shipments` from `lots`, and then sets aside what has aged out by `today`. Both lists are
 // in order of date. A lot may be later than a shipment, which then doesn't see it.
 pub fn join(take lots: List<Row>, shipments: [Row], shelf_life: ShelfLife, today: Day) -> Joined {
+  require is_by_date(lots), is_by_date(shipments)
+  require every shipment in shipments { shipment.key.day <= today }
+
   // Every harvested stem is exactly one of shipped, expired or still in stock.
   claim every harvest: RowKey {
     stems_of(old lots, harvest)
@@ -27,7 +30,14 @@ pub fn join(take lots: List<Row>, shipments: [Row], shelf_life: ShelfLife, today
     stems_of(shipments, shipment) == stems_for(result.pairings, shipment)
   }
 
-  var queue = Queue { lots, front: 0 }, pairings = List<Pairing>()
+  // No shipment draws on a later harvest or on aged stems, and stems expire on the right day.
+  claim every pairing in result.pairings { is_timely(pairing.link, shelf_life, today) }
+  claim every lot in result.stock { today <= lot.key.day + shelf_life }
+
+  // The oldest usable stems go first, and nothing is short while usable stems remain.
+  claim is_first_in_first_out(result.pairings, result.stock)
+
+  var queue = Queue { lots, shelf_life, front: 0 }, pairings = List<Pairing>()
   for at, shipment in shipments {
     invariant every harvest: RowKey {
       stems_of(old lots, harvest)
@@ -36,11 +46,17 @@ pub fn join(take lots: List<Row>, shipments: [Row], shelf_life: ShelfLife, today
 
     invariant every key: RowKey { stems_of(shipments[..at], key) == stems_for(pairings, key) }
 
-    queue.set_aside(shipment.key.day, shelf_life, edit pairings)
+    invariant every pairing in pairings {
+      at > 0 and is_timely(pairing.link, shelf_life, shipments[at - 1].key.day)
+    }
+
+    invariant is_first_in_first_out(pairings, queue.remaining())
+
+    queue.set_aside(shipment.key.day, edit pairings)
     queue.fill(shipment, edit pairings)
   }
 
-  queue.set_aside(today, shelf_life, edit pairings)
+  queue.set_aside(today, edit pairings)
   Joined { pairings, stock: copy queue.lots[queue.front..] }
 }
 
@@ -68,12 +84,20 @@ pub fn settle(take stock: List<Row>, shelf_life: ShelfLife, today: Day) -> List<
 }
 
 // The lots before `front` are gone.
-type Queue { lots: List<Row>, front: Size }
+type Queue { lots: List<Row>, shelf_life: ShelfLife, front: Size }
   claim @front <= @lots.size
+  claim every j in 0..@lots.size {
+    every i in 0..j { @lots[i].key.day <= @lots[j].key.day }
+  }
 
 spec fn Queue.remaining(self) -> [Row] { @lots[@front..] }
 
-fn Queue.set_aside(edit self, today: Day, shelf_life: ShelfLife, edit pairings: List<Pairing>) {
+fn Queue.set_aside(edit self, today: Day, edit pairings: List<Pairing>) {
+  proved require every pairing in pairings { is_timely(pairing.link, @shelf_life, today) }
+  proved require is_first_in_first_out(pairings, @remaining())
+  claim every pairing in pairings { is_timely(pairing.link, @shelf_life, today) }
+  claim is_first_in_first_out(pairings, @remaining())
+  claim every lot in @remaining() { today <= lot.key.day + @shelf_life }
   claim every harvest: RowKey {
     stems_from(pairings, harvest) + stems_of(@remaining(), harvest)
       == stems_from(old pairings, harvest) + stems_of((old self).remaining(), harvest)
@@ -81,10 +105,13 @@ fn Queue.set_aside(edit self, today: Day, shelf_life: ShelfLife, edit pairings: 
 
   claim every key: RowKey { stems_for(pairings, key) == stems_for(old pairings, key) }
 
-  while @front < @lots.size and today - @lots[@front].key.day > shelf_life {
+  while @front < @lots.size and today - @lots[@front].key.day > @shelf_life {
+    invariant every pairing in pairings { is_timely(pairing.link, @shelf_life, today) }
+    invariant is_first_in_first_out(pairings, @remaining())
+
     lot = @lots[@front]
     pairings.push(Pairing {
-      link: :expired(lot.key, lot.key.day + shelf_life + 1),
+      link: :expired(lot.key, lot.key.day + @shelf_life + 1),
       stems: lot.stems,
     })
 
@@ -93,6 +120,14 @@ fn Queue.set_aside(edit self, today: Day, shelf_life: ShelfLife, edit pairings: 
 }
 
 fn Queue.fill(edit self, shipment: Row, edit pairings: List<Pairing>) {
+  proved require every pairing in pairings {
+    is_timely(pairing.link, @shelf_life, shipment.key.day)
+  }
+
+  proved require is_first_in_first_out(pairings, @remaining())
+  proved require every lot in @remaining() { shipment.key.day <= lot.key.day + @shelf_life }
+  claim every pairing in pairings { is_timely(pairing.link, @shelf_life, shipment.key.day) }
+  claim is_first_in_first_out(pairings, @remaining())
   claim every harvest: RowKey {
     stems_from(pairings, harvest) + stems_of(@remaining(), harvest)
       == stems_from(old pairings, harvest) + stems_of((old self).remaining(), harvest)
@@ -105,6 +140,9 @@ fn Queue.fill(edit self, shipment: Row, edit pairings: List<Pairing>) {
   var needed: Int = shipment.stems
   while needed > 0 and @front < @lots.size and @lots[@front].key.day <= shipment.key.day {
     invariant needed >= 0
+    invariant every pairing in pairings { is_timely(pairing.link, @shelf_life, shipment.key.day) }
+    invariant is_first_in_first_out(pairings, @remaining())
+    invariant every lot in @remaining() { shipment.key.day <= lot.key.day + @shelf_life }
     invariant every harvest: RowKey {
       stems_from(pairings, harvest) + stems_of(@remaining(), harvest)
         == stems_from(old pairings, harvest) + stems_of((old self).remaining(), harvest)
@@ -128,6 +166,10 @@ fn Queue.fill(edit self, shipment: Row, edit pairings: List<Pairing>) {
   }
 }
 
+fn is_by_date(all: [Row]) -> Bool {
+  every i in 1..all.size { all[i - 1].key.day <= all[i].key.day }
+}
+
 // The terms of the claims
 
 spec fn stems_of(all: [Row], key: RowKey) -> Int {
@@ -149,4 +191,43 @@ spec fn stems_for(pairings: [Pairing], key: RowKey) -> Int {
     :shipped(shipment, _) | :short(shipment) if shipment == key => pairing.stems
     else => 0
   })
+}
+
+// Whether this could rightly have happened by `today`.
+spec fn is_timely(link: Link, shelf_life: Int, today: Int) -> Bool {
+  match link {
+    :shipped(shipment, harvest) => harvest.day <= shipment.day <= harvest.day + shelf_life
+    :short(_) => true
+    :expired(harvest, day) => day == harvest.day + shelf_life + 1 and day <= today
+    :in_stock(_) => false
+  }
+}
+
+spec fn is_first_in_first_out(pairings: [Pairing], stock: [Row]) -> Bool {
+  (every j in 0..pairings.size {
+    every i in 0..j { may_precede(pairings[i].link, pairings[j].link) }
+  })
+    and every pairing in pairings {
+      every lot in stock { not passes_over(pairing.link, lot.key) }
+    }
+}
+
+// Stems that are still there after `first` weren't passed over, and none are set aside while a
+// later shipment could still use them.
+spec fn may_precede(first: Link, second: Link) -> Bool {
+  was_passed_over =
+    second is :shipped(_, harvest) | :expired(harvest, _) and passes_over(first, harvest)
+  is_premature = first is :expired(_, day)
+    and second is :shipped(shipment, _) | :short(shipment)
+    and shipment.day < day
+  not was_passed_over and not is_premature
+}
+
+// Whether a shipment took newer stems than `other`'s, or went short although `other` had been cut.
+spec fn passes_over(link: Link, other: RowKey) -> Bool {
+  match link {
+    :shipped(_, harvest) => other.day < harvest.day
+    :short(shipment) => other.day <= shipment.day
+    :expired(_, _) | :in_stock(_) => false
+  }
 }
