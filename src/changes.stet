@@ -6,8 +6,20 @@ pub data Change { link: Link, before: Int, after: Int }
 
 // Both lists are in the order that the join makes them, with any stock last.
 pub fn between(before: [Pairing], after: [Pairing]) -> List<Change> {
+  // Applying the changes to the old pairings gives the new ones.
+  claim every link: Link {
+    stems_in(before, link) + net_change(result, link) == stems_in(after, link)
+  }
+
+  claim every change in result { change.before != change.after }
+
   var changes = List<Change>(), i = 0, j = 0
   while i < before.size or j < after.size {
+    invariant 0 <= i <= before.size and 0 <= j <= after.size
+    invariant every link: Link {
+      stems_in(before[..i], link) + net_change(changes, link) == stems_in(after[..j], link)
+    }
+
     if i < before.size and j < after.size and before[i].link == after[j].link {
       if before[i].stems != after[j].stems {
         changes.push(Change {
@@ -42,4 +54,12 @@ fn place(link: Link) -> (Int, Str, Int, Str) {
     :short(shipment) => (shipment.day, shipment.id, last, "")
     :in_stock(harvest) => (last, "", harvest.day, harvest.id)
   }
+}
+
+spec fn stems_in(pairings: [Pairing], link: Link) -> Int {
+  pairings.sum(pairing => if pairing.link == link { pairing.stems } else { 0 })
+}
+
+spec fn net_change(changes: [Change], link: Link) -> Int {
+  changes.sum(change => if change.link == link { change.after - change.before } else { 0 })
 }

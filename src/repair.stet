@@ -46,6 +46,18 @@ type Repair {
 }
 
 fn Repair.replay(edit self, edit db: Tree, disturbed: Day) -> Replay {
+  // Replay stops early only where the remaining stock matches the saved marker exactly.
+  claim if succeeds and result.stopped_at is some(day) {
+    last tables.stretch_at returned saved
+      and last Repair.rebuild returned remaining
+      and saved.through == day
+      and remaining == saved.marker
+  }
+
+  claim if succeeds and result.stopped_at is none {
+    last tables.stretch_at returned saved and saved.through == end_of_time
+  }
+
   name = @variety.name
   start = tables.stretch_before(edit db, name, disturbed)
   var stock: List<Row> = start?.marker else [], waiting = Rows {}, replayed = 0

@@ -46,6 +46,9 @@ pub fn snapshot(folder: Path) -> Tree {
 
 // Commits all that `work` writes, or none of it if it fails. Changes take turns.
 pub fn change<T: Owned, E>(folder: Path, work: fn(edit Tree) -> T fails E) -> T {
+  claim if succeeds { commit returned _ }
+  claim before io.remove(_, _) { commit returned _ }
+
   _lock = lock(folder, shared: false)
   head = read_head(folder)
   file = io.open_to_write(pages_path(folder, head.generation), create: false)
@@ -81,6 +84,9 @@ fn empty_pages(folder: Path, generation: Size) -> PageFile {
 }
 
 fn commit(folder: Path, generation: Size, take changed: Tree) {
+  // The head is only replaced after a sync of the pages has succeeded.
+  claim before io.save(_, _, _) { io.File.sync returned _ }
+
   changed.sync()
   head = Head { generation, file_bytes: changed.file_bytes(), root: changed.root }
   body = concat([magic, bytes.encode(head)])
