@@ -21,6 +21,7 @@ Options is cli.Cli { store as "STORE", command as "COMMAND" }
 type Command =
   | init  // make an empty store
   | variety(name: Name, shelf_days: ShelfLife, Markers)  // add a variety, or change its shelf life
+  | varieties  // list the varieties
   | harvest(id: Name, variety: Name, date: time.Date, stems: Stems, Recording)  // record a harvest
   // record a shipment
   | shipment(id: Name, variety: Name, date: time.Date, stems: Stems, Recording)
@@ -87,6 +88,7 @@ fn run(folder: Path, command: Command) {
       folder,
       (edit db) => ledger.set_variety(edit db, name, shelf_days, markers.marker_every),
     )
+    :varieties => reports.print_varieties(folder)
     :harvest(id, variety, date, stems, recording) =>
       record(folder, [Record.new(:harvest, id, variety, date, stems)], recording)
     :shipment(id, variety, date, stems, recording) =>

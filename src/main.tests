@@ -68,6 +68,17 @@ test "voiding a row and changing a shelf life are corrections too" with scenario
   })
 }
 
+test "a variety keeps its spacing of markers until it's given another" with scenarios {
+  with_roses(() => {
+    _ = succeed("variety Freedom 9")
+    _ = succeed("variety Avalanche 5")
+    expect succeed("varieties") == "variety,shelf_days,marker_every\nAvalanche,5,64\nFreedom,9,1\n"
+
+    expect succeed("variety Freedom 9 --marker-every 100") == changes_header
+    expect succeed("check") == "ok: 4 rows, 2 markers\n"
+  })
+}
+
 test "mistakes are refused, and repeats are harmless" with scenarios {
   with_roses(() => {
     expect run_command("db harvest H1 Freedom 2027-01-01 100")

@@ -5,12 +5,14 @@ import ./changes { Change }
 import ./join { Link, Pairing }
 import ./repair { Repaired }
 import ./rows { Day, Kind, Name, Row }
+import ./tables { Variety }
 import ./view { Balance }
 
 const link_columns = "variety,date,outcome,shipment,harvest,harvested_on"
 pub const changes_header = "{link_columns},before,after\n"
 pub const pairings_header = "{link_columns},stems\n"
 pub const balance_header = "variety,harvested,shipped,expired,in_stock,ordered,short\n"
+pub const varieties_header = "variety,shelf_days,marker_every\n"
 pub const rows_header = "kind,id,variety,date,stems\n"
 
 pub fn change_line(variety: Name, change: Change) -> Text {
@@ -24,6 +26,10 @@ pub fn pairing_line(variety: Name, pairing: Pairing) -> Text {
 pub fn balance_line(variety: Name, totals: Balance) -> Text {
   Balance { harvested, shipped, expired, in_stock, ordered, short } = totals
   line([variety, "{harvested}", "{shipped}", "{expired}", "{in_stock}", "{ordered}", "{short}"])
+}
+
+pub fn variety_line(variety: Variety) -> Text {
+  line([variety.name, "{variety.shelf_life}", "{variety.spacing}"])
 }
 
 pub fn row_line(kind: Kind, variety: Name, row: Row) -> Text {

@@ -53,6 +53,15 @@ pub fn print_balance(folder: Path, only: Name?, on: time.Date?) {
   })
 }
 
+pub fn print_varieties(folder: Path) {
+  var db = store.snapshot(folder)
+  varieties = tables.varieties(edit db)
+  io.with_stdout(add => {
+    add(output.varieties_header)
+    for variety in varieties { add(output.variety_line(variety)) }
+  })
+}
+
 pub fn print_rows(folder: Path) {
   var db = store.snapshot(folder)
   varieties = tables.varieties(edit db)
