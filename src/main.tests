@@ -116,6 +116,7 @@ test "pairings can be listed for a run of days, or traced from one row" with sce
       """
     expect succeed("pairings --from 2027-01-05 --on 2027-01-11")
       == pairings_header + "Freedom,2027-01-11,expired,,H2,2027-01-03,50\n"
+    expect succeed("pairings --from 2027-02-01") == pairings_header
     expect succeed("trace harvest H2") == pairings_header + """
       Freedom,2027-01-04,shipped,S2,H2,2027-01-03,30
       Freedom,,in_stock,,H2,2027-01-03,50

@@ -14,7 +14,7 @@ pub fn print_pairings(folder: Path, only: Name?, from: time.Date?, on: time.Date
   var db = store.snapshot(folder)
   varieties = chosen_varieties(edit db, only)
   first_day = from?.day_number() else start_of_time
-  last_day = chosen_day(edit db, on)
+  last_day = max(chosen_day(edit db, on), first_day)  // `from` may be after the latest row.
   io.with_stdout(add => {
     add(output.pairings_header)
     for variety in varieties {
