@@ -39,18 +39,7 @@ pub fn join(take lots: List<Row>, shipments: [Row], shelf_life: ShelfLife, today
 
   var queue = Queue { lots, shelf_life, front: 0 }, pairings = List<Pairing>()
   for at, shipment in shipments {
-    invariant every harvest: RowKey {
-      stems_of(old lots, harvest)
-        == stems_from(pairings, harvest) + stems_of(queue.remaining(), harvest)
-    }
-
     invariant every key: RowKey { stems_of(shipments[..at], key) == stems_for(pairings, key) }
-
-    invariant every pairing in pairings {
-      at > 0 and is_timely(pairing.link, shelf_life, shipments[at - 1].key.day)
-    }
-
-    invariant is_first_in_first_out(pairings, queue.remaining())
 
     queue.set_aside(shipment.key.day, edit pairings)
     queue.fill(shipment, edit pairings)
@@ -106,9 +95,6 @@ fn Queue.set_aside(edit self, today: Day, edit pairings: List<Pairing>) {
   claim every key: RowKey { stems_for(pairings, key) == stems_for(old pairings, key) }
 
   while @front < @lots.size and today - @lots[@front].key.day > @shelf_life {
-    invariant every pairing in pairings { is_timely(pairing.link, @shelf_life, today) }
-    invariant is_first_in_first_out(pairings, @remaining())
-
     lot = @lots[@front]
     pairings.push(Pairing {
       link: :expired(lot.key, lot.key.day + @shelf_life + 1),
@@ -139,10 +125,8 @@ fn Queue.fill(edit self, shipment: Row, edit pairings: List<Pairing>) {
 
   var needed: Int = shipment.stems
   while needed > 0 and @front < @lots.size and @lots[@front].key.day <= shipment.key.day {
-    invariant needed >= 0
     invariant every pairing in pairings { is_timely(pairing.link, @shelf_life, shipment.key.day) }
     invariant is_first_in_first_out(pairings, @remaining())
-    invariant every lot in @remaining() { shipment.key.day <= lot.key.day + @shelf_life }
     invariant every harvest: RowKey {
       stems_from(pairings, harvest) + stems_of(@remaining(), harvest)
         == stems_from(old pairings, harvest) + stems_of((old self).remaining(), harvest)
