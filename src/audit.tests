@@ -32,3 +32,40 @@ test "a write that skips the ledger is found" {
   db.write(stray_writes[each(0..stray_writes.size)])
   expect audit(edit db) fails Damaged { .. }
 }
+
+type Slip =
+  | wrong_quantity
+  | wrong_outcome
+  | lost_pairing
+  | repeated_pairing
+  | wrong_stock
+  | wrong_lot
+
+test "wrong pairings are found beside a right marker, and a wrong marker beside right pairings" {
+  var db = Tree(PageFile(io.open_to_write("pages"), 0), tree.Root {})
+  _ = ledger.set_variety(edit db, "Red", 7, 2)
+  var records = List<Record>()
+  for day in 1..=3 {
+    for (kind, stems) in [(Kind.harvest, 10), (:shipment, 7)] {
+      row = Row { key: RowKey { day, id: "{day}" }, stems }
+      records.push(Record { kind, variety: "Red", row })
+    }
+  }
+
+  _ = ledger.record(edit db, records, false)
+  expect audit(edit db) == Audited { rows: 6, markers: 3 }
+
+  // Day 3 is in the last stretch, so no later one can give its marker away.
+  var stretch = tables.stretch_at(edit db, "Red", each(1, 3))
+  match each(Slip.all) {
+    :wrong_quantity => stretch.pairings[0].stems += 1
+    :wrong_outcome => stretch.pairings[0].link = :short(RowKey { day: 1, id: "1" })
+    :lost_pairing => _ = stretch.pairings.pop()
+    :repeated_pairing => stretch.pairings.push(stretch.pairings[0])
+    :wrong_stock => stretch.marker[0].stems += 1
+    :wrong_lot => stretch.marker[0].key.id = "other"
+  }
+
+  db.write([tables.put_stretch("Red", stretch)])
+  expect audit(edit db) fails Damaged { .. }
+}
