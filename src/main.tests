@@ -1,5 +1,7 @@
 // These tests run the real main on a simulated machine.
 import server/scenarios { CommandResult, check_all_or_nothing, check_concurrent, run_command }
+import ./join { Pairing }
+import ./model { Small, table_of }
 
 const changes_header = "variety,date,outcome,shipment,harvest,harvested_on,before,after\n"
 const pairings_header = "variety,date,outcome,shipment,harvest,harvested_on,stems\n"
@@ -140,6 +142,111 @@ test "a balance shows shortages, and one variety never fills another's shipment"
   })
 }
 
+test "every report is as of the store's latest row, whatever its variety" with scenarios {
+  with_roses(() => {
+    _ = succeed("variety Avalanche 5")
+    _ = succeed("harvest A1 Avalanche 2027-01-11 25")
+
+    expired = "Freedom,2027-01-11,expired,,H2,2027-01-03,50\n"
+    expect succeed("trace harvest H2")
+      == pairings_header + "Freedom,2027-01-04,shipped,S2,H2,2027-01-03,30\n" + expired
+    expect succeed("pairings --variety Freedom").ends_with(expired)
+    expect succeed("balance --variety Freedom") == balance_header + "Freedom,180,130,50,0,130,0\n"
+  })
+}
+
+data Trade { cut: FewRows, sent: FewRows, shelf_life: Small }
+type FewRows = List<(Small, Small)> where it.size <= 6
+
+// The model's day 0 is 1970-01-01.
+fn january(day: Int) -> Text { "1970-01-{(day + 1).zero_pad(2)}" }
+
+fn Trade.table(self, kind: Kind, variety: Str) -> List<Row> {
+  table_of(variety, if kind == :harvest { @cut } else { @sent })
+}
+
+fn Trade.pairings(self, variety: Str, on: Int) -> List<Pairing> {
+  model.pairings(@table(:harvest, variety), @table(:shipment, variety), @shelf_life, on)
+}
+
+fn lines(variety: Str, pairings: [Pairing]) -> Text {
+  pairings
+    .map(pairing => {
+      cells = match pairing.link {
+        :shipped(shipment, harvest) =>
+          "{january(shipment.day)},shipped,{shipment.id},{harvest.id},{january(harvest.day)}"
+        :short(shipment) => "{january(shipment.day)},short,{shipment.id},,"
+        :expired(harvest, day) => "{january(day)},expired,,{harvest.id},{january(harvest.day)}"
+        :in_stock(harvest) => ",in_stock,,{harvest.id},{january(harvest.day)}"
+      }
+
+      "{variety},{cells},{pairing.stems}\n"
+    })
+    .join("")
+}
+
+fn totals(variety: Str, pairings: [Pairing]) -> Text {
+  var shipped = 0, short = 0, expired = 0, in_stock = 0
+  for pairing in pairings {
+    match pairing.link {
+      :shipped(_, _) => shipped += pairing.stems
+      :short(_) => short += pairing.stems
+      :expired(_, _) => expired += pairing.stems
+      :in_stock(_) => in_stock += pairing.stems
+    }
+  }
+
+  (harvested, ordered) = (shipped + expired + in_stock, shipped + short)
+  "{variety},{harvested},{shipped},{expired},{in_stock},{ordered},{short}\n"
+}
+
+fn mentions(pairing: Pairing, kind: Kind, key: RowKey) -> Bool {
+  match kind {
+    :harvest => pairing.link is :shipped(_, harvest) | :expired(harvest, _) | :in_stock(harvest)
+      and harvest == key
+    :shipment => pairing.link is :shipped(shipment, _) | :short(shipment) and shipment == key
+  }
+}
+
+test "the reports print what the model says" (red: Trade, white: Trade, on: Small) with scenarios {
+  set_time_limit(120s)
+  trades: List<(Text, Trade)> = [("Red", red), ("White", white)]
+  scenarios.run(main, autostart: false, () => {
+    _ = succeed("init")
+    var file = copy rows_header, latest = 0
+    for (name, trade) in trades {
+      _ = succeed("variety {name} {trade.shelf_life} --marker-every 2")
+      for kind in Kind.all {
+        for row in trade.table(kind, name) {
+          file.add("{kind},{row.key.id},{name},{january(row.key.day)},{row.stems}\n")
+          latest = max(latest, row.key.day)
+        }
+      }
+    }
+
+    expect run_command("db load -", input: file).exit_code == 0
+    expect succeed("dump") == file
+
+    for (option, day) in [("", latest), ("--on {january(on)}", on)] {
+      (of_red, of_white) = (red.pairings("Red", day), white.pairings("White", day))
+      expect succeed("pairings {option}")
+        == pairings_header + lines("Red", of_red) + lines("White", of_white)
+      expect succeed("pairings --variety White {option}")
+        == pairings_header + lines("White", of_white)
+      expect succeed("balance {option}")
+        == balance_header + totals("Red", of_red) + totals("White", of_white)
+    }
+
+    of_red = red.pairings("Red", latest)
+    for kind in Kind.all {
+      for row in red.table(kind, "Red") {
+        expect succeed("trace {kind} {row.key.id}")
+          == pairings_header + lines("Red", of_red.filter(each => mentions(each, kind, row.key)))
+      }
+    }
+  })
+}
+
 test "the first and last dates and the largest numbers are exact" with scenarios {
   most = Int.max_value()
   with_roses(() => {
@@ -152,6 +259,13 @@ test "the first and last dates and the largest numbers are exact" with scenarios
     expect succeed("trace harvest A")
       == pairings_header
         + "Dried,9999-12-31,shipped,C,A,0000-01-01,1\nDried,,in_stock,,A,0000-01-01,{most - 1}\n"
+    expect succeed("dump").starts_with(
+      rows_header + """
+        harvest,A,Dried,0000-01-01,{most}
+        harvest,B,Dried,9999-12-31,{most}
+        shipment,C,Dried,9999-12-31,1
+        """
+    )
   })
 }
 
