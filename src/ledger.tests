@@ -32,6 +32,25 @@ test "what would lose or misfile a row is refused" {
   expect known_record(edit db, :harvest, "H1") == first
 }
 
+test "a row that differs in any one way only replaces the old one as a correction" {
+  var db = two_varieties(1)
+  _ = record(edit db, [harvest("Red", "H1", 1, 10)], false)
+
+  other =
+    each(harvest("White", "H1", 1, 10), harvest("Red", "H1", 2, 10), harvest("Red", "H1", 1, 11))
+  expect record(edit db, [other], false) fails Refusal.id_in_use(_)
+  _ = record(edit db, [other], true)
+  expect known_record(edit db, :harvest, "H1") == other
+}
+
+test "a repeated id is refused, whatever lies between the two rows" {
+  var db = two_varieties(1)
+  between =
+    each(harvest("Red", "H2", 1, 5), Record { ..harvest("Red", "H1", 1, 5), kind: :shipment })
+  batch: List<Record> = [harvest("Red", "H1", 1, 10), between, harvest("White", "H1", 2, 5)]
+  expect record(edit db, batch, each(true, false)) fails Refusal.repeated_id(:harvest, "H1")
+}
+
 // What the store should hold, kept in the plainest way.
 data Books { records: List<Record> = [], shelf_lives: Map<Text, Int> }
 

@@ -1,4 +1,5 @@
 // These tests run the real main on a simulated machine.
+import shlex
 import server/scenarios { CommandResult, check_all_or_nothing, check_concurrent, run_command }
 import ./join { Pairing }
 import ./model { Small, table_of }
@@ -291,6 +292,39 @@ test "a file is loaded in any order, and dumped as it can be loaded" with scenar
   })
 }
 
+test "any row is dumped just as it was loaded" (record: Record) with scenarios {
+  id = Name.of(record.row.key.id) else "=1+1, \"é\""
+  date = time.Date.from_day_number(record.row.key.day)
+  cells: List<Text> = [record.kind.name, id, record.variety, "{date}", "{record.row.stems}"]
+  quoted = cells.map(cell => "\"" + cell.replace("\"", "\"\"") + "\"").join(",")
+  scenarios.run(main, autostart: false, () => {
+    _ = succeed("init")
+    _ = succeed(shlex.join(["variety", "--", record.variety, "7"]))
+    expect run_command("db load -", input: "{rows_header}{quoted}\n").exit_code == 0
+    expect sheet.parse(succeed("dump"))
+      == [Record.new(record.kind, id, record.variety, date, record.row.stems)]
+  })
+}
+
+test "a change to several varieties is reported in order of name" with scenarios {
+  with_roses(() => {
+    _ = succeed("variety White 5")
+    late = "harvest,=A,White,2027-01-04,5\n"
+      + "shipment,S0,Freedom,2026-12-01,1\nshipment,S3,Freedom,2027-01-04,2\n"
+    expect run_command("db load -", input: rows_header + late) == CommandResult {
+      stdout: changes_header + """
+        Freedom,2026-12-01,short,S0,,,0,1
+        Freedom,2027-01-04,shipped,S3,H2,2027-01-03,0,2
+        Freedom,,in_stock,,H2,2027-01-03,50,48
+        White,,in_stock,,=A,2027-01-04,0,5
+
+        """,
+      stderr: "Freedom: replayed 4 rows in 2 runs; 3 pairings changed\n"
+        + "White: replayed 1 row from the start to the end; 1 pairing changed\n",
+    }
+  })
+}
+
 test "one bad row refuses the whole file" with scenarios {
   with_roses(() => {
     before = succeed("dump")
@@ -311,6 +345,9 @@ test "one bad row refuses the whole file" with scenarios {
       expect ran.exit_code == 1 and ran.stderr.contains(message)
     }
 
+    latin_1 = concat([rows_header, "harvest,Ros", [0xe9], ",Freedom,2027-01-05,1\n"])
+    expect run_command("db load -", input: latin_1)
+      == refusal("the file can't be loaded: it isn't UTF-8")
     expect succeed("dump") == before
   })
 }
@@ -354,6 +391,26 @@ test "whatever fails, a change is made whole or not at all" with scenarios {
     scenarios.write_file("late.csv", rows_header + late)
     check_all_or_nothing(command, reads: state_commands)
   })
+}
+
+test "the exit code says whether a change that met a failing disk may have been saved"
+    with scenarios {
+  // The first sync is of the pages, the second of the new head, and the third of its name.
+  (good_syncs, exit_code, is_saved) = each((0, 3, false), (1, 4, false), (2, 4, true))
+  with_roses(() => {
+    scenarios.main_host().set_disk_fault(:error_after(good_syncs))
+    ran = run_command("db void shipment S1")
+    expect ran.exit_code == exit_code and ran.stdout == ""
+
+    scenarios.main_host().set_disk_fault(:ok)
+    expect succeed("dump").contains("S1") != is_saved
+  })
+}
+
+test "of two commands that make one store at once, just one does" with scenarios {
+  scenarios.run(main, autostart: false, () => check_concurrent("db init", "db init", reads: [
+    "db check",
+  ]))
 }
 
 test "whatever fails, a store is made whole or not at all" with scenarios {
