@@ -113,16 +113,23 @@ fn record(folder: Path, take records: List<Record>, recording: Recording) {
 // Nothing is printed until the change is durable and the store is unlocked.
 fn change<E>(folder: Path, work: fn(edit Tree) -> List<Repaired> fails E) {
   repairs = store.change(folder, work)
-  io.with_stdout(add => {
-    add(output.changes_header)
-    for repaired in repairs {
-      for each in repaired.changes { add(output.change_line(repaired.variety, each)) }
+  print_changes(repairs) catch cause { fail ReportLost { cause } }
+  for repaired in repairs { io.print_error(output.summary(repaired)) }
+}
+
+const report_buffer_bytes = 1 << 16
+
+// On a closed pipe, `io.with_stdout` would end the program without saying that the change is saved.
+fn print_changes(repairs: [Repaired]) {
+  var buffer = copy output.changes_header
+  for repaired in repairs {
+    for each in repaired.changes {
+      buffer.add(output.change_line(repaired.variety, each))
+      if buffer.size >= report_buffer_bytes { io.write_stdout(replace(edit buffer, "")) }
     }
-  }) catch cause {
-    fail ReportLost { cause }
   }
 
-  for repaired in repairs { io.print_error(output.summary(repaired)) }
+  io.write_stdout(buffer)
 }
 
 fn explain(refusal: ledger.Refusal) -> Text {

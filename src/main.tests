@@ -407,6 +407,18 @@ test "the exit code says whether a change that met a failing disk may have been 
   })
 }
 
+test "a change whose report is lost is saved, and says so" with scenarios {
+  with_roses(() => {
+    process = scenarios.start_command("db load -")
+    process.close_output()
+    process.type_text("{rows_header}harvest,H3,Freedom,2027-01-05,1\n")
+    process.close_input()
+    expect process.wait_for_exit(10s) == 4
+    expect process.stderr().starts_with("fifm: the change is saved, but its report was lost")
+    expect succeed("dump").contains("H3")
+  })
+}
+
 test "of two commands that make one store at once, just one does" with scenarios {
   scenarios.run(main, autostart: false, () => check_concurrent("db init", "db init", reads: [
     "db check",

@@ -31,9 +31,12 @@ test $((size_after - size_before)) -lt $((size_before / 100))
 
 # The repaired view is the one that a new store makes of the same rows.
 new_store fresh
-"$PROGRAM" roses dump | "$PROGRAM" fresh load - > /dev/null
+"$PROGRAM" roses dump | "$PROGRAM" fresh load - > report.csv
 "$PROGRAM" roses pairings > repaired.csv
 "$PROGRAM" fresh pairings | cmp - repaired.csv
+
+# The report of that first load has every pairing, each coming from 0.
+sed '1s/before,after$/stems/; s/,0\(,[0-9]*\)$/\1/' report.csv | cmp - repaired.csv
 
 "$PROGRAM" roses check | grep -q '^ok: 1,000,000 rows'
 "$PROGRAM" roses balance > balance.csv
