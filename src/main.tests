@@ -367,6 +367,55 @@ test "check passes a sound store, and no command reads a damaged one" with scena
   })
 }
 
+test "wherever a store of many pages is damaged, a command is either right or refused"
+    with scenarios {
+  set_time_limit(120s)
+  with_roses(() => {
+    var file = copy rows_header
+    for day in 0..30 {
+      file.add("harvest,{"h".repeat(40)}{day},Freedom,{january(day)},10\n")
+      file.add("shipment,{"s".repeat(40)}{day},Freedom,{january(day)},7\n")
+    }
+
+    expect run_command("db load -", input: file).exit_code == 0
+    saved = scenarios.read_file_bytes("db/pages.1") else panic("the store has pages")
+    head = scenarios.read_file_bytes("db/head") else panic("the store has a head")
+    commands = [
+      "dump",
+      "pairings",
+      "balance",
+      "trace harvest H1",
+      "void shipment {"s".repeat(40)}9",
+    ]
+    sound_outputs = commands.map(command => succeed(command))
+
+    // The step is shorter than any leaf. Damage to a page that's now garbage harms nothing.
+    var complaints = Set<Text>()
+    for at in 0..saved.size by 1024 {
+      var damaged = copy saved
+      damaged[at] ^= 1
+      scenarios.write_file("db/pages.1", damaged)
+      scenarios.write_file("db/head", head)
+      checked = run_command("db check")
+      is_passed = checked.exit_code == 0
+      if not is_passed { complaints.add(checked.stderr) }
+
+      for index, command in commands {
+        ran = run_command("db {command}")
+        if ran.exit_code == 0 {
+          expect ran.stdout == sound_outputs[index]
+        } else {
+          expect ran.exit_code == 3 and ran.stderr.starts_with("fifm: db: the store is damaged")
+          expect sound_outputs[index].starts_with(ran.stdout) and not is_passed
+        }
+      }
+    }
+
+    // Each complaint names its page, so this shows that several were tried.
+    expect complaints.size >= 4
+  })
+}
+
 const state_commands: List<Text> = ["db check", "db dump", "db pairings --on 2027-01-09"]
 
 table Concurrent | arguments: Str {

@@ -100,3 +100,39 @@ test "damage to any byte of a store is noticed" {
     }
   }
 }
+
+// Four leaves under two branches, since each key fills half a page. Returns their entries.
+fn make_three_levels() -> List<tree.Entry> {
+  entries = List.filled_by(7, at => tree.Entry { key: List.filled(2100, u8(at)), value: [u8(at)] })
+  create("db")
+  change("db", (edit target) => target.write(entries.map(entry => tree.Write {
+    key: entry.key,
+    value: entry.value,
+  })))
+
+  entries
+}
+
+fn flip(file: io.File, at: Size) {
+  saved = file.read_exact(at, 1) else panic("the file has that byte")
+  file.write_at(at, [saved[0] ^ (u8(1) << (at % 8))])
+}
+
+test "damage to any byte of a tree of three levels is noticed, and is never copied or shown" {
+  set_time_limit(120s)
+  entries = make_three_levels()
+  file = io.open_to_write("db/pages.1")
+
+  // The bytes are shared out among several runs.
+  for at in each(0..16)..file.size() by 16 {
+    flip(file, at)
+    var damaged = snapshot("db"), seen = List<tree.Entry>()
+    expect damaged.each([], [255], entry => seen.push(entry)) fails Damaged { .. }
+    expect seen == entries[..seen.size]
+    expect damaged.compacted(empty_pages("db", 2)) fails Damaged { .. }
+    flip(file, at)
+  }
+
+  var sound = snapshot("db")
+  expect entries.all(entry => sound.get(entry.key) == entry.value)
+}
