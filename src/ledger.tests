@@ -54,14 +54,19 @@ test "a repeated id is refused, whatever lies between the two rows" {
 // What the store should hold, kept in the plainest way.
 data Books { records: List<Record> = [], shelf_lives: Map<Text, Int> }
 
+// Rows after `today` count too, but stems that expire after it are still in stock.
 fn Books.pairings(self, variety: Str, today: Day) -> List<Pairing> {
   own = @records.filter(each => each.variety == variety)
-  model.pairings(
+  all = model.pairings(
     own.filter(each => each.kind == :harvest).map(each => each.row),
     own.filter(each => each.kind == :shipment).map(each => each.row),
     @shelf_lives[variety],
     own.map(each => each.row.key.day).max().map(day => max(day, today)) else today,
   )
+  all.map(pairing => match pairing.link {
+    :expired(lot, day) if day > today => Pairing { ..pairing, link: :in_stock(lot) }
+    else => pairing
+  })
 }
 
 fn Books.remove(edit self, kind: Kind, id: Str) {

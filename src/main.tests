@@ -71,6 +71,23 @@ test "voiding a row and changing a shelf life are corrections too" with scenario
   })
 }
 
+test "a mistyped year and its correction don't report stems that merely aged" with scenarios {
+  with_roses(() => {
+    expect succeed("shipment S3 Freedom 2072-01-04 5")
+      == changes_header + "Freedom,2072-01-04,short,S3,,,0,5\n"
+    if each(true, false) {
+      expect succeed("void shipment S3") == changes_header + "Freedom,2072-01-04,short,S3,,,5,0\n"
+    } else {
+      expect succeed("shipment S3 Freedom 2027-01-04 5 --correct") == changes_header + """
+        Freedom,2027-01-04,shipped,S3,H2,2027-01-03,0,5
+        Freedom,2072-01-04,short,S3,,,5,0
+        Freedom,,in_stock,,H2,2027-01-03,50,45
+
+        """
+    }
+  })
+}
+
 test "a variety keeps its spacing of markers until it's given another" with scenarios {
   with_roses(() => {
     _ = succeed("variety Freedom 9")

@@ -31,7 +31,24 @@ pub fn repair(
   }
 
   db.write(take work.writes)
-  Repaired { variety: variety.name, replays, changes: changes.between(work.before, work.after) }
+  before = without_expiries_after(today, take work.before)
+  Repaired { variety: variety.name, replays, changes: changes.between(before, work.after) }
+}
+
+// If the latest row has just been voided or moved back, the old view had aged past `today`. The
+// stems that it set aside after that day go back in stock, which comes last.
+fn without_expiries_after(today: Day, take pairings: List<Pairing>) -> List<Pairing> {
+  var earlier = List<Pairing>(), stock = List<Pairing>()
+  for pairing in take pairings {
+    match pairing.link {
+      :expired(harvest, day) if day > today =>
+        stock.push(Pairing { link: :in_stock(harvest), stems: pairing.stems })
+      :in_stock(_) => stock.push(pairing)
+      :expired(_, _) | :shipped(_, _) | :short(_) => earlier.push(pairing)
+    }
+  }
+
+  earlier + stock
 }
 
 // `before` and `after` are the pairings of the stretches that have been replayed. The writes can
