@@ -1,5 +1,5 @@
 // The join operator: it pairs one variety's harvests with its shipments, oldest first.
-import ./rows { Day, Row, RowKey, Rows, ShelfLife, Stems }
+import ./rows { Day, Row, RowKey, Rows, ShelfLife, Stems, latest_day }
 
 // What became of some stems.
 pub type Link =
@@ -60,6 +60,16 @@ pub fn advance(take stock: List<Row>, next: Rows, shelf_life: ShelfLife) -> Join
     stems_of(next.shipments, shipment) == stems_for(result.pairings, shipment)
   }
 
+  claim every pairing in result.pairings {
+    is_timely(pairing.link, shelf_life, latest_day(next.harvests, next.shipments))
+  }
+
+  claim every lot in result.stock {
+    latest_day(next.harvests, next.shipments) <= lot.key.day + shelf_life
+  }
+
+  claim is_first_in_first_out(result.pairings, result.stock)
+
   today = next.last_day() else return Joined { pairings: [], stock }
   join(stock + next.harvests, next.shipments, shelf_life, today)
 }
@@ -67,6 +77,15 @@ pub fn advance(take stock: List<Row>, next: Rows, shelf_life: ShelfLife) -> Join
 // Says what has become of `stock` by `today`, if nothing more is shipped.
 pub fn settle(take stock: List<Row>, shelf_life: ShelfLife, today: Day) -> List<Pairing> {
   claim every harvest: RowKey { stems_from(result, harvest) == stems_of(old stock, harvest) }
+
+  // Nothing ships, and a lot is in stock until the day after its shelf life, when it expires.
+  claim every pairing in result {
+    match pairing.link {
+      :in_stock(harvest) => today <= harvest.day + shelf_life
+      :expired(_, _) => is_timely(pairing.link, shelf_life, today)
+      :shipped(_, _) | :short(_) => false
+    }
+  }
 
   aged = join(stock, [], shelf_life, today)
   aged.pairings + aged.stock.map(lot => Pairing { link: :in_stock(lot.key), stems: lot.stems })

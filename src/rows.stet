@@ -43,6 +43,9 @@ pub fn Rows.append(edit self, take later: Rows) {
 }
 
 pub fn Rows.last_day(self) -> Day? {
+  claim (result is none) == (@harvests.is_empty() and @shipments.is_empty())
+  claim (result else start_of_time) == latest_day(@harvests, @shipments)
+
   [@harvests.last(), @shipments.last()].filter_map(row => row?.key.day).max()
 }
 
@@ -61,4 +64,11 @@ pub fn Rows.between(self, from: Day, through: Day) -> Rows {
 fn dated(all: [Row], from: Day, through: Day) -> [Row] {
   early = all[..all.partition_point(row => row.key.day <= through)]
   early[early.partition_point(row => row.key.day < from)..]
+}
+
+// The terms of the claims
+
+// The date of the last row of two tables. Nothing has aged by the start of time.
+pub spec fn latest_day(harvests: [Row], shipments: [Row]) -> Day {
+  max(harvests.last()?.key.day else start_of_time, shipments.last()?.key.day else start_of_time)
 }
