@@ -1,4 +1,5 @@
 // The join operator: it pairs one variety's harvests with its shipments, oldest first.
+import ./fifo { Run }
 import ./rows { Day, Row, RowKey, Rows, ShelfLife, Stems, latest_day }
 
 // What became of some stems.
@@ -12,6 +13,8 @@ pub data Pairing { link: Link, stems: Stems }
 
 // A lot is what remains of a harvest. `stock` has the lots that were neither used up nor set aside.
 pub data Joined { pairings: List<Pairing>, stock: List<Row> }
+
+pub spec fn Joined.run(self) -> Run { Run { pairings: @pairings, stock: @stock } }
 
 // Fills `shipments` from `lots`, and then sets aside what has aged out by `today`. Both lists are
 // in order of date. A lot may be later than a shipment, which then doesn't see it.
@@ -37,9 +40,16 @@ pub fn join(take lots: List<Row>, shipments: [Row], shelf_life: ShelfLife, today
   // The oldest usable stems go first, and nothing is short while usable stems remain.
   claim is_first_in_first_out(result.pairings, result.stock)
 
+  // This fixes the whole result, so that one run can be compared with another.
+  claim result.run() == fifo.joined(old lots, shipments, shelf_life, today)
+
   var queue = Queue { lots, shelf_life, front: 0 }, pairings = List<Pairing>()
   for at, shipment in shipments {
     invariant every key: RowKey { stems_of(shipments[..at], key) == stems_for(pairings, key) }
+    invariant queue.shelf_life == shelf_life
+    invariant queue.run(pairings)
+        .then(fifo.joined(queue.remaining(), shipments[at..], shelf_life, today))
+      == fifo.joined(old lots, shipments, shelf_life, today)
 
     queue.set_aside(shipment.key.day, edit pairings)
     queue.fill(shipment, edit pairings)
@@ -69,6 +79,7 @@ pub fn advance(take stock: List<Row>, next: Rows, shelf_life: ShelfLife) -> Join
   }
 
   claim is_first_in_first_out(result.pairings, result.stock)
+  claim result.run() == fifo.advanced(old stock, next.harvests, next.shipments, shelf_life)
 
   today = next.last_day() else return Joined { pairings: [], stock }
   join(stock + next.harvests, next.shipments, shelf_life, today)
@@ -100,6 +111,8 @@ type Queue { lots: List<Row>, shelf_life: ShelfLife, front: Size }
 
 spec fn Queue.remaining(self) -> [Row] { @lots[@front..] }
 
+spec fn Queue.run(self, pairings: [Pairing]) -> Run { Run { pairings, stock: @remaining() } }
+
 fn Queue.set_aside(edit self, today: Day, edit pairings: List<Pairing>) {
   proved require every pairing in pairings { is_timely(pairing.link, @shelf_life, today) }
   proved require is_first_in_first_out(pairings, @remaining())
@@ -112,8 +125,13 @@ fn Queue.set_aside(edit self, today: Day, edit pairings: List<Pairing>) {
   }
 
   claim every key: RowKey { stems_for(pairings, key) == stems_for(old pairings, key) }
+  claim @run(pairings)
+    == (old self).run(old pairings).then(fifo.aged((old self).remaining(), @shelf_life, today))
 
+  spec whole = @run(pairings).then(fifo.aged(@remaining(), @shelf_life, today))
   while @front < @lots.size and today - @lots[@front].key.day > @shelf_life {
+    invariant @run(pairings).then(fifo.aged(@remaining(), @shelf_life, today)) == whole
+
     lot = @lots[@front]
     pairings.push(Pairing {
       link: :expired(lot.key, lot.key.day + @shelf_life + 1),
@@ -142,6 +160,10 @@ fn Queue.fill(edit self, shipment: Row, edit pairings: List<Pairing>) {
     stems_for(pairings, key) == stems_for(old pairings, key) + stems_of([shipment], key)
   }
 
+  claim @run(pairings)
+    == (old self).run(old pairings).then(fifo.filled((old self).remaining(), shipment))
+
+  spec whole = @run(pairings).then(fifo.filled(@remaining(), shipment))
   var needed: Int = shipment.stems
   while needed > 0 and @front < @lots.size and @lots[@front].key.day <= shipment.key.day {
     invariant every pairing in pairings { is_timely(pairing.link, @shelf_life, shipment.key.day) }
@@ -156,6 +178,13 @@ fn Queue.fill(edit self, shipment: Row, edit pairings: List<Pairing>) {
         == stems_for(old pairings, key)
           + if key == shipment.key { shipment.stems - needed } else { 0 }
     }
+
+    invariant whole
+      == if needed > 0 {
+        @run(pairings).then(fifo.filled(@remaining(), Row { key: shipment.key, stems: needed }))
+      } else {
+        @run(pairings)
+      }
 
     edit lot = @lots[@front]
     stems = min(needed, lot.stems)
