@@ -72,3 +72,9 @@ fn dated(all: [Row], from: Day, through: Day) -> [Row] {
 pub spec fn latest_day(harvests: [Row], shipments: [Row]) -> Day {
   max(harvests.last()?.key.day else start_of_time, shipments.last()?.key.day else start_of_time)
 }
+
+pub spec fn is_by_date(all: [Row]) -> Bool {
+  every j in 0..all.size {
+    every i in 0..j { all[i].key.day <= all[j].key.day }
+  }
+}

@@ -1,0 +1,125 @@
+// Proves that markers change nothing: joining in stretches gives what joining in one run does, and
+// so a replay may stop at a marker whose stock matches. None of this is built.
+import ./fifo { Run, advanced, aged, filled, joined }
+import ./rows { Day, Row, ShelfLife, is_by_date, latest_day }
+
+// Joining the rows through `marker_day`, and then the later ones from the stock that's left, gives
+// the same pairings in the same order, and the same stock, as joining them all at once.
+pub proof fn two_make_one(
+  stock: [Row],
+  harvests: [Row],
+  shipments: [Row],
+  later_harvests: [Row],
+  later_shipments: [Row],
+  shelf_life: ShelfLife,
+  marker_day: Day,
+) {
+  require is_by_date(shipments)
+  require every row in harvests { row.key.day <= marker_day }
+  require every row in shipments { row.key.day <= marker_day }
+  require every row in later_harvests { row.key.day > marker_day }
+  require every row in later_shipments { row.key.day > marker_day }
+
+  spec first = advanced(stock, harvests, shipments, shelf_life)
+  claim first.then(advanced(first.stock, later_harvests, later_shipments, shelf_life))
+    == advanced(stock, harvests + later_harvests, shipments + later_shipments, shelf_life)
+
+  pause = latest_day(harvests, shipments)
+  today = latest_day(later_harvests, later_shipments)
+  if later_harvests.size + later_shipments.size > 0 {
+    prove latest_day(harvests + later_harvests, shipments + later_shipments) == today
+    prove stock + (harvests + later_harvests) == stock + harvests + later_harvests
+    pausing_changes_nothing(
+      stock + harvests,
+      shipments,
+      later_harvests,
+      later_shipments,
+      shelf_life,
+      pause,
+      today,
+    )
+  }
+}
+
+proof fn pausing_changes_nothing(
+  lots: [Row],
+  shipments: [Row],
+  later_lots: [Row],
+  later_shipments: [Row],
+  shelf_life: ShelfLife,
+  pause: Day,
+  today: Day,
+) {
+  require pause <= today
+  require every row in shipments { row.key.day <= pause }
+  require every row in later_lots { row.key.day > pause }
+  require every row in later_shipments { row.key.day > pause }
+  decreases shipments.size
+
+  spec first = joined(lots, shipments, shelf_life, pause)
+  claim first.then(joined(first.stock + later_lots, later_shipments, shelf_life, today))
+    == joined(lots + later_lots, shipments + later_shipments, shelf_life, today)
+
+  if shipments.size == 0 {
+    later_lots_dont_age(lots, later_lots, shelf_life, pause)
+    aging_in_two_steps(
+      lots + later_lots,
+      shelf_life,
+      pause,
+      later_shipments.first()?.key.day else today,
+    )
+  } else {
+    usable = aged(lots, shelf_life, shipments[0].key.day)
+    left = filled(usable.stock, shipments[0]).stock
+    later_lots_dont_age(lots, later_lots, shelf_life, shipments[0].key.day)
+    later_lots_dont_ship(usable.stock, later_lots, shipments[0])
+    prove (shipments + later_shipments)[1..] == shipments[1..] + later_shipments
+    pausing_changes_nothing(
+      left,
+      shipments[1..],
+      later_lots,
+      later_shipments,
+      shelf_life,
+      pause,
+      today,
+    )
+  }
+}
+
+proof fn aging_in_two_steps(lots: [Row], shelf_life: ShelfLife, pause: Day, today: Day) {
+  require pause <= today
+
+  spec first = aged(lots, shelf_life, pause)
+  claim first.then(aged(first.stock, shelf_life, today)) == aged(lots, shelf_life, today)
+
+  if lots.size > 0 { aging_in_two_steps(lots[1..], shelf_life, pause, today) }
+}
+
+proof fn later_lots_dont_age(lots: [Row], later: [Row], shelf_life: ShelfLife, today: Day) {
+  require every lot in later { lot.key.day > today }
+
+  spec alone = aged(lots, shelf_life, today)
+  claim aged(lots + later, shelf_life, today) == Run { ..alone, stock: alone.stock + later }
+
+  if lots.size > 0 {
+    prove (lots + later)[1..] == lots[1..] + later
+    later_lots_dont_age(lots[1..], later, shelf_life, today)
+  }
+}
+
+proof fn later_lots_dont_ship(lots: [Row], later: [Row], shipment: Row) {
+  require every lot in later { lot.key.day > shipment.key.day }
+
+  spec alone = filled(lots, shipment)
+  claim filled(lots + later, shipment) == Run { ..alone, stock: alone.stock + later }
+
+  if lots.size > 0 {
+    prove (lots + later)[1..] == lots[1..] + later
+    if shipment.stems > lots[0].stems {
+      later_lots_dont_ship(lots[1..], later, Row {
+        ..shipment,
+        stems: shipment.stems - lots[0].stems,
+      })
+    }
+  }
+}
