@@ -226,7 +226,7 @@ spec fn stems_for(pairings: [Pairing], key: RowKey) -> Int {
 }
 
 // Whether this could rightly have happened by `today`.
-spec fn is_timely(link: Link, shelf_life: Int, today: Int) -> Bool {
+pub spec fn is_timely(link: Link, shelf_life: Int, today: Int) -> Bool {
   match link {
     :shipped(shipment, harvest) => harvest.day <= shipment.day <= harvest.day + shelf_life
     :short(_) => true
@@ -235,7 +235,7 @@ spec fn is_timely(link: Link, shelf_life: Int, today: Int) -> Bool {
   }
 }
 
-spec fn is_first_in_first_out(pairings: [Pairing], stock: [Row]) -> Bool {
+pub spec fn is_first_in_first_out(pairings: [Pairing], stock: [Row]) -> Bool {
   (every j in 0..pairings.size {
     every i in 0..j { may_precede(pairings[i].link, pairings[j].link) }
   })

@@ -78,3 +78,7 @@ pub spec fn is_by_date(all: [Row]) -> Bool {
     every i in 0..j { all[i].key.day <= all[j].key.day }
   }
 }
+
+pub spec fn is_within(all: [Row], from: Int, through: Int) -> Bool {
+  every row in all { from <= row.key.day <= through }
+}
