@@ -1,9 +1,13 @@
 // Brings a variety's view up to date after its rows have changed, by replaying the join from the
 // nearest marker until the stock is what it was before.
 import ./changes { Change }
+import ./fifo { Run }
 import ./join { Pairing }
-import ./rows { Day, Name, Row, Rows, ShelfLife, end_of_time, start_of_time }
+import ./rows {
+  Day, Name, Row, Rows, ShelfLife, end_of_time, is_ordered_through, start_of_time, within,
+}
 import ./storage/tree { Tree, Write }
+import ./stretches
 import ./tables { Stretch, Variety }
 
 // One run of the join. It began at the marker of the day `after`, or with the first row, and it
@@ -66,13 +70,23 @@ fn Repair.replay(edit self, edit db: Tree, disturbed: Day) -> Replay {
   // Replay stops early only where the remaining stock matches the saved marker exactly.
   claim if succeeds and result.stopped_at is some(day) {
     last tables.stretch_at returned saved
-      and last Repair.rebuild returned remaining
+      and last Repair.rebuild(through: day) returned remaining
       and saved.through == day
       and remaining == saved.marker
   }
 
   claim if succeeds and result.stopped_at is none {
     last tables.stretch_at returned saved and saved.through == end_of_time
+  }
+
+  // It starts from the saved marker before `disturbed`, and carries on from the stock it rebuilds.
+  claim before Repair.rebuild(opening: opening) {
+    if Repair.rebuild called {
+      last Repair.rebuild returned remaining and opening == remaining
+    } else {
+      last tables.stretch_before(day: disturbed) returned start
+        and opening == (start?.marker else [])
+    }
   }
 
   name = @variety.name
@@ -110,12 +124,30 @@ fn Repair.replay(edit self, edit db: Tree, disturbed: Day) -> Replay {
 // Joins `next` into a stretch that ends with `through`, or into several if it's long. Returns the
 // stock that remains.
 fn Repair.rebuild(edit self, take opening: List<Row>, next: Rows, through: Day) -> List<Row> {
+  require is_ordered_through(next.harvests, through), is_ordered_through(next.shipments, through)
+
+  // Wherever the new markers fall, the pairings and the stock are those of one run over the rows.
+  claim @run(result) == (old self).run(old opening)
+    .then(fifo.advanced(old opening, next.harvests, next.shipments, @variety.shelf_life))
+  claim @variety == old @variety
+
+  spec shelf_life = @variety.shelf_life
+  spec whole = @run(opening).then(fifo.advanced(opening, next.harvests, next.shipments, shelf_life))
+  prove within(next.harvests, start_of_time, through) == next.harvests
+  prove within(next.shipments, start_of_time, through) == next.shipments
+
   days = next.days()
   var stock = opening, from = start_of_time, done = 0
   while (days.size - done) / 2 >= @spacing(stock) {
+    invariant @variety == old @variety
+    invariant 0 <= done <= days.size
+    invariant every at in done..days.size { days[at] >= from }
+    invariant @run(stock).then(stretches.over_days(stock, next, from, through, shelf_life)) == whole
+
     marker_day = days[done + @spacing(stock) - 1]
     if marker_day == days.last() { break }
 
+    proof stretches.cut_anywhere(stock, next, from, marker_day, through, shelf_life)
     stock = @add_stretch(stock, next.between(from, marker_day), marker_day)
     from = marker_day + 1
     done = days.partition_point(day => day <= marker_day)
@@ -125,6 +157,21 @@ fn Repair.rebuild(edit self, take opening: List<Row>, next: Rows, through: Day) 
 }
 
 fn Repair.add_stretch(edit self, take opening: List<Row>, next: Rows, through: Day) -> List<Row> {
+  proved require every row in next.harvests + next.shipments { row.key.day <= through }
+  spec added = fifo.advanced(old opening, next.harvests, next.shipments, old @variety.shelf_life)
+  claim @run(result) == (old self).run(old opening).then(added)
+  claim @variety == old @variety
+
+  // What's saved is what's reported, and its marker is the stock that the replay goes on with.
+  claim @writes
+    == old @writes + [
+      tables.put_stretch(@variety.name, Stretch {
+        through,
+        pairings: @after[(old @after).size..],
+        marker: result,
+      }),
+    ]
+
   joined = join.advance(opening, next, @variety.shelf_life)
   var stretch = Stretch { through, pairings: take joined.pairings, marker: take joined.stock }
   @writes.push(tables.put_stretch(@variety.name, stretch))
@@ -135,3 +182,7 @@ fn Repair.add_stretch(edit self, take opening: List<Row>, next: Rows, through: D
 // A marker lists every lot, so where lots pile up the markers are further apart. That keeps their
 // size in proportion to the rows.
 fn Repair.spacing(self, stock: [Row]) -> Int { max(@variety.spacing, stock.size) }
+
+// The terms of the claims
+
+spec fn Repair.run(self, stock: [Row]) -> Run { Run { pairings: @after, stock } }

@@ -51,10 +51,22 @@ pub fn Rows.last_day(self) -> Day? {
 
 // Returns the date of each row, in order.
 pub fn Rows.days(self) -> List<Day> {
+  claim every j in 0..result.size {
+    every i in 0..j { result[i] <= result[j] }
+  }
+
+  claim every day in result {
+    any row in @harvests + @shipments { row.key.day == day }
+  }
+
   (@harvests.map(row => row.key.day) + @shipments.map(row => row.key.day)).sorted()
 }
 
 pub fn Rows.between(self, from: Day, through: Day) -> Rows {
+  proved require is_by_date(@harvests), is_by_date(@shipments)
+  claim result.harvests == within(@harvests, from, through)
+  claim result.shipments == within(@shipments, from, through)
+
   Rows {
     harvests: copy dated(@harvests, from, through),
     shipments: copy dated(@shipments, from, through),
@@ -62,8 +74,19 @@ pub fn Rows.between(self, from: Day, through: Day) -> Rows {
 }
 
 fn dated(all: [Row], from: Day, through: Day) -> [Row] {
+  proved require is_by_date(all)
+  claim result == within(all, from, through)
+
   early = all[..all.partition_point(row => row.key.day <= through)]
   early[early.partition_point(row => row.key.day < from)..]
+}
+
+// Whether the rows are in order of date, and none is after `through`.
+pub fn is_ordered_through(all: [Row], through: Day) -> Bool {
+  claim result == (is_by_date(all) and is_within(all, start_of_time, through))
+
+  (every i in 1..all.size { all[i - 1].key.day <= all[i].key.day })
+    and all.all(row => row.key.day <= through)
 }
 
 // The terms of the claims
@@ -81,4 +104,8 @@ pub spec fn is_by_date(all: [Row]) -> Bool {
 
 pub spec fn is_within(all: [Row], from: Int, through: Int) -> Bool {
   every row in all { from <= row.key.day <= through }
+}
+
+pub spec fn within(all: [Row], from: Int, through: Int) -> [Row] {
+  all.filter(row => from <= row.key.day <= through)
 }

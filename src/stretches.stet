@@ -1,7 +1,7 @@
-// Proves that markers change nothing: joining in stretches gives what joining in one run does, and
-// so a replay may stop at a marker whose stock matches. None of this is built.
+// Proves that a marker changes nothing: joining in two stretches gives what joining in one does.
+// None of this is built.
 import ./fifo { Run, advanced, aged, filled, joined }
-import ./rows { Day, Row, ShelfLife, is_by_date, latest_day }
+import ./rows { Day, Row, Rows, ShelfLife, is_by_date, latest_day, within }
 
 // Joining the rows through `marker_day`, and then the later ones from the stock that's left, gives
 // the same pairings in the same order, and the same stock, as joining them all at once.
@@ -38,6 +38,59 @@ pub proof fn two_make_one(
       pause,
       today,
     )
+  }
+}
+
+// One run over those of the rows that have these dates.
+pub spec fn over_days(
+  stock: [Row],
+  all: Rows,
+  from: Int,
+  through: Int,
+  shelf_life: ShelfLife,
+) -> Run {
+  advanced(
+    stock,
+    within(all.harvests, from, through),
+    within(all.shipments, from, through),
+    shelf_life,
+  )
+}
+
+// So a marker may go at the end of any day.
+pub proof fn cut_anywhere(
+  stock: [Row],
+  all: Rows,
+  from: Int,
+  day: Day,
+  through: Int,
+  shelf_life: ShelfLife,
+) {
+  require is_by_date(all.harvests), is_by_date(all.shipments), from <= day <= through
+
+  spec first = over_days(stock, all, from, day, shelf_life)
+  claim first.then(over_days(first.stock, all, day + 1, through, shelf_life))
+    == over_days(stock, all, from, through, shelf_life)
+
+  cutting_keeps_every_row(all.harvests, from, day, through)
+  cutting_keeps_every_row(all.shipments, from, day, through)
+  two_make_one(
+    stock,
+    within(all.harvests, from, day),
+    within(all.shipments, from, day),
+    within(all.harvests, day + 1, through),
+    within(all.shipments, day + 1, through),
+    shelf_life,
+    day,
+  )
+}
+
+proof fn cutting_keeps_every_row(all: [Row], from: Int, day: Int, through: Int) {
+  require is_by_date(all), from <= day <= through
+  claim within(all, from, through) == within(all, from, day) + within(all, day + 1, through)
+
+  if all.size > 0 {
+    cutting_keeps_every_row(all[..all.size - 1], from, day, through)
   }
 }
 
