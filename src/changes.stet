@@ -6,6 +6,8 @@ pub data Change { link: Link, before: Int, after: Int }
 
 // Both lists are in the order that the join makes them, with any stock last.
 pub fn between(before: [Pairing], after: [Pairing]) -> List<Change> {
+  require is_in_order(before), is_in_order(after)
+
   // Applying the changes to the old pairings gives the new ones.
   claim every link: Link {
     stems_in(before, link) + net_change(result, link) == stems_in(after, link)
@@ -13,11 +15,46 @@ pub fn between(before: [Pairing], after: [Pairing]) -> List<Change> {
 
   claim every change in result { change.before != change.after }
 
+  // A change has its pairing's real stems on both sides, so one that's unchanged isn't reported.
+  claim every change in result { is_exact(change, before, after) }
+
+  // No pairing is reported twice.
+  claim every later in 0..result.size {
+    every earlier in 0..later { result[earlier].link != result[later].link }
+  }
+
   var changes = List<Change>(), i = 0, j = 0
   while i < before.size or j < after.size {
     invariant 0 <= i <= before.size and 0 <= j <= after.size
     invariant every link: Link {
       stems_in(before[..i], link) + net_change(changes, link) == stems_in(after[..j], link)
+    }
+
+    invariant every change in changes { is_exact(change, before, after) }
+    invariant every later in 0..changes.size {
+      every earlier in 0..later { changes[earlier].link != changes[later].link }
+    }
+
+    // What's been passed in one list isn't still to come in the other, and nor is what's reported.
+    invariant every passed in 0..i {
+      every ahead in j..after.size { before[passed].link != after[ahead].link }
+    }
+
+    invariant every passed in 0..j {
+      every ahead in i..before.size { after[passed].link != before[ahead].link }
+    }
+
+    invariant every change in changes {
+      (every ahead in i..before.size { change.link != before[ahead].link })
+        and every ahead in j..after.size { change.link != after[ahead].link }
+    }
+
+    prove if i < before.size { stems_in(before, before[i].link) == before[i].stems } by {
+      listed_once(before, i)
+    }
+
+    prove if j < after.size { stems_in(after, after[j].link) == after[j].stems } by {
+      listed_once(after, j)
     }
 
     if i < before.size and j < after.size and before[i].link == after[j].link {
@@ -54,6 +91,29 @@ fn place(link: Link) -> (Int, Str, Int, Str) {
     :short(shipment) => (shipment.day, shipment.id, last, "")
     :in_stock(harvest) => (last, "", harvest.day, harvest.id)
   }
+}
+
+fn is_in_order(pairings: [Pairing]) -> Bool {
+  claim if result { is_ascending(pairings) }
+
+  every i in 1..pairings.size { place(pairings[i - 1].link) < place(pairings[i].link) }
+}
+
+// The terms of the claims
+
+spec fn is_ascending(pairings: [Pairing]) -> Bool {
+  every j in 0..pairings.size {
+    every i in 0..j { place(pairings[i].link) < place(pairings[j].link) }
+  }
+}
+
+spec fn is_exact(change: Change, before: [Pairing], after: [Pairing]) -> Bool {
+  change.before == stems_in(before, change.link) and change.after == stems_in(after, change.link)
+}
+
+proof fn listed_once(pairings: [Pairing], at: Int) {
+  require is_ascending(pairings), 0 <= at < pairings.size
+  claim stems_in(pairings, pairings[at].link) == pairings[at].stems
 }
 
 spec fn stems_in(pairings: [Pairing], link: Link) -> Int {
