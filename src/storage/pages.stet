@@ -34,6 +34,9 @@ pub fn PageFile.for_writing(take file: io.File, size: Size) -> PageFile {
 pub fn PageFile.size(self) -> Size { @written + @unwritten.size }
 
 pub fn PageFile.read(self, page: PageRef) -> List<u8> {
+  // No page is handed on unless it has the checksum that it was written with.
+  claim if succeeds { crc.crc32c(0, result) == page.checksum }
+
   if page.size > @size() - page.at { fail bad_page(page, "is past the end of its file") }
 
   contents = if page.at >= @written {
@@ -54,6 +57,17 @@ pub fn PageFile.append(edit self, contents: [u8]) -> PageRef {
 }
 
 pub fn PageFile.sync(edit self) {
+  // What was still in memory is written at the end of the file, and only then is the file synced.
+  claim before io.File.sync(file) {
+    file.name == old @file.name
+      and last io.File.write_at(target, at, contents) returned _
+      and target.name == file.name
+      and at == old @written
+      and contents == old @unwritten
+  }
+
+  claim if succeeds { io.File.sync returned _ }
+
   @flush()
   @file.sync()
 }

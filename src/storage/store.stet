@@ -48,6 +48,7 @@ pub fn snapshot(folder: Path) -> Tree {
 pub fn change<T: Owned, E>(folder: Path, work: fn(edit Tree) -> T fails E) -> T {
   claim if succeeds { commit returned _ }
   claim before io.remove(_, _) { commit returned _ }
+  claim before remove_other_generations(_, kept) { last commit(generation: kept) returned _ }
 
   _lock = lock(folder, shared: false)
   head = read_head(folder)
@@ -84,8 +85,16 @@ fn empty_pages(folder: Path, generation: Size) -> PageFile {
 }
 
 fn commit(folder: Path, generation: Size, take changed: Tree) {
-  // The head is only replaced after a sync of the pages has succeeded.
-  claim before io.save(_, _, _) { io.File.sync returned _ }
+  // The head is only replaced after this tree's own pages have all been written and synced.
+  claim before io.save(_, _, _) {
+    io.File.sync returned _
+      and last PageFile.sync(synced) returned _
+      and synced.size() == (old changed).file_bytes()
+  }
+
+  // A commit doesn't succeed until the head is durable.
+  claim before io.save(_, _, is_durable) { is_durable }
+  claim if succeeds { io.save returned _ }
 
   changed.sync()
   head = Head { generation, file_bytes: changed.file_bytes(), root: changed.root }
