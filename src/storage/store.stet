@@ -92,12 +92,22 @@ fn commit(folder: Path, generation: Size, take changed: Tree) {
       and synced.size() == (old changed).file_bytes()
   }
 
+  // The head names that tree, and no more of its file than was synced.
+  claim before save_head(_, head) {
+    head.generation == generation
+      and head.root == (old changed).root
+      and head.file_bytes == (old changed).file_bytes()
+  }
+
   // A commit doesn't succeed until the head is durable.
   claim before io.save(_, _, is_durable) { is_durable }
   claim if succeeds { io.save returned _ }
 
   changed.sync()
-  head = Head { generation, file_bytes: changed.file_bytes(), root: changed.root }
+  save_head(folder, Head { generation, file_bytes: changed.file_bytes(), root: changed.root })
+}
+
+fn save_head(folder: Path, head: Head) {
   body = concat([magic, bytes.encode(head)])
   io.save("{folder}/head", concat([crc.crc32c(0, body).be_bytes(), body])) catch cause {
     fail Unconfirmed { cause }
