@@ -45,8 +45,6 @@ pub fn join(take lots: List<Row>, shipments: [Row], shelf_life: ShelfLife, today
 
   var queue = Queue { lots, shelf_life, front: 0 }, pairings = List<Pairing>()
   for at, shipment in shipments {
-    invariant every key: RowKey { stems_of(shipments[..at], key) == stems_for(pairings, key) }
-    invariant queue.shelf_life == shelf_life
     invariant queue.run(pairings)
         .then(fifo.joined(queue.remaining(), shipments[at..], shelf_life, today))
       == fifo.joined(old lots, shipments, shelf_life, today)

@@ -139,8 +139,7 @@ fn Repair.rebuild(edit self, take opening: List<Row>, next: Rows, through: Day) 
   days = next.days()
   var stock = opening, from = start_of_time, done = 0
   while (days.size - done) / 2 >= @spacing(stock) {
-    invariant @variety == old @variety
-    invariant 0 <= done <= days.size
+    // The rows before `from` are done, and each new marker falls on that day or later.
     invariant every at in done..days.size { days[at] >= from }
     invariant @run(stock).then(stretches.over_days(stock, next, from, through, shelf_life)) == whole
 

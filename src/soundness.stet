@@ -79,8 +79,6 @@ pub proof fn stopping_is_safe(
   claim read_whole(repaired, [])
     == advanced([], harvests_of(repaired), shipments_of(repaired), shelf_life)
 
-  prove earlier + stale + later == earlier + (stale + later)
-  prove repaired == earlier + (fresh + later)
   sound_in_parts(earlier, stale + later, [], start_of_time, shelf_life)
   sound_in_parts(stale, later, opening, from, shelf_life)
   sound_in_parts(fresh, later, opening, from, shelf_life)
@@ -129,7 +127,6 @@ proof fn sound_in_parts(
       and is_sound(back, last_marker(front, opening), next_day(front, from), shelf_life))
 
   if front.size > 0 {
-    prove (front + back)[1..] == front[1..] + back
     sound_in_parts(front[1..], back, front[0].saved.stock, front[0].through + 1, shelf_life)
   }
 }

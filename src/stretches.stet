@@ -27,8 +27,6 @@ pub proof fn two_make_one(
   pause = latest_day(harvests, shipments)
   today = latest_day(later_harvests, later_shipments)
   if later_harvests.size + later_shipments.size > 0 {
-    prove latest_day(harvests + later_harvests, shipments + later_shipments) == today
-    prove stock + (harvests + later_harvests) == stock + harvests + later_harvests
     pausing_changes_nothing(
       stock + harvests,
       shipments,
@@ -114,6 +112,7 @@ proof fn pausing_changes_nothing(
     == joined(lots + later_lots, shipments + later_shipments, shelf_life, today)
 
   if shipments.size == 0 {
+    // The pause ages only the earlier lots, and the next step would have set those aside anyway.
     later_lots_dont_age(lots, later_lots, shelf_life, pause)
     aging_in_two_steps(
       lots + later_lots,
@@ -154,10 +153,7 @@ proof fn later_lots_dont_age(lots: [Row], later: [Row], shelf_life: ShelfLife, t
   spec alone = aged(lots, shelf_life, today)
   claim aged(lots + later, shelf_life, today) == Run { ..alone, stock: alone.stock + later }
 
-  if lots.size > 0 {
-    prove (lots + later)[1..] == lots[1..] + later
-    later_lots_dont_age(lots[1..], later, shelf_life, today)
-  }
+  if lots.size > 0 { later_lots_dont_age(lots[1..], later, shelf_life, today) }
 }
 
 proof fn later_lots_dont_ship(lots: [Row], later: [Row], shipment: Row) {
@@ -167,7 +163,6 @@ proof fn later_lots_dont_ship(lots: [Row], later: [Row], shipment: Row) {
   claim filled(lots + later, shipment) == Run { ..alone, stock: alone.stock + later }
 
   if lots.size > 0 {
-    prove (lots + later)[1..] == lots[1..] + later
     if shipment.stems > lots[0].stems {
       later_lots_dont_ship(lots[1..], later, Row {
         ..shipment,
