@@ -24,7 +24,7 @@ SPEC.md doesn't settle these. Each has the answer that the program gives today.
 - A row has a whole number of stems, at least 1. Dates are YYYY-MM-DD. `load` finds its columns by name, and ignores any others.
 - The clock is never read. A row with a date far ahead therefore ages the stock of every variety in reports that have no `--on`. If `--from` is after the latest row, the listing is as of that day.
 - A change's report compares the old and new stock as of the same day, which is that of the latest row after the change. So stems that merely aged aren't in it, even if the change moves that day back. A pairing includes its dates, so moving a row shows as pairings that go to 0 and others that come from 0.
-- A change's report is printed once, after the change is saved. It can't be printed again.
+- A change's report is printed once, after the change is saved. It can't be printed again, so if it's lost, even to a closed pipe, the command says so and exits with 4. It lists varieties in order of name.
 - Markers fall at the ends of days, at first about every 64 rows of a variety. They're further apart where more lots than that are in stock. A correction replays at least the whole of its day.
 - Changing a variety's shelf life or spacing replays all of its rows.
 - Damage is found as pages are read, so a listing may print sound lines before it fails.

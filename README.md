@@ -49,7 +49,7 @@ Freedom,320,160,90,70,175,15
 | `varieties`, `dump` | List the varieties, and the rows |
 | `check` | Replays everything from the start, and compares it with what's stored |
 
-Reports are as of the latest date in the store, unless `--on` gives another. Tables go to standard output as CSV, and messages to standard error. The exit code is 1 if a command is refused, 2 for a bad command line, 3 for a file error or a damaged store, and 4 if a change may have been saved but couldn't be confirmed or reported.
+Reports are as of the latest date in the store, unless `--on` gives another. Tables go to standard output as CSV, and messages to standard error. The exit code is 1 if a command is refused, 2 for a bad command line, 3 for a file error or a damaged store, and 4 if a change may have been saved but couldn't be confirmed or reported. A listing whose reader closes the pipe ends quietly with 141.
 
 ## How it's stored
 The tables, an index of ids and the view share one copy-on-write B+ tree, in an append-only file of checksummed pages (src/storage). A change commits by replacing a small `head` file, and compacts the pages once most are garbage. Writers take turns, and readers work from a snapshot. The operator is src/join.stet, and the replay is src/repair.stet.
@@ -57,21 +57,37 @@ The tables, an index of ids and the view share one copy-on-write B+ tree, in an 
 With a million rows over ten years, loading took 4 s and 450 MB of memory, a correction that replayed 400 rows took 40 ms, and the store was about 100 MB.
 
 ## What's proved, and what isn't
-**Proved of each run of the join,** for any stock and shipments:
+**Proved of each run of the join,** for any stock and shipments, including the runs that carry on from a marker and that age the stock for a report (src/join.stet):
 - Every stem of each harvest is exactly one of shipped, expired or still in stock.
 - Every stem that a shipment needed is traced to a harvest or shown as short.
 - No shipment draws on a later harvest or on stems that have aged out. Stems expire on the day after their shelf life.
 - No shipment passes over usable stems of an earlier date, or goes short while usable stems remain.
 
-That the join's inputs are in order of date is checked on every call.
+**Proved of markers** (src/stretches.stet and src/soundness.stet, from the definition in src/fifo.stet, which the join is proved to follow):
+- Joining in two stretches gives the same pairings and stock as joining in one, whichever day the marker ends.
+- If each stretch of a view follows from its rows and the marker before it, the whole view is what starting over would give, and keeps the rules above across its markers.
+- Replacing some stretches by a replay leaves such a view, if the replay reaches the end or stops at a marker with the same stock.
 
-**Proved of corrections:**
-- A replay stops before the end only where the stock that it has rebuilt equals the saved marker, lot by lot.
-- The reported changes, added to the old pairings that were compared, give the new ones.
-- The head is only replaced after a sync has succeeded, and old pages are only removed after a commit.
+These are about any such view. That the one on disk is such a view is what `check` looks at, and that every command leaves one is only tested.
+
+**Proved of corrections** (src/repair.stet and src/changes.stet):
+- A replay starts from the stock of the marker that it looked up, and its new stretches add up to one run of the join over the rows that it read.
+- It stops before the end only where the stock that it has rebuilt equals the saved marker, lot by lot.
+- Of the old and new pairings that are compared, the report has each one that differs, once and with its real stems, and no other.
+
+**Proved of the store** (src/storage, and the top of src/main.stet):
+- Before the head is replaced, the pages in memory have been written, and a sync has followed the last write. The head names that tree and its length.
+- A change only succeeds once its head has been saved durably, and old pages are only removed after that.
+- No page is read from the file without matching its checksum.
+
+These are about the calls that the program makes. What a disk does with them in a crash is only tested.
+
+**Checked on every call,** with a panic before anything is committed: that the rows given to the join or a replay are in order of date, and that the pairings given to the report are in the join's order.
 
 **Only tested:**
-- That the runs of the join add up to the right view: finding the rows and the markers, the order within a day, and that a report has every change just once. Random histories of corrections are compared with a model that moves one stem at a time.
-- The tree, the saved formats, the reports and the CSV.
-- That a change is all or nothing under kills, power cuts and disk errors, that commands can run at once, and that damage is noticed. These run on a simulated disk.
+- Finding the days that a change disturbs and their rows and markers, ties within a day, and gathering the old and new pairings as of one day for the report. Random histories of corrections are compared with a model that moves one stem at a time.
+- What `pairings`, `trace` and `balance` print, against the same model, and that `check` finds a wrong pairing, marker or index entry.
+- The tree and its cache, the saved formats, the CSV, the refusals and the exit codes.
+- That a change is all or nothing under kills, power cuts and disk errors, and that commands can run at once. These run on a simulated disk.
+- That damage is noticed: at every byte of the head and of a tree of three levels, and by six commands at points throughout a store of several pages.
 - A million rows through the built program, in test/large.sh.
