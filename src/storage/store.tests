@@ -6,12 +6,12 @@ fn write_value(edit target: Tree, value: [u8]) {
   target.write([tree.Write { key: copy "key".bytes, value: copy value }])
 }
 
-fn put(value: [u8]) {
-  change("db", (edit target) => write_value(edit target, value))
+fn put(value: [u8], path: Path = "db") {
+  change(path, (edit target) => write_value(edit target, value))
 }
 
-fn saved_value() -> List<u8>? {
-  var current = snapshot("db")
+fn saved_value(path: Path = "db") -> List<u8>? {
+  var current = snapshot(path)
   current.get("key")
 }
 
@@ -43,6 +43,21 @@ test "a change removes the pages that an interrupted compaction left, and nothin
   for name in ["pages.0", "pages.2", "pages.txt"] { io.save("db/{name}", "left over") }
   put("one")
   expect io.list_names("db") == ["head", "pages.1", "pages.txt"]
+}
+
+test "a backup that takes a store's place during a change is left alone" {
+  create("db")
+  create("backup")
+  put("backed up", "backup")
+
+  change("db", (edit target) => {
+    write_value(edit target, "new")
+    io.rename("db", "moved")
+    io.rename("backup", "db")
+  })
+
+  expect saved_value() == "backed up".bytes
+  expect saved_value("moved") == "new".bytes
 }
 
 data Refused {}
