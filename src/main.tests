@@ -1,5 +1,6 @@
 // These tests run the real main on a simulated machine.
 import shlex
+import sim
 import server/scenarios { CommandResult, check_all_or_nothing, check_concurrent, run_command }
 import ./join { Pairing }
 import ./model { Small, table_of }
@@ -531,5 +532,65 @@ test "compaction disturbs no other command" with scenarios {
   with_compaction_due(command => {
     (first, second) = if is_other_first { (other, command) } else { (command, other) }
     check_concurrent(first, second, reads: state_commands)
+  })
+}
+
+// The folders of two stores. Each has one shipment, of a variety that the other lacks.
+data TwoStores { first: Text, second: Text }
+
+fn TwoStores.new(prefix: Str, id: Str) -> TwoStores {
+  for name in ["first", "second"] {
+    for command in ["init", "variety {name} 7", "shipment {id} {name} 2027-01-01 1"] {
+      expect run_command("{prefix}-{name} {command}").exit_code == 0
+    }
+  }
+
+  TwoStores { first: "{prefix}-first", second: "{prefix}-second" }
+}
+
+fn TwoStores.exchange(self) {
+  scenarios.main_host().run_function(() => {
+    io.rename("./{@first}", "aside")
+    io.rename("./{@second}", "./{@first}")
+    io.rename("aside", "./{@second}")
+  })
+}
+
+fn TwoStores.contents(self) -> List<CommandResult> {
+  [run_command("{@first} dump"), run_command("{@second} dump")]
+}
+
+test "if a store is replaced during a command, it's as if that came before it or after it"
+    with scenarios {
+  set_time_limit(120s)
+  (is_change, is_compacting) = each((false, false), (true, false), (true, true))
+  id = "x".repeat(if is_compacting { 25_000 } else { 1 })
+  command = if is_change { "void shipment {id}" } else { "dump" }
+  last_operation = 60
+  operation = each(1..=last_operation)
+  scenarios.run(main, autostart: false, () => {
+    early = TwoStores("early", id)
+    early.exchange()
+    if_before = (run_command("{early.first} {command}"), early.contents())
+    expect (scenarios.read_file_bytes("{early.first}/pages.2") is not none) == is_compacting
+
+    late = TwoStores("late", id)
+    ran_first = run_command("{late.first} {command}")
+    late.exchange()
+    if_after = (ran_first, late.contents())
+
+    stores = TwoStores("during", id)
+    (ran, exchanged) = sim.pause_at_file_operation(
+      operation,
+      1m,
+      () => run_command("{stores.first} {command}"),
+      _ => stores.exchange(),
+    )
+
+    if operation == last_operation { expect exchanged is none }  // So none was left out.
+    if exchanged is none { stores.exchange() }
+    outcome = (ran, stores.contents())
+    expect ran.exit_code == 0
+    expect outcome == if_before or outcome == if_after
   })
 }
