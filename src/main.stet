@@ -15,17 +15,18 @@ import ./storage/tree { Tree }
 import ./tables { Spacing }
 
 // Whatever the command, each write of pages has been followed by a sync before a head is saved.
-claim before io.save(_, _, _) {
+claim before io.Folder.save(_, _, _, _, _) {
   after io.File.write_at(_, _, _) returned _ { io.File.sync returned _ }
 }
 
 // There's no way round that: only a commit saves a head, and only the store changes files.
-claim never uses io.save except [store.commit]
-claim never uses io.File.write_at except [pages.PageFile.flush, io.save]
+claim never uses io.save
+claim never uses io.Folder.save except [store.commit]
+claim never uses io.File.write_at except [pages.PageFile.flush, io.Folder.save]
 
 claim never uses files except [
   files.read,
-  io.lock,
+  io.Folder.lock,
   store.create,
   store.change,
   pages.PageFile.flush,

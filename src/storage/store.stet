@@ -1,6 +1,9 @@
 // A store is a folder that holds one tree. `pages.N` has its pages, and `head` says which root is
 // current. A change appends pages, syncs them and then replaces `head`, which is what commits it.
 // Once most of the file is garbage, a change moves the tree to pages.N+1 as it commits.
+//
+// Each call opens the folder once, and reaches its files only through that handle. So it stays with
+// one store, even if the path comes to name another.
 import bytes { Bytes }
 import crc
 import io
@@ -25,34 +28,41 @@ pub table Unusable | message: LogLine {
 // The change may or may not have been committed.
 pub data Unconfirmed { cause: io.Error }
 
-pub fn create(folder: Path) {
-  io.make_folders(folder)
-  _lock = io.lock("{folder}/")
+pub fn create(path: Path) {
+  folder = io.Folder.open_or_create(path)
+  _lock = folder.lock()
 
   // Pages that have lost their head may be the only copy of someone's data.
-  has_pages =
-    io.list(folder).any(file => generation_of(file.name) is not none and file.stat.size > 0)
-  if has_pages or io.exists("{folder}/head") { fail Unusable.occupied }
+  has_pages = folder.list().any(file => generation_of(file.name) is not none and file.stat.size > 0)
+  if has_pages or folder.exists("head") { fail Unusable.occupied }
 
   commit(folder, 1, Tree(empty_pages(folder, 1), Root {}))
 }
 
 // Returns the tree as it's committed now. Later changes neither show in it nor wait for it.
-pub fn snapshot(folder: Path) -> Tree {
-  _lock = lock(folder, shared: true)
+pub fn snapshot(path: Path) -> Tree {
+  folder = io.Folder.open_to_read(path) catch io.Error { reason: :missing, .. } {
+    fail Unusable.no_store
+  }
+
+  _lock = folder.lock(shared: true)
   head = read_head(folder)
-  Tree(PageFile(io.open(pages_path(folder, head.generation)), head.file_bytes), head.root)
+  Tree(PageFile(folder.open(pages_name(head.generation)), head.file_bytes), head.root)
 }
 
 // Commits all that `work` writes, or none of it if it fails. Changes take turns.
-pub fn change<T: Owned, E>(folder: Path, work: fn(edit Tree) -> T fails E) -> T {
+pub fn change<T: Owned, E>(path: Path, work: fn(edit Tree) -> T fails E) -> T {
   claim if succeeds { commit returned _ }
-  claim before io.remove(_, _) { commit returned _ }
+  claim before io.Folder.remove(_, _, _) { commit returned _ }
   claim before remove_other_generations(_, kept) { last commit(generation: kept) returned _ }
 
-  _lock = lock(folder, shared: false)
+  folder = io.Folder.open_to_edit(path) catch io.Error { reason: :missing, .. } {
+    fail Unusable.no_store
+  }
+
+  _lock = folder.lock()
   head = read_head(folder)
-  file = io.open_to_write(pages_path(folder, head.generation), create: false)
+  file = folder.open_to_write(pages_name(head.generation), create: false)
   var changed = Tree(PageFile.for_writing(file, head.file_bytes), head.root)
   outcome = work(edit changed)
 
@@ -74,19 +84,19 @@ pub fn change<T: Owned, E>(folder: Path, work: fn(edit Tree) -> T fails E) -> T 
 }
 
 // A snapshot that has one of them open can still read it.
-fn remove_other_generations(folder: Path, current: Size) {
-  for name in io.list_names(folder) {
-    if generation_of(name) is some(other) and other != current { io.remove("{folder}/{name}") }
+fn remove_other_generations(folder: io.Folder, current: Size) {
+  for name in folder.list_names() {
+    if generation_of(name) is some(other) and other != current { folder.remove(name) }
   }
 }
 
-fn empty_pages(folder: Path, generation: Size) -> PageFile {
-  PageFile.for_writing(io.open_to_write(pages_path(folder, generation)), 0)
+fn empty_pages(folder: io.Folder, generation: Size) -> PageFile {
+  PageFile.for_writing(folder.open_to_write(pages_name(generation)), 0)
 }
 
-fn commit(folder: Path, generation: Size, take changed: Tree) {
+fn commit(folder: io.Folder, generation: Size, take changed: Tree) {
   // The head is only replaced after this tree's own pages have all been written and synced.
-  claim before io.save(_, _, _) {
+  claim before io.Folder.save(_, _, _, _, _) {
     io.File.sync returned _
       and last PageFile.sync(synced) returned _
       and synced.size() == (old changed).file_bytes()
@@ -100,24 +110,22 @@ fn commit(folder: Path, generation: Size, take changed: Tree) {
   }
 
   // A commit doesn't succeed until the head is durable.
-  claim before io.save(_, _, is_durable) { is_durable }
-  claim if succeeds { io.save returned _ }
+  claim before io.Folder.save(durable: is_durable) { is_durable }
+  claim if succeeds { io.Folder.save returned _ }
 
   changed.sync()
   save_head(folder, Head { generation, file_bytes: changed.file_bytes(), root: changed.root })
 }
 
-fn save_head(folder: Path, head: Head) {
+fn save_head(folder: io.Folder, head: Head) {
   body = concat([magic, bytes.encode(head)])
-  io.save("{folder}/head", concat([crc.crc32c(0, body).be_bytes(), body])) catch cause {
+  folder.save("head", concat([crc.crc32c(0, body).be_bytes(), body])) catch cause {
     fail Unconfirmed { cause }
   }
 }
 
-fn read_head(folder: Path) -> Head {
-  saved = io.read("{folder}/head") catch io.Error { reason: :missing, .. } {
-    fail Unusable.no_store
-  }
+fn read_head(folder: io.Folder) -> Head {
+  saved = folder.read("head") catch io.Error { reason: :missing, .. } { fail Unusable.no_store }
 
   decode_head(saved) else fail Damaged { detail: "its head can't be read" }
 }
@@ -129,12 +137,6 @@ fn decode_head(saved: [u8]) -> Head? {
   bytes.try_decode<Head>(try body.strip_prefix(magic))
 }
 
-fn lock(folder: Path, shared: Bool) -> io.Lock {
-  io.lock("{folder}/", shared: shared) catch io.Error { reason: :missing, .. } {
-    fail Unusable.no_store
-  }
-}
-
-fn pages_path(folder: Path, generation: Size) -> Path { "{folder}/{pages_prefix}{generation}" }
+fn pages_name(generation: Size) -> Text { "{pages_prefix}{generation}" }
 
 fn generation_of(name: Str) -> Int? { (try name.strip_prefix(pages_prefix)).parse_digits(10) }

@@ -144,7 +144,7 @@ test "damage to any byte of a tree of three levels is noticed, and is never copi
     var damaged = snapshot("db"), seen = List<tree.Entry>()
     expect damaged.each([], [255], entry => seen.push(entry)) fails Damaged { .. }
     expect seen == entries[..seen.size]
-    expect damaged.compacted(empty_pages("db", 2)) fails Damaged { .. }
+    expect damaged.compacted(empty_pages(io.Folder.open_to_edit("db"), 2)) fails Damaged { .. }
     flip(file, at)
   }
 
