@@ -1,3 +1,4 @@
+import file_details
 import system { FakeDisk }
 
 with Fs, Disk, FileInfo, FileControl = FakeDisk.new()
@@ -36,6 +37,19 @@ test "garbage is reclaimed, even under a snapshot" {
   expect earlier.get("key") == "one".bytes
   expect io.list_names("db").size == 2
   expect io.list("db").sum(file => file.stat.size) < 25_000 + tolerated_garbage_bytes
+}
+
+// Replacing the long value leaves so much garbage that the change compacts the store.
+fn compact() {
+  put("x".repeat(2 * tolerated_garbage_bytes))
+  put("short")
+}
+
+test "a private store is still private after compaction" {
+  create("db")
+  file_details.chmod("db/pages.1", 0o600)
+  compact()
+  expect file_details.metadata("db/pages.2", follow: false)?.mode == 0o600
 }
 
 test "a change removes the pages that an interrupted compaction left, and nothing else" {
