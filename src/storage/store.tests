@@ -52,6 +52,32 @@ test "a private store is still private after compaction" {
   expect file_details.metadata("db/pages.2", follow: false)?.mode == 0o600
 }
 
+type Access = u8 where it < 0o100
+
+test "no change, finished or not, alters who may read or write the rows" (
+  others: Access,
+  group: u8,
+  has_leftover: Bool,
+) {
+  create("db")
+  mode = 0o600 + Int(others)
+  folder = io.Folder.open_to_edit("db")
+  for name in folder.list_names() {
+    file_details.set_metadata(folder, name, mode: mode, group: Int(group))
+  }
+
+  put("x".repeat(2 * tolerated_garbage_bytes))
+  if has_leftover { io.save("db/pages.2", "") }
+  Fs.failing_changes = [each(0..20)]
+  for value in ["first try", "second try"] {
+    put(value) catch _ {}
+    for file in folder.list().filter(each => each.stat.size > 0) {
+      found = file_details.metadata_in(folder, file.name) else panic("it was just listed")
+      expect (found.mode, found.group) == (mode, Int(group))
+    }
+  }
+}
+
 test "a change removes the pages that an interrupted compaction left, and nothing else" {
   create("db")
   for name in ["pages.0", "pages.2", "pages.txt"] { io.save("db/{name}", "left over") }
