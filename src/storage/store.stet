@@ -53,7 +53,12 @@ pub fn snapshot(path: Path) -> Tree {
 // Commits all that `work` writes, or none of it if it fails. Changes take turns.
 pub fn change<T: Owned, E>(path: Path, work: fn(edit Tree) -> T fails E) -> T {
   claim if succeeds { commit returned _ }
-  claim before io.Folder.remove(_, _, _) { commit returned _ }
+
+  // Until the commit, all that's removed is what a later generation than the head's left behind.
+  claim before io.Folder.remove(_, name, _) {
+    commit returned _ or (last read_head returned head and name == pages_name(head.generation + 1))
+  }
+
   claim before remove_other_generations(_, kept) { last commit(generation: kept) returned _ }
 
   folder = io.Folder.open_to_edit(path) catch io.Error { reason: :missing, .. } {
@@ -90,8 +95,14 @@ fn remove_other_generations(folder: io.Folder, current: Size) {
   }
 }
 
+// The new file has the permissions of the generation before it, if there's one. An interrupted run
+// may have left a file of that name, with other permissions.
 fn empty_pages(folder: io.Folder, generation: Size) -> PageFile {
-  PageFile.for_writing(folder.open_to_write(pages_name(generation)), 0)
+  name = pages_name(generation)
+  folder.remove(name)
+  file = folder.create_new(name, replacing: pages_name(generation - 1))
+  folder.sync()
+  PageFile(file, 0)
 }
 
 fn commit(folder: io.Folder, generation: Size, take changed: Tree) {
@@ -137,6 +148,6 @@ fn decode_head(saved: [u8]) -> Head? {
   bytes.try_decode<Head>(try body.strip_prefix(magic))
 }
 
-fn pages_name(generation: Size) -> Text { "{pages_prefix}{generation}" }
+fn pages_name(generation: Int) -> Text { "{pages_prefix}{generation}" }
 
 fn generation_of(name: Str) -> Int? { (try name.strip_prefix(pages_prefix)).parse_digits(10) }

@@ -60,7 +60,7 @@ test "no change, finished or not, alters who may read or write the rows" (
   has_leftover: Bool,
 ) {
   create("db")
-  mode = 0o600 + Int(others)
+  (mode, everyone) = (0o600 + Int(others), Int((others >> 3) & others))
   folder = io.Folder.open_to_edit("db")
   for name in folder.list_names() {
     file_details.set_metadata(folder, name, mode: mode, group: Int(group))
@@ -68,12 +68,18 @@ test "no change, finished or not, alters who may read or write the rows" (
 
   put("x".repeat(2 * tolerated_garbage_bytes))
   if has_leftover { io.save("db/pages.2", "") }
-  Fs.failing_changes = [each(0..20)]
+  Fs.failing_changes = [if each(true, false) { each(0..20) } else { Int.max_value() }]
+  var has_failed = false
   for value in ["first try", "second try"] {
-    put(value) catch _ {}
+    put(value) catch _ { has_failed = true }
+
+    // If the call that sets a file's group or mode is the one that fails, the change goes on, and
+    // logs that. Nobody but the owner then has a right that anyone lacked.
+    has_outlived_fault = Fs.failing_changes.is_empty() and not has_failed
     for file in folder.list().filter(each => each.stat.size > 0) {
       found = file_details.metadata_in(folder, file.name) else panic("it was just listed")
-      expect (found.mode, found.group) == (mode, Int(group))
+      is_narrowed = (found.mode & ~(0o11 * everyone)) == 0o600
+      expect (found.mode, found.group) == (mode, Int(group)) or (has_outlived_fault and is_narrowed)
     }
   }
 }
