@@ -343,6 +343,16 @@ test "a change to several varieties is reported in order of name" with scenarios
   })
 }
 
+test "a row whose id has gained a no-break space isn't counted twice" with scenarios {
+  with_roses(() => {
+    expect run_command(
+      "db load -",
+      input: "{rows_header}harvest,H1\u{a0},Freedom,2027-01-01,100\n",
+    ).exit_code == 1
+    expect succeed("balance") == balance_header + "Freedom,180,130,0,50,130,0\n"
+  })
+}
+
 test "one bad row refuses the whole file" with scenarios {
   with_roses(() => {
     before = succeed("dump")
