@@ -353,6 +353,33 @@ test "a row whose id has gained a no-break space isn't counted twice" with scena
   })
 }
 
+test "no command adds a name with any kind of space at either end" with scenarios {
+  spaces = List
+    .filled_by(0x10000, code => code)
+    .filter_map(code => Char.of(u32(code)))
+    .filter(c => c.is_space())
+  with_roses(() => {
+    before = (succeed("varieties"), succeed("dump"))
+    for space in spaces {
+      for name in ["{space}X", "X{space}", "{space}"] {
+        for command in [
+          "variety '{name}' 7",
+          "harvest '{name}' Freedom 2027-01-05 1",
+          "shipment '{name}' Freedom 2027-01-05 1",
+        ] {
+          expect run_command("db {command}").exit_code == 2
+        }
+
+        file = "{rows_header}harvest,\"{name}\",Freedom,2027-01-05,1\n"
+        expect run_command("db load -", input: file).exit_code == 1
+      }
+    }
+
+    expect (succeed("varieties"), succeed("dump")) == before
+    _ = succeed("harvest 'H\u{a0}3' Freedom 2027-01-05 1")
+  })
+}
+
 test "one bad row refuses the whole file" with scenarios {
   with_roses(() => {
     before = succeed("dump")
