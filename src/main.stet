@@ -7,7 +7,7 @@ import ./ledger
 import ./output
 import ./repair { Repaired }
 import ./reports
-import ./rows { Kind, Name, Record, Row, RowKey, ShelfLife, Stems }
+import ./rows { Kind, Name, NewName, Record, Row, RowKey, ShelfLife, Stems }
 import ./sheet
 import ./storage/pages
 import ./storage/store
@@ -38,11 +38,13 @@ Options is cli.Cli { store as "STORE", command as "COMMAND" }
 
 type Command =
   | init  // make an empty store
-  | variety(name: Name, shelf_days: ShelfLife, Markers)  // add a variety, or change its shelf life
+  // add a variety, or change its shelf life
+  | variety(name: NewName, shelf_days: ShelfLife, Markers)
   | varieties  // list the varieties
-  | harvest(id: Name, variety: Name, date: time.Date, stems: Stems, Recording)  // record a harvest
+  // record a harvest
+  | harvest(id: NewName, variety: Name, date: time.Date, stems: Stems, Recording)
   // record a shipment
-  | shipment(id: Name, variety: Name, date: time.Date, stems: Stems, Recording)
+  | shipment(id: NewName, variety: Name, date: time.Date, stems: Stems, Recording)
   | void(kind: Kind, id: Name)  // remove a harvest or a shipment
   | load(file: cli.FileOrDash, Recording)  // record all the rows of a CSV file, or none of them
   | dump  // print every row, in the form that `load` reads

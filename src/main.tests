@@ -310,17 +310,17 @@ test "a file is loaded in any order, and dumped as it can be loaded" with scenar
   })
 }
 
-test "any row is dumped just as it was loaded" (record: Record) with scenarios {
-  id = Name.of(record.row.key.id) else "=1+1, \"é\""
+test "any row is dumped just as it was loaded" (record: Record, variety: NewName) with scenarios {
+  id = NewName.of(record.row.key.id) else "=1+1, \"é\""
   date = time.Date.from_day_number(record.row.key.day)
-  cells: List<Text> = [record.kind.name, id, record.variety, "{date}", "{record.row.stems}"]
+  cells: List<Text> = [record.kind.name, id, variety, "{date}", "{record.row.stems}"]
   quoted = cells.map(cell => "\"" + cell.replace("\"", "\"\"") + "\"").join(",")
   scenarios.run(main, autostart: false, () => {
     _ = succeed("init")
-    _ = succeed(shlex.join(["variety", "--", record.variety, "7"]))
+    _ = succeed(shlex.join(["variety", "--", variety, "7"]))
     expect run_command("db load -", input: "{rows_header}{quoted}\n").exit_code == 0
     expect sheet.parse(succeed("dump"))
-      == [Record.new(record.kind, id, record.variety, date, record.row.stems)]
+      == [Record.new(record.kind, id, variety, date, record.row.stems)]
   })
 }
 
@@ -377,6 +377,22 @@ test "no command adds a name with any kind of space at either end" with scenario
 
     expect (succeed("varieties"), succeed("dump")) == before
     _ = succeed("harvest 'H\u{a0}3' Freedom 2027-01-05 1")
+  })
+}
+
+test "a saved name with a no-break space at one end can still be read and cleared up"
+    with scenarios {
+  with_roses(() => {
+    (variety, id) = ("White\u{a0}", "H1\u{a0}")
+    row = Row { key: RowKey { day: 0, id }, stems: 5 }
+    scenarios.main_host().run_function(() => store.change("db", (edit db) => {
+      _ = ledger.set_variety(edit db, variety, 7, none)
+      _ = ledger.record(edit db, [Record { kind: :harvest, variety, row }], false)
+    }))
+
+    expect succeed("pairings --variety '{variety}'") == succeed("trace harvest '{id}'")
+    expect succeed("void harvest '{id}'")
+      == changes_header + "{variety},1970-01-09,expired,,{id},1970-01-01,5,0\n"
   })
 }
 

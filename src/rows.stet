@@ -1,5 +1,6 @@
 // The rows of the two tables that are joined. Harvests and shipments have the same shape.
 import time
+import unicode
 
 pub type Day = time.DayNumber
 pub const start_of_time: Day = -719_528
@@ -18,6 +19,9 @@ fn is_name(text: Str) -> Bool {
   not text.is_empty() and text.trim() == text and not text.chars.any(c => c.is_unsafe_to_print())
 }
 
+// A name that's being added. A Name only rules out ASCII spaces, and a store may hold any Name.
+pub type NewName = Name where unicode.trim(it) == it, "can't have any kind of space at either end"
+
 pub type Kind = harvest | shipment
 
 // A row's identity, and its place in its table.
@@ -28,7 +32,7 @@ pub data Row { key: RowKey, stems: Stems }
 // A row, and the table that it's in. No two rows of one kind share an id, whatever their varieties.
 pub data Record { kind: Kind, variety: Name, row: Row }
 
-pub fn Record.new(kind: Kind, id: Name, variety: Name, date: time.Date, stems: Stems) -> Record {
+pub fn Record.new(kind: Kind, id: NewName, variety: Name, date: time.Date, stems: Stems) -> Record {
   Record { kind, variety, row: Row { key: RowKey { day: date.day_number(), id }, stems } }
 }
 

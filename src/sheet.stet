@@ -1,9 +1,9 @@
 // Reads harvests and shipments from CSV.
 import csv
 import time
-import ./rows { Kind, Name, Record, Stems }
+import ./rows { Kind, Name, NewName, Record, Stems }
 
-data Line { kind: Kind, id: Name, variety: Name, date: time.Date, stems: Stems }
+data Line { kind: Kind, id: NewName, variety: Name, date: time.Date, stems: Stems }
 Line is csv.Csv
 
 pub data BadSheet { problem: Text }
