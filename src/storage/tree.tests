@@ -80,3 +80,12 @@ test "one write to a large tree appends a few pages, and leaves the old root rea
   tree.write(List.filled_by(20_000, number => numbered(number, none)))
   expect tree.root == Root {}
 }
+
+test "long keys that arrive in falling order take up room in proportion" {
+  var tree = empty_tree()
+  for number in reverse 0..100 {
+    tree.write([Write { key: List.filled(2500, u8(number)), value: [] }])
+  }
+
+  expect tree.root.live_bytes < 4 * 100 * 2500
+}
