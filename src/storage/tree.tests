@@ -89,3 +89,24 @@ test "long keys that arrive in falling order take up room in proportion" {
 
   expect tree.root.live_bytes < 4 * 100 * 2500
 }
+
+fn Tree.levels_below(edit self, page: PageRef) -> Int {
+  node = @load(page)
+  :branch(children) = node.value else return 1
+  1 + @levels_below(children[0].page)
+}
+
+type KeySize = Int where 1 <= it <= 2 * page_bytes
+type FewKeys = List<(u8, KeySize)> where it.size <= 40
+
+test "whatever the keys and their order, a tree needs twice as many for each new level" (
+  drawn: FewKeys,
+) {
+  keys = drawn.map(((fill, size)) => List.filled(size, fill))
+  var tree = empty_tree()
+  for earlier, key in each(keys, keys.sorted(), keys.sorted().reversed()) {
+    tree.write([Write { key, value: [] }])
+    root = tree.root.page else panic("the tree has a key")
+    expect 2.pow(tree.levels_below(root) - 1) <= earlier + 1
+  }
+}
