@@ -170,7 +170,7 @@ fn Tree.store_leaves(edit self, entries: [Entry]) -> List<Child> {
     })
 }
 
-// With two children or more in each branch, every level is smaller than the one below it.
+// A branch only splits into parts of two children or more, which keeps the tree shallow.
 fn Tree.store_branches(edit self, children: [Child]) -> List<Child> {
   page_ranges(children.map(child => child.first_key.size + page_ref_bytes), 2)
     .map(((start, end)) => Child {
@@ -179,15 +179,16 @@ fn Tree.store_branches(edit self, children: [Child]) -> List<Child> {
     })
 }
 
-// Divides items of these sizes into pages. A remainder of under half a page joins the page before
-// it.
+// Divides items of these sizes into pages. A remainder of under half a page, or of fewer than
+// `min_items`, joins the page before it.
 fn page_ranges(sizes: [Int], min_items: Int) -> List<(Int, Int)> {
   var ranges = List<(Int, Int)>(), start = 0, filled = 0, remaining = sizes.sum()
   for at, size in sizes {
     filled += size
     remaining -= size
     is_full = filled >= page_bytes and at + 1 - start >= min_items
-    if at + 1 == sizes.size or (is_full and remaining >= page_bytes / 2) {
+    is_enough_left = remaining >= page_bytes / 2 and sizes.size - (at + 1) >= min_items
+    if at + 1 == sizes.size or (is_full and is_enough_left) {
       ranges.push((start, at + 1))
       (start, filled) = (at + 1, 0)
     }
