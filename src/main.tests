@@ -438,6 +438,16 @@ test "check passes a sound store, and no command reads a damaged one" with scena
   })
 }
 
+test "a store that has lost its head is damaged, and not missing" with scenarios {
+  with_roses(() => {
+    scenarios.remove_file("db/head")
+    expect run_command("db check") == CommandResult {
+      exit_code: 3,
+      stderr: "fifm: db: the store is damaged: its head is missing\n",
+    }
+  })
+}
+
 test "wherever a store of many pages is damaged, a command is either right or refused"
     with scenarios {
   set_time_limit(120s)
