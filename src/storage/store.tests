@@ -129,6 +129,28 @@ test "a store has to be created, and only once" {
   expect create("db") fails Unusable.occupied
 }
 
+test "whatever is left of its files, a store is only called missing if one can be made there" {
+  create("db")
+  put("one")
+  for name in io.list_names("db") {
+    match each("keep", "empty", "remove") {
+      "empty" => io.save("db/{name}", "")
+      "remove" => io.remove("db/{name}")
+      else => {}
+    }
+  }
+
+  var is_missing = false, is_made = true
+  {
+    if each(true, false) { put("two") } else { _ = saved_value() }
+  } catch e {
+    is_missing = e is Unusable(:no_store)
+  }
+
+  create("db") catch Unusable(:occupied) { is_made = false }
+  expect is_missing == is_made
+}
+
 test "a power cut leaves the old value or the new, and the new once it's acknowledged" {
   create("db")
 
