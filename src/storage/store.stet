@@ -33,8 +33,7 @@ pub fn create(path: Path) {
   _lock = folder.lock()
 
   // Pages that have lost their head may be the only copy of someone's data.
-  has_pages = folder.list().any(file => generation_of(file.name) is not none and file.stat.size > 0)
-  if has_pages or folder.exists("head") { fail Unusable.occupied }
+  if has_pages(folder) or folder.exists("head") { fail Unusable.occupied }
 
   commit(folder, 1, Tree(empty_pages(folder, 1), Root {}))
 }
@@ -136,7 +135,10 @@ fn save_head(folder: io.Folder, head: Head) {
 }
 
 fn read_head(folder: io.Folder) -> Head {
-  saved = folder.read("head") catch io.Error { reason: :missing, .. } { fail Unusable.no_store }
+  saved = folder.read("head") catch io.Error { reason: :missing, .. } {
+    if has_pages(folder) { fail Damaged { detail: "its head is missing" } }
+    fail Unusable.no_store
+  }
 
   decode_head(saved) else fail Damaged { detail: "its head can't be read" }
 }
@@ -146,6 +148,11 @@ fn decode_head(saved: [u8]) -> Head? {
   body = saved[4..]
   if crc.crc32c(0, body) != checksum { return none }
   bytes.try_decode<Head>(try body.strip_prefix(magic))
+}
+
+// An empty file doesn't count, since an interrupted `create` leaves one.
+fn has_pages(folder: io.Folder) -> Bool {
+  folder.list().any(file => generation_of(file.name) is not none and file.stat.size > 0)
 }
 
 fn pages_name(generation: Int) -> Text { "{pages_prefix}{generation}" }
