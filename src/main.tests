@@ -310,6 +310,14 @@ test "a file is loaded in any order, and dumped as it can be loaded" with scenar
   })
 }
 
+test "columns that aren't needed are ignored, even if two have one name" with scenarios {
+  with_roses(() => {
+    file = "kind,id,note,variety,date,stems,note\nharvest,H3,a,Freedom,2027-01-05,1,b\n"
+    expect run_command("db load -", input: file).exit_code == 0
+    expect succeed("dump").contains("harvest,H3,Freedom,2027-01-05,1\n")
+  })
+}
+
 test "any row is dumped just as it was loaded" (record: Record, variety: NewName) with scenarios {
   id = NewName.of(record.row.key.id) else "=1+1, \"é\""
   date = time.Date.from_day_number(record.row.key.day)
