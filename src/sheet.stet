@@ -11,6 +11,21 @@ pub data BadSheet { problem: Text }
 // Columns are found by name, and any others are ignored.
 pub fn parse(contents: [u8]) -> List<Record> {
   text = contents.utf8() else fail BadSheet { problem: "it isn't UTF-8" }
-  lines = csv.decode<Line>(text, ',') catch e { fail BadSheet { problem: "{e}" } }
+  repeated = repeated_column(text) catch e { fail BadSheet { problem: "{e}" } }
+  if repeated is some(name) { fail BadSheet { problem: "two columns are called {name}" } }
+
+  options = csv.Options {
+    header_rules: csv.HeaderRules { duplicate_names: :first },
+    max_row_bytes: text.size,
+  }
+
+  lines = csv.decode_with<Line>(text, options) catch e { fail BadSheet { problem: "{e}" } }
   lines.map(each => Record.new(each.kind, each.id, each.variety, each.date, each.stems))
+}
+
+// Returns a column that's needed, and that the header has more than once.
+fn repeated_column(text: Str) -> Text? {
+  var header = csv.reader(text, ',')
+  if not header.next() { return none }
+  csv.column_names<Line>().first_where(name => header.row.count(cell => cell == name) > 1)
 }
