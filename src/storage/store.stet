@@ -53,7 +53,7 @@ pub fn snapshot(path: Path) -> Tree {
 pub fn change<T: Owned, E>(path: Path, work: fn(edit Tree) -> T fails E) -> T {
   claim if succeeds { commit returned _ }
 
-  // Until the commit, all that's removed is what a later generation than the head's left behind.
+  // Until the commit, all that's removed is what an interrupted compaction left.
   claim before io.Folder.remove(_, name, _) {
     commit returned _ or (last read_head returned head and name == pages_name(head.generation + 1))
   }
@@ -89,6 +89,10 @@ pub fn change<T: Owned, E>(path: Path, work: fn(edit Tree) -> T fails E) -> T {
 
 // A snapshot that has one of them open can still read it.
 fn remove_other_generations(folder: io.Folder, current: Size) {
+  claim before io.Folder.remove(_, name, _) {
+    generation_of(name) is some(other) and other != current
+  }
+
   for name in folder.list_names() {
     if generation_of(name) is some(other) and other != current { folder.remove(name) }
   }
@@ -97,6 +101,11 @@ fn remove_other_generations(folder: io.Folder, current: Size) {
 // The new file has the permissions of the generation before it, if there's one. An interrupted run
 // may have left a file of that name, with other permissions.
 fn empty_pages(folder: io.Folder, generation: Size) -> PageFile {
+  // A head may name the file next, so its name has to be durable by then.
+  claim if succeeds {
+    after io.Folder.create_new returned _ { io.Folder.sync returned _ }
+  }
+
   name = pages_name(generation)
   folder.remove(name)
   file = folder.create_new(name, replacing: pages_name(generation - 1))
