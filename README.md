@@ -54,6 +54,8 @@ Reports are as of the latest date in the store, unless `--on` gives another. Tab
 ## How it's stored
 The tables, an index of ids and the view share one copy-on-write B+ tree, in an append-only file of checksummed pages (src/storage). A change commits by replacing a small `head` file, and compacts the pages once most are garbage. Writers take turns, and readers work from a snapshot. The operator is src/join.stet, and the replay is src/repair.stet.
 
+The folder is the store's own: a change removes any other file there that's called `pages.` and a number. To back it up or restore it, copy the whole folder while holding its lock, as in `flock roses cp -a roses backup`. Don't use hard links (`cp -l`), since a change to one such copy can damage the other.
+
 With a million rows over ten years, loading took 4 s and 450 MB of memory, a correction that replayed 400 rows took 40 ms, and the store was about 100 MB.
 
 ## What's proved, and what isn't
@@ -66,18 +68,18 @@ With a million rows over ten years, loading took 4 s and 450 MB of memory, a cor
 **Proved of markers** (src/stretches.stet and src/soundness.stet, from the definition in src/fifo.stet, which the join is proved to follow):
 - Joining in two stretches gives the same pairings and stock as joining in one, whichever day the marker ends.
 - If each stretch of a view follows from its rows and the marker before it, the whole view is what starting over would give, and keeps the rules above across its markers.
-- Replacing some stretches by a replay leaves such a view, if the replay reaches the end or stops at a marker with the same stock.
+- Replacing the stretches whose rows changed by a replay leaves such a view, if the replay reaches the end or stops at a marker with the same stock. This doesn't cover a change of shelf life.
 
 These are about any such view. That the one on disk is such a view is what `check` looks at, and that every command leaves one is only tested.
 
 **Proved of corrections** (src/repair.stet and src/changes.stet):
-- A replay starts from the stock of the marker that it looked up, and its new stretches add up to one run of the join over the rows that it read.
+- A replay starts from the stock of the marker that it looked up, and carries on from the stock that it rebuilds. Wherever its new markers fall, its pairings are those of one run of the join over the rows that it joins.
 - It stops before the end only where the stock that it has rebuilt equals the saved marker, lot by lot.
 - Of the old and new pairings that are compared, the report has each one that differs, once and with its real stems, and no other.
 
 **Proved of the store** (src/storage, and the top of src/main.stet):
 - Before the head is replaced, the pages in memory have been written, and a sync has followed the last write. The head names that tree and its length.
-- A change only succeeds once its head has been saved durably, and old pages are only removed after that.
+- A change only succeeds once its head has been saved durably. Old pages are only removed after that, and the new head's aren't among them.
 - No page is read from the file without matching its checksum.
 
 These are about the calls that the program makes. What a disk does with them in a crash is only tested.
@@ -85,9 +87,9 @@ These are about the calls that the program makes. What a disk does with them in 
 **Checked on every call,** with a panic before anything is committed: that the rows given to the join or a replay are in order of date, and that the pairings given to the report are in the join's order.
 
 **Only tested:**
-- Finding the days that a change disturbs and their rows and markers, ties within a day, and gathering the old and new pairings as of one day for the report. Random histories of corrections are compared with a model that moves one stem at a time.
+- Finding the days that a change disturbs and their rows and markers, that a replay joins every one of those rows and saves its stretches, changing a shelf life, ties within a day, and gathering the old and new pairings as of one day for the report. Random histories of corrections are compared with a model that moves one stem at a time.
 - What `pairings`, `trace` and `balance` print, against the same model, and that `check` finds a wrong pairing, marker or index entry.
-- The tree and its cache, the saved formats, the CSV, the refusals and the exit codes.
-- That a change is all or nothing under kills, power cuts and disk errors, and that commands can run at once. These run on a simulated disk.
+- The tree, its depth and its cache, the saved formats, the CSV, the refusals and the exit codes.
+- That a change is all or nothing under kills, power cuts and disk errors, that commands can run at once, that a command stays with one store if the folder is renamed, and that files keep their permissions. These run on a simulated disk.
 - That damage is noticed: at every byte of the head and of a tree of three levels, and by six commands at points throughout a store of several pages.
 - A million rows through the built program, in test/large.sh.
