@@ -3,14 +3,8 @@
 ## Open questions
 SPEC.md doesn't settle these. Each has the answer that the program gives today.
 
-- **When does a stem age out?** Each variety has a shelf life in days. With 7, a stem cut on the 1st can ship through the 8th, and expires on the 9th.
-- **What comes first within a day?** Rows have dates and no times, so a day's harvests can fill that day's shipments. Ties go by id, compared byte by byte (S10 is before S9), and never by when a row was entered.
-- **Is a shortage filled later?** No. That would draw on a later harvest, so it stays a shortage until a correction supplies the stems.
 - **Should a lost report be recoverable?** It isn't. If a command is killed or exits with 4 once its change is saved, running it again reports no changes and exits with 0, and a `void` is refused. The alternative is to save the latest reports in the store.
 - **Should a date far ahead be refused?** It isn't, since the clock is never read. One row that's dated 2072 shows every variety's stock as expired in reports that have no `--on`, until it's corrected. The alternative is to refuse dates after today.
-- **Should a new shelf life apply to the past?** It does, so shortening one can turn a shipment of years ago into a shortage. The alternative is a date from which it applies.
-- **Should `load` insist on a final line ending?** It doesn't, as CSV allows none. So a file that's cut off inside its last number loads, with 10 stems for 100. Insisting would refuse some sound files, and still miss a cut between rows.
-- **Should ids that look alike count as one?** They don't. `H1`, `h1` and `H1` with a zero-width character are three harvests. The alternative is to refuse a new id that looks like an existing one.
 
 ## Rules that must always hold
 1. Every harvested stem is exactly one of shipped, expired or still in stock.
@@ -22,11 +16,16 @@ SPEC.md doesn't settle these. Each has the answer that the program gives today.
 7. A change is saved whole or not at all, and isn't lost once it's acknowledged. Damaged data is refused, never shown.
 
 ## Other rules
+- Each variety has a shelf life in days. With 7, a stem cut on the 1st can ship through the 8th, and expires on the 9th.
+- Rows have dates and no times, so a day's harvests can fill that day's shipments. Ties go by id, compared byte by byte (S10 is before S9), and never by when a row was entered.
+- A shortage is never filled later. It stays a shortage until a correction supplies the stems.
+- A new shelf life applies to the past, so shortening one can turn a shipment of years ago into a shortage.
 - A harvest's id is unique among all harvests, whatever their variety, and likewise a shipment's. So a correction can move a row to another variety or date.
 - Recording a row that's already there changes nothing, so a `harvest`, `shipment` or `load` can be repeated. Voiding a row that isn't there is refused, and so is a file that lists an id twice.
 - A variety has to be added before its rows, so that a misspelled one is refused. It can't be renamed or removed.
-- Names and ids are compared exactly. They can't be empty, have a space of any kind at either end or hold a control character. If a store already has one that ends in a no-break space, say, it can be listed, traced and voided, but not entered again. They're printed unchanged, even if a spreadsheet would take one for a formula.
+- Names and ids are compared exactly, so `H1`, `h1` and `H1` with a zero-width character are three harvests. They can't be empty, have a space of any kind at either end or hold a control character. If a store already has one that ends in a no-break space, say, it can be listed, traced and voided, but not entered again. They're printed unchanged, even if a spreadsheet would take one for a formula.
 - A row has a whole number of stems, at least 1. Dates are YYYY-MM-DD. `load` finds its columns by name, and ignores any others. A column that it needs can't be there twice.
+- `load` needs no final line ending. So a file that's cut off inside its last number loads, with 10 stems for 100.
 - If `--from` is after the latest row, the listing is as of that day.
 - A change's report compares the old and new stock as of the same day, which is that of the latest row after the change. So stems that merely aged aren't in it, even if the change moves that day back. A pairing includes its dates, so moving a row shows as pairings that go to 0 and others that come from 0.
 - A change's report is printed once, after the change is saved. It can't be printed again, so if printing it fails, even on a closed pipe, the command says so and exits with 4. It lists varieties in order of name.
