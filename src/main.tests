@@ -557,6 +557,32 @@ test "a change whose report is lost is saved, and says so" with scenarios {
   })
 }
 
+// Runs a `load` that has nowhere to print its report, and returns its messages.
+fn load_and_lose_report(lines_of_file: Str) -> Text {
+  process = scenarios.start_command("db load - --correct")
+  process.close_output()
+  process.type_text(rows_header + lines_of_file)
+  process.close_input()
+  expect process.wait_for_exit(10s) == 4
+  process.stderr()
+}
+
+test "a lost report can be printed again, as its message says" with scenarios {
+  with_roses(() => {
+    message = load_and_lose_report("harvest,H1,Freedom,2027-01-01,50\n")
+    expect succeed("harvest H1 Freedom 2027-01-01 50 --correct") == changes_header
+    expect succeed("report 6") == changes_header + """
+      Freedom,2027-01-02,shipped,S1,H1,2027-01-01,60,50
+      Freedom,2027-01-02,short,S1,,,0,10
+      Freedom,2027-01-04,shipped,S2,H1,2027-01-01,40,0
+      Freedom,2027-01-04,shipped,S2,H2,2027-01-03,30,70
+      Freedom,,in_stock,,H2,2027-01-03,50,10
+
+      """
+    expect message.ends_with("It's change 6, and `report 6` prints it\n")
+  })
+}
+
 test "of two commands that make one store at once, just one does" with scenarios {
   scenarios.run(main, autostart: false, () => check_concurrent("db init", "db init", reads: [
     "db check",
