@@ -505,7 +505,15 @@ test "wherever a store of many pages is damaged, a command is either right or re
   })
 }
 
-const state_commands: List<Text> = ["db check", "db dump", "db pairings --on 2027-01-09"]
+// `with_roses` makes five changes, and a test makes up to three more.
+const state_commands: List<Text> = [
+  "db check",
+  "db dump",
+  "db pairings --on 2027-01-09",
+  "db report",
+  "db report 6",
+  "db report 7",
+]
 
 table Concurrent | arguments: Str {
   correction     | "db harvest H1 Freedom 2027-01-02 50 --correct"
@@ -531,6 +539,34 @@ test "whatever fails, a change is made whole or not at all" with scenarios {
   })
 }
 
+test "wherever a change is killed, it's saved with its report or not at all" with scenarios {
+  set_time_limit(120s)
+  last_operation = 40
+  operation = each(1..=last_operation)
+  with_roses(() => {
+    (_, killed) = sim.pause_at_file_operation(
+      operation,
+      1m,
+      () => run_command("db void shipment S2"),
+      process => sim.kill(process),
+    )
+
+    if operation == last_operation { expect killed is none }  // So none was left out.
+    is_saved = not succeed("dump").contains("S2")
+    expect run_command("db report 6").exit_code == if is_saved { 0 } else { 1 }
+
+    _ = run_command("db void shipment S2")
+    expect succeed("report 6") == changes_header + """
+      Freedom,2027-01-04,shipped,S2,H1,2027-01-01,40,0
+      Freedom,2027-01-04,shipped,S2,H2,2027-01-03,30,0
+      Freedom,,in_stock,,H1,2027-01-01,0,40
+      Freedom,,in_stock,,H2,2027-01-03,50,80
+
+      """
+    expect run_command("db report 7").exit_code == 1
+  })
+}
+
 test "the exit code says whether a change that met a failing disk may have been saved"
     with scenarios {
   // The first sync is of the pages, the second of the new head, and the third of its name.
@@ -542,6 +578,7 @@ test "the exit code says whether a change that met a failing disk may have been 
 
     scenarios.main_host().set_disk_fault(:ok)
     expect succeed("dump").contains("S1") != is_saved
+    expect run_command("db report 6").exit_code == if is_saved { 0 } else { 1 }
   })
 }
 
@@ -580,6 +617,93 @@ test "a lost report can be printed again, as its message says" with scenarios {
 
       """
     expect message.ends_with("It's change 6, and `report 6` prints it\n")
+  })
+}
+
+// With so few names, steps often repeat, correct or void one another, and some are refused.
+type Colour = red | white
+type FewIds = Int where 0 <= it <= 2
+data DrawnRow { kind: Kind, id: FewIds, variety: Colour, day: Small, extra: FewIds }
+type DrawnRows = List<DrawnRow> where it.size <= 3
+
+type Step =
+  | variety(Colour, shelf_life: FewIds, extra_spacing: FewIds)
+  | record(DrawnRow, is_correction: Bool)
+  | void(Kind, FewIds)
+  | load(DrawnRows, is_correction: Bool)
+
+type Steps = List<(Step, Bool)> where it.size <= 10
+
+fn DrawnRow.cells(self) -> List<Text> {
+  [@kind.name, "R{@id}", @variety.name, january(@day), "{1 + @extra}"]
+}
+
+// Writes the file that the command reads, if there's one.
+fn Step.prepare(self) -> Text {
+  match self {
+    :variety(name, shelf_life, extra) => "variety {name} {shelf_life} --marker-every {1 + extra}"
+    :record(row, is_correction) => row.cells().join(" ") + correcting(is_correction)
+    :void(kind, id) => "void {kind} R{id}"
+    :load(drawn, is_correction) => {
+      lines_of_file = drawn.map(row => row.cells().join(",") + "\n")
+      scenarios.write_file("rows.csv", rows_header + lines_of_file.join(""))
+      "load rows.csv" + correcting(is_correction)
+    }
+  }
+}
+
+fn correcting(is_correction: Bool) -> Str {
+  if is_correction { " --correct" } else { "" }
+}
+
+fn run_with_no_output(command: Str) -> CommandResult {
+  process = scenarios.start_command(command)
+  process.close_output()
+  exit_code = process.wait_for_exit(10s) else panic("a command ends")
+  CommandResult { exit_code, stderr: process.stderr() }
+}
+
+// The store `twin` gets the same commands, and shows what a lost report would have been.
+test "each command that alters the store takes the next number, and its report is kept for good" (
+  steps: Steps,
+) with scenarios {
+  set_time_limit(120s)
+  scenarios.run(main, autostart: false, () => {
+    for name in ["db", "twin"] {
+      for command in ["init", "variety red 2"] {
+        expect run_command("{name} {command}").exit_code == 0
+      }
+    }
+
+    var printed: List<Text> = [changes_header]
+    for (step, is_report_lost) in steps {
+      command = step.prepare()
+      before = (succeed("varieties"), succeed("dump"))
+      twin = run_command("twin {command}")
+      if is_report_lost {
+        ran = run_with_no_output("db {command}")
+        expect ran.exit_code == if twin.exit_code == 0 { 4 } else { 1 }
+        expect ran.stderr.contains("`report {printed.size + 1}`")
+          == ((succeed("varieties"), succeed("dump")) != before)
+      } else {
+        expect run_command("db {command}") == twin
+      }
+
+      if (succeed("varieties"), succeed("dump")) != before {
+        printed.push(twin.stdout)
+        expect twin.stderr.ends_with("saved as change {printed.size}\n")
+      } else if twin.exit_code == 0 {
+        expect twin == CommandResult { stdout: changes_header }
+      }
+
+      expect succeed("report") == printed.last()
+    }
+
+    for at, report in printed {
+      expect run_command("db report {at + 1}") == CommandResult { stdout: report }
+    }
+
+    expect run_command("db report {printed.size + 1}").exit_code == 1
   })
 }
 
