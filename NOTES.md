@@ -3,7 +3,6 @@
 ## Open questions
 SPEC.md doesn't settle these. Each has the answer that the program gives today.
 
-- **Should a lost report be recoverable?** It isn't. If a command is killed or exits with 4 once its change is saved, running it again reports no changes and exits with 0, and a `void` is refused. The alternative is to save the latest reports in the store.
 - **Should a date far ahead be refused?** It isn't, since the clock is never read. One row that's dated 2072 shows every variety's stock as expired in reports that have no `--on`, until it's corrected. The alternative is to refuse dates after today.
 
 ## Rules that must always hold
@@ -14,6 +13,8 @@ SPEC.md doesn't settle these. Each has the answer that the program gives today.
 5. After a correction, the pairings are what starting over would give. Replay stops early only where the remaining stock matches the saved marker exactly.
 6. A correction reports every pairing that changed, and no other.
 7. A change is saved whole or not at all, and isn't lost once it's acknowledged. Damaged data is refused, never shown.
+8. A change and its report are saved together or not at all. Changes are numbered from 1 with no gaps and no repeats, even when commands run at once.
+9. `report N` prints, byte for byte, the report that change N printed or would have printed, whatever has changed since.
 
 ## Other rules
 - Each variety has a shelf life in days. With 7, a stem cut on the 1st can ship through the 8th, and expires on the 9th.
@@ -28,7 +29,8 @@ SPEC.md doesn't settle these. Each has the answer that the program gives today.
 - `load` needs no final line ending. So a file that's cut off inside its last number loads, with 10 stems for 100.
 - If `--from` is after the latest row, the listing is as of that day.
 - A change's report compares the old and new stock as of the same day, which is that of the latest row after the change. So stems that merely aged aren't in it, even if the change moves that day back. A pairing includes its dates, so moving a row shows as pairings that go to 0 and others that come from 0.
-- A change's report is printed once, after the change is saved. It can't be printed again, so if printing it fails, even on a closed pipe, the command says so and exits with 4. It lists varieties in order of name.
+- A change's report is printed after the change is saved. If printing it fails, even on a closed pipe, the command says so, gives the change's number and exits with 4. It lists varieties in order of name.
+- `report` refuses a number that no change has, however large, and refuses to print the latest before the first change. Anything but a whole number from 1 up is a bad command line.
 - Markers fall at the ends of days, at first about every 64 rows of a variety. They're further apart where more lots than that are in stock. A correction replays at least the whole of its day.
 - Changing a variety's shelf life or spacing replays all of its rows.
 - Damage is found as pages are read, so a listing may print sound lines before it fails.

@@ -7,6 +7,7 @@ Build it with `stet build -o fifm`, and put it on your PATH.
 ```console
 $ fifm roses init
 $ fifm roses variety Freedom 7 --marker-every 2 > /dev/null
+saved as change 1
 $ fifm roses load - > /dev/null <<END
 kind,id,variety,date,stems
 harvest,H1,Freedom,2027-01-01,100
@@ -19,6 +20,7 @@ harvest,H4,Freedom,2027-01-14,90
 shipment,S4,Freedom,2027-01-15,20
 END
 Freedom: replayed 8 rows from the start to the end; 8 pairings changed
+saved as change 2
 $ fifm roses shipment S2 Freedom 2027-01-04 30 --correct
 variety,date,outcome,shipment,harvest,harvested_on,before,after
 Freedom,2027-01-04,shipped,S2,H1,2027-01-01,40,30
@@ -26,6 +28,7 @@ Freedom,2027-01-04,shipped,S2,H2,2027-01-03,30,0
 Freedom,2027-01-09,expired,,H1,2027-01-01,0,10
 Freedom,2027-01-11,expired,,H2,2027-01-03,50,80
 Freedom: replayed 4 rows from the marker of 2027-01-02 to the marker of 2027-01-13, which matched; 4 pairings changed
+saved as change 3
 $ fifm roses trace shipment S3
 variety,date,outcome,shipment,harvest,harvested_on,stems
 Freedom,2027-01-13,shipped,S3,H3,2027-01-12,50
@@ -47,12 +50,15 @@ Freedom,320,160,90,70,175,15
 | `trace harvest\|shipment ID` | Lists one row's pairings |
 | `balance [--variety NAME] [--on DATE]` | Prints each variety's totals |
 | `varieties`, `dump` | List the varieties, and the rows |
+| `report [NUMBER]` | Prints a change's report again, or the latest change's |
 | `check` | Replays everything from the start, and compares it with what's stored |
 
-Reports are as of the latest date in the store, unless `--on` gives another. Tables go to standard output as CSV, and messages to standard error. The exit code is 1 if a command is refused, 2 for a bad command line, 3 for a file error or a damaged store, and 4 if a change may have been saved but couldn't be confirmed or reported. A listing whose reader closes the pipe ends quietly with 141.
+A `variety`, `harvest`, `shipment`, `void` or `load` that alters the store is a change, even if no pairing changes. It takes the next number, and its report is kept for good. A command that's refused, or that alters nothing, takes no number.
+
+Listings are as of the latest date in the store, unless `--on` gives another. Tables go to standard output as CSV, and messages to standard error. The exit code is 1 if a command is refused, 2 for a bad command line, 3 for a file error or a damaged store, and 4 if a change may have been saved but couldn't be confirmed or reported. A listing whose reader closes the pipe ends quietly with 141.
 
 ## How it's stored
-The tables, an index of ids and the view share one copy-on-write B+ tree, in an append-only file of checksummed pages (src/storage). A change commits by replacing a small `head` file, and compacts the pages once most are garbage. Writers take turns, and readers work from a snapshot. The operator is src/join.stet, and the replay is src/repair.stet.
+The tables, an index of ids, the view and the reports share one copy-on-write B+ tree, in an append-only file of checksummed pages (src/storage). A change commits by replacing a small `head` file, and compacts the pages once most are garbage. Writers take turns, and readers work from a snapshot. The operator is src/join.stet, and the replay is src/repair.stet.
 
 The folder is the store's own: a change removes any other file there that's called `pages.` and a number. To back it up or restore it, copy the whole folder while holding its lock, as in `flock roses cp -a roses backup`. Don't use hard links (`cp -l`), since a change to one such copy can damage the other.
 

@@ -10,6 +10,8 @@ pub type Refusal =
   | unknown_id(Kind, Text)
   | repeated_id(Kind, Text)
   | id_in_use(Record)
+  | unknown_change(Text)
+  | no_changes
 
 const default_spacing = 64
 

@@ -3,6 +3,7 @@ import cli
 import io
 import system
 import time
+import ./history { Numeral }
 import ./ledger
 import ./output
 import ./repair { Repaired }
@@ -12,7 +13,7 @@ import ./sheet
 import ./storage/pages
 import ./storage/store
 import ./storage/tree { Tree }
-import ./tables { Spacing }
+import ./tables { Cause, ChangeNumber, Spacing }
 
 // Whatever the command, each write of pages has been followed by a sync before a head is saved.
 claim before io.Folder.save(_, _, _, _, _) {
@@ -51,6 +52,7 @@ type Command =
   | pairings(Listing)  // list what was shipped, short, expired and left in stock
   | trace(kind: Kind, id: Name)  // list the pairings of one harvest or shipment
   | balance(Scope)  // print each variety's totals
+  | report(number: Numeral?)  // print a change's report again, or the latest one's
   | check  // replay everything from the start, and compare it with what's stored
 
 data Markers {
@@ -78,8 +80,8 @@ table Exit    | code: u8 {
   unconfirmed | 4
 }
 
-// The change was saved, but what it did couldn't be printed.
-data ReportLost { cause: io.Error }
+// The change was saved, but what it did couldn't be printed. With no number, it altered nothing.
+data ReportLost { number: ChangeNumber?, cause: io.Error }
 
 fn main() -> u8 {
   options = cli.read<Options>("fifm") catch e { return cli.report(e) }
@@ -93,8 +95,7 @@ fn main() -> u8 {
       io.Error(cause) => stop(:file_error, "{cause}")
       store.Unconfirmed(failure) =>
         stop(:unconfirmed, "the change may not be saved, so run it again: {failure.cause}")
-      ReportLost(failure) =>
-        stop(:unconfirmed, "the change is saved, but its report was lost: {failure.cause}")
+      ReportLost(lost) => stop(:unconfirmed, explain_loss(lost))
     }
   }
 
@@ -106,50 +107,62 @@ fn run(folder: Path, command: Command) {
     :init => store.create(folder)
     :variety(name, shelf_days, markers) => change(
       folder,
+      Cause { command: "variety", subject: name },
       (edit db) => ledger.set_variety(edit db, name, shelf_days, markers.marker_every),
     )
     :varieties => reports.print_varieties(folder)
     :harvest(id, variety, date, stems, recording) =>
-      record(folder, [Record.new(:harvest, id, variety, date, stems)], recording)
+      record_one(folder, Record.new(:harvest, id, variety, date, stems), recording)
     :shipment(id, variety, date, stems, recording) =>
-      record(folder, [Record.new(:shipment, id, variety, date, stems)], recording)
-    :void(kind, id) => change(folder, (edit db) => ledger.void(edit db, kind, id))
+      record_one(folder, Record.new(:shipment, id, variety, date, stems), recording)
+    :void(kind, id) => change(
+      folder,
+      Cause { command: "void {kind}", subject: id },
+      (edit db) => ledger.void(edit db, kind, id),
+    )
     :load(file, recording) => {
       records = sheet.parse(io.reader_or_stdin(file.path()).read_all())
-      record(folder, records, recording)
+      record(folder, Cause { command: "load", subject: file.text() }, records, recording)
     }
     :dump => reports.print_rows(folder)
     :pairings(listing) => reports.print_pairings(folder, listing.variety, listing.from, listing.on)
     :trace(kind, id) => reports.print_trace(folder, kind, id)
     :balance(scope) => reports.print_balance(folder, scope.variety, scope.on)
+    :report(number) => reports.print_report(folder, number)
     :check => reports.print_audit(folder)
   }
 }
 
-fn record(folder: Path, take records: List<Record>, recording: Recording) {
-  change(folder, (edit db) => ledger.record(edit db, replace(edit records, []), recording.correct))
+fn record_one(folder: Path, only: Record, recording: Recording) {
+  record(folder, Cause { command: only.kind.name, subject: only.row.key.id }, [only], recording)
+}
+
+fn record(folder: Path, cause: Cause, take records: List<Record>, recording: Recording) {
+  change(
+    folder,
+    cause,
+    (edit db) => ledger.record(edit db, replace(edit records, []), recording.correct),
+  )
 }
 
 // Nothing is printed until the change is durable and the store is unlocked.
-fn change<E>(folder: Path, work: fn(edit Tree) -> List<Repaired> fails E) {
-  repairs = store.change(folder, work)
-  print_changes(repairs) catch cause { fail ReportLost { cause } }
-  for repaired in repairs { io.print_error(output.summary(repaired)) }
-}
+fn change<E>(folder: Path, cause: Cause, work: fn(edit Tree) -> List<Repaired> fails E) {
+  outcome = history.change(folder, cause, work)
 
-const report_buffer_bytes = 1 << 16
-
-// On a closed pipe, `io.with_stdout` would end the program without saying that the change is saved.
-fn print_changes(repairs: [Repaired]) {
-  var buffer = copy output.changes_header
-  for repaired in repairs {
-    for each in repaired.changes {
-      buffer.add(output.change_line(repaired.variety, each))
-      if buffer.size >= report_buffer_bytes { io.write_stdout(replace(edit buffer, "")) }
-    }
+  // On a closed pipe, `io.with_stdout` would end the program without saying that the change is
+  // saved.
+  for piece in outcome.report.pieces {
+    io.write_stdout(piece) catch e { fail ReportLost { number: outcome.number, cause: e } }
   }
 
-  io.write_stdout(buffer)
+  for summary in outcome.summaries { io.print_error(summary) }
+  if outcome.number is some(number) { io.print_error("saved as change {number}") }
+}
+
+fn explain_loss(lost: ReportLost) -> Text {
+  message = "the change is saved, but its report was lost: {lost.cause}"
+  number = lost.number else return message
+  "{message}. It's change {number}, and `report {number}` prints it"
 }
 
 fn explain(refusal: ledger.Refusal) -> Text {
@@ -160,6 +173,8 @@ fn explain(refusal: ledger.Refusal) -> Text {
     :id_in_use(Record { kind, variety, row }) =>
       "{kind} {row.key.id} is already {row.stems} of {variety} on {output.date(row.key.day)}: "
         + "--correct replaces it"
+    :unknown_change(number) => "there's no change {number}"
+    :no_changes => "there are no changes yet"
   }
 }
 

@@ -44,13 +44,13 @@ test "a backdated correction reports the pairings that changed" with scenarios {
 
         """,
       stderr: "Freedom: replayed 3 rows from the marker of 2027-01-01 to the end; "
-        + "5 pairings changed\n",
+        + "5 pairings changed\nsaved as change 6\n",
     }
 
     expect run_command("db shipment S1 Freedom 2027-01-02 100 --correct") == CommandResult {
       stdout: changes_header + "Freedom,2027-01-02,short,S1,,,10,0\n",
       stderr: "Freedom: replayed 1 row from the marker of 2027-01-01 to the marker of 2027-01-02, "
-        + "which matched; 1 pairing changed\n",
+        + "which matched; 1 pairing changed\nsaved as change 7\n",
     }
   })
 }
@@ -346,7 +346,7 @@ test "a change to several varieties is reported in order of name" with scenarios
 
         """,
       stderr: "Freedom: replayed 4 rows in 2 runs; 3 pairings changed\n"
-        + "White: replayed 1 row from the start to the end; 1 pairing changed\n",
+        + "White: replayed 1 row from the start to the end; 1 pairing changed\nsaved as change 7\n",
     }
   })
 }
@@ -617,6 +617,40 @@ test "a lost report can be printed again, as its message says" with scenarios {
 
       """
     expect message.ends_with("It's change 6, and `report 6` prints it\n")
+  })
+}
+
+test "a number that no change has is refused, and anything else is a bad command line"
+    with scenarios {
+  with_roses(() => {
+    for number in ["6", "{Int.max_value()}", "9223372036854775808", "1{"0".repeat(50)}"] {
+      expect run_command("db report {number}") == refusal("there's no change {number}")
+    }
+
+    for operands in [
+      "0", "00", "-1", "-- -1", "+", "++1", "1.0", "1e1", "one", "''", "' 1'", "1 2",
+    ] {
+      expect run_command("db report {operands}").exit_code == 2
+    }
+
+    // As with a row's stems, a plus sign and leading zeros are allowed.
+    expect succeed("report +02") == succeed("report 2")
+
+    expect run_command("empty init").exit_code == 0
+    expect run_command("empty report") == refusal("there are no changes yet")
+    expect run_command("empty report 1") == refusal("there's no change 1")
+  })
+}
+
+test "a report of many pages is kept whole, and apart from the ones beside it" with scenarios {
+  with_roses(() => {
+    ids = List.filled_by(300, at => "{at.zero_pad(3)}{"é".repeat(if at == 7 { 5000 } else { 50 })}")
+    file = rows_header + ids.map(id => "shipment,{id},Freedom,2026-01-01,1\n").join("")
+    expected = changes_header + ids.map(id => "Freedom,2026-01-01,short,{id},,,0,1\n").join("")
+    earlier = succeed("report")
+    expect run_command("db load -", input: file).stdout == expected
+    later = succeed("void shipment {ids[0]}")
+    expect [5, 6, 7].map(number => succeed("report {number}")) == [earlier, expected, later]
   })
 }
 

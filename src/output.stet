@@ -9,13 +9,32 @@ import ./tables { Variety }
 import ./view { Balance }
 
 const link_columns = "variety,date,outcome,shipment,harvest,harvested_on"
-pub const changes_header = "{link_columns},before,after\n"
+const changes_header = "{link_columns},before,after\n"
 pub const pairings_header = "{link_columns},stems\n"
 pub const balance_header = "variety,harvested,shipped,expired,in_stock,ordered,short\n"
 pub const varieties_header = "variety,shelf_days,marker_every\n"
 pub const rows_header = "kind,id,variety,date,stems\n"
 
-pub fn change_line(variety: Name, change: Change) -> Text {
+// What a change prints, in pieces of whole lines. `pairings` counts the lines below the header.
+pub data Report { pieces: List<Text>, pairings: Size }
+
+// About a page of the store, so that a write beside a huge report rewrites little of it.
+const piece_bytes = 4096
+
+pub fn report(repairs: [Repaired]) -> Report {
+  var pieces = List<Text>(), piece = copy changes_header
+  for repaired in repairs {
+    for each in repaired.changes {
+      if piece.size >= piece_bytes { pieces.push(replace(edit piece, "")) }
+      piece.add(change_line(repaired.variety, each))
+    }
+  }
+
+  pieces.push(piece)
+  Report { pieces, pairings: repairs.sum(repaired => repaired.changes.size) }
+}
+
+fn change_line(variety: Name, change: Change) -> Text {
   line(link_cells(variety, change.link) + ["{change.before}", "{change.after}"])
 }
 

@@ -2,6 +2,7 @@
 import io
 import time
 import ./audit
+import ./history { Numeral }
 import ./ledger
 import ./output
 import ./rows { Day, Kind, Name, end_of_time, start_of_time }
@@ -80,6 +81,12 @@ pub fn print_rows(folder: Path) {
       }
     }
   })
+}
+
+pub fn print_report(folder: Path, wanted: Numeral?) {
+  var db = store.snapshot(folder)
+  change = history.known_change(edit db, wanted)
+  io.with_stdout(add => tables.each_report_piece(edit db, change.number, add))
 }
 
 pub fn print_audit(folder: Path) {

@@ -1,8 +1,10 @@
 // Lays the tables out in a store's tree. A key starts with its table's letter:
 //
+//   c number               the SavedChange that has this number
 //   d variety              its Variety
 //   h variety 0 day id     a harvest's stems
 //   i kind id              the Indexed copy of the row that has this id
+//   r number piece         a piece of that change's report, as it was printed
 //   s variety 0 day id     a shipment's stems
 //   v variety 0 day        the Stretch of the view that ends with this day
 import bytes { Bytes }
@@ -27,6 +29,16 @@ Stretch is Bytes { is_saved = true }
 // It has the whole row, so that looking up many ids in order reads pages in order.
 data Indexed { variety: Name, day: Day, stems: Stems }
 Indexed is Bytes { is_saved = true }
+
+pub type ChangeNumber = Int where it >= 1
+
+// The command that made a change, and the name, id or file that it was given.
+pub data Cause { command: Text, subject: Text }
+
+// `pairings` counts the lines of its report below the header. The report has keys of its own, so
+// that changes can be listed without reading it.
+pub data SavedChange { number: ChangeNumber, cause: Cause, pairings: Size }
+SavedChange is Bytes { is_saved = true }
 
 table letter_of(kind: Kind) -> u8 {
   :harvest  => 'h'
@@ -182,6 +194,36 @@ pub fn put_stretch(variety: Name, stretch: Stretch) -> Write {
 
 pub fn remove_stretch(variety: Name, through: Day) -> Write {
   Write { key: day_key(view_letter, variety, through), value: none }
+}
+
+// Changes and their reports
+
+pub fn find_change(edit db: Tree, number: ChangeNumber) -> SavedChange? {
+  decode<SavedChange>(try db.get(change_key(number)))
+}
+
+pub fn latest_change(edit db: Tree) -> SavedChange? {
+  entry = try db.last_before("d")
+  if entry.key.starts_with("c") { decode<SavedChange>(entry.value) } else { none }
+}
+
+pub fn each_report_piece<E>(edit db: Tree, number: ChangeNumber, visit: fn([u8]) fails E) {
+  db.each(piece_key(number, 0), piece_key(number, Int.max_value()), entry => visit(entry.value))
+}
+
+pub fn put_change(change: SavedChange, report_pieces: [Text]) -> List<Write> {
+  var writes: List<Write> = [Write { key: change_key(change.number), value: bytes.encode(change) }]
+  for at, piece in report_pieces {
+    writes.push(Write { key: piece_key(change.number, at), value: copy piece.bytes })
+  }
+
+  writes
+}
+
+fn change_key(number: ChangeNumber) -> List<u8> { concat(["c", u64(number).be_bytes()]) }
+
+fn piece_key(number: ChangeNumber, piece: Int) -> List<u8> {
+  concat(["r", u64(number).be_bytes(), u64(piece).be_bytes()])
 }
 
 // What the tables share
