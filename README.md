@@ -29,6 +29,11 @@ Freedom,2027-01-09,expired,,H1,2027-01-01,0,10
 Freedom,2027-01-11,expired,,H2,2027-01-03,50,80
 Freedom: replayed 4 rows from the marker of 2027-01-02 to the marker of 2027-01-13, which matched; 4 pairings changed
 saved as change 3
+$ fifm roses changes
+change,command,subject,pairings
+1,variety,Freedom,0
+2,load,-,8
+3,shipment,S2,4
 $ fifm roses trace shipment S3
 variety,date,outcome,shipment,harvest,harvested_on,stems
 Freedom,2027-01-13,shipped,S3,H3,2027-01-12,50
@@ -50,10 +55,11 @@ Freedom,320,160,90,70,175,15
 | `trace harvest\|shipment ID` | Lists one row's pairings |
 | `balance [--variety NAME] [--on DATE]` | Prints each variety's totals |
 | `varieties`, `dump` | List the varieties, and the rows |
+| `changes` | Lists the changes, oldest first: number, command, subject, and how many pairings changed |
 | `report [NUMBER]` | Prints a change's report again, or the latest change's |
 | `check` | Replays everything from the start, and compares it with what's stored |
 
-A `variety`, `harvest`, `shipment`, `void` or `load` that alters the store is a change, even if no pairing changes. It takes the next number, and its report is kept for good. A command that's refused, or that alters nothing, takes no number.
+A `variety`, `harvest`, `shipment`, `void` or `load` that alters the store is a change, even if no pairing changes. It takes the next number, and its report is kept for good. A command that's refused, or that alters nothing, takes no number. If a command is killed or exits with 4, `changes` shows whether it was saved, and `report` prints what it did.
 
 Listings are as of the latest date in the store, unless `--on` gives another. Tables go to standard output as CSV, and messages to standard error. The exit code is 1 if a command is refused, 2 for a bad command line, 3 for a file error or a damaged store, and 4 if a change may have been saved but couldn't be confirmed or reported. A listing whose reader closes the pipe ends quietly with 141.
 

@@ -52,6 +52,7 @@ type Command =
   | pairings(Listing)  // list what was shipped, short, expired and left in stock
   | trace(kind: Kind, id: Name)  // list the pairings of one harvest or shipment
   | balance(Scope)  // print each variety's totals
+  | changes  // list the changes that have been saved, oldest first
   | report(number: Numeral?)  // print a change's report again, or the latest one's
   | check  // replay everything from the start, and compare it with what's stored
 
@@ -93,8 +94,10 @@ fn main() -> u8 {
       store.Unusable(reason) => stop(:refused, "{folder}: {reason.message}")
       pages.Damaged(damage) => stop(:file_error, "{folder}: the store is damaged: {damage.detail}")
       io.Error(cause) => stop(:file_error, "{cause}")
-      store.Unconfirmed(failure) =>
-        stop(:unconfirmed, "the change may not be saved, so run it again: {failure.cause}")
+      store.Unconfirmed(failure) => stop(
+        :unconfirmed,
+        "the change may not be saved, so run it again: {failure.cause}. If it was saved, `changes` lists it",
+      )
       ReportLost(lost) => stop(:unconfirmed, explain_loss(lost))
     }
   }
@@ -128,6 +131,7 @@ fn run(folder: Path, command: Command) {
     :pairings(listing) => reports.print_pairings(folder, listing.variety, listing.from, listing.on)
     :trace(kind, id) => reports.print_trace(folder, kind, id)
     :balance(scope) => reports.print_balance(folder, scope.variety, scope.on)
+    :changes => reports.print_history(folder)
     :report(number) => reports.print_report(folder, number)
     :check => reports.print_audit(folder)
   }

@@ -8,6 +8,7 @@ import ./model { Small, table_of }
 const changes_header = "variety,date,outcome,shipment,harvest,harvested_on,before,after\n"
 const pairings_header = "variety,date,outcome,shipment,harvest,harvested_on,stems\n"
 const balance_header = "variety,harvested,shipped,expired,in_stock,ordered,short\n"
+const history_header = "change,command,subject,pairings\n"
 
 fn succeed(command: Str) -> Text {
   ran = run_command("db {command}")
@@ -474,6 +475,8 @@ test "wherever a store of many pages is damaged, a command is either right or re
       "pairings",
       "balance",
       "trace harvest H1",
+      "changes",
+      "report 6",
       "void shipment {"s".repeat(40)}9",
     ]
     sound_outputs = commands.map(command => succeed(command))
@@ -510,6 +513,7 @@ const state_commands: List<Text> = [
   "db check",
   "db dump",
   "db pairings --on 2027-01-09",
+  "db changes",
   "db report",
   "db report 6",
   "db report 7",
@@ -575,6 +579,7 @@ test "the exit code says whether a change that met a failing disk may have been 
     scenarios.main_host().set_disk_fault(:error_after(good_syncs))
     ran = run_command("db void shipment S1")
     expect ran.exit_code == exit_code and ran.stdout == ""
+    expect ran.stderr.contains("`changes`") == (exit_code == 4)
 
     scenarios.main_host().set_disk_fault(:ok)
     expect succeed("dump").contains("S1") != is_saved
@@ -637,6 +642,7 @@ test "a number that no change has is refused, and anything else is a bad command
     expect succeed("report +02") == succeed("report 2")
 
     expect run_command("empty init").exit_code == 0
+    expect run_command("empty changes") == CommandResult { stdout: history_header }
     expect run_command("empty report") == refusal("there are no changes yet")
     expect run_command("empty report 1") == refusal("there's no change 1")
   })
@@ -651,6 +657,64 @@ test "a report of many pages is kept whole, and apart from the ones beside it" w
     expect run_command("db load -", input: file).stdout == expected
     later = succeed("void shipment {ids[0]}")
     expect [5, 6, 7].map(number => succeed("report {number}")) == [earlier, expected, later]
+  })
+}
+
+test "changes are listed, and an earlier one's report is as it was" with scenarios {
+  scenarios.run(main, autostart: false, () => {
+    expect run_command("db init") == CommandResult {}
+    expect run_command("db variety Freedom 7")
+      == CommandResult { stdout: changes_header, stderr: "saved as change 1\n" }
+
+    file = rows_header + """
+      harvest,H1,Freedom,2027-01-01,100
+      harvest,H2,Freedom,2027-01-03,80
+      shipment,S1,Freedom,2027-01-04,60
+      shipment,S2,Freedom,2027-01-05,70
+
+      """
+    loaded = run_command("db load -", input: file)
+    expect loaded.exit_code == 0
+    expect loaded.stdout == changes_header + """
+      Freedom,2027-01-04,shipped,S1,H1,2027-01-01,0,60
+      Freedom,2027-01-05,shipped,S2,H1,2027-01-01,0,40
+      Freedom,2027-01-05,shipped,S2,H2,2027-01-03,0,30
+      Freedom,,in_stock,,H2,2027-01-03,0,50
+
+      """
+
+    corrected = changes_header + """
+      Freedom,2027-01-04,shipped,S1,H1,2027-01-01,60,50
+      Freedom,2027-01-04,shipped,S1,H2,2027-01-03,0,10
+      Freedom,2027-01-05,shipped,S2,H1,2027-01-01,40,0
+      Freedom,2027-01-05,shipped,S2,H2,2027-01-03,30,70
+      Freedom,,in_stock,,H2,2027-01-03,50,0
+
+      """
+    expect succeed("harvest H1 Freedom 2027-01-01 50 --correct") == corrected
+    expect succeed("void shipment S2") == changes_header + """
+      Freedom,2027-01-05,shipped,S2,H2,2027-01-03,70,0
+      Freedom,,in_stock,,H2,2027-01-03,0,70
+
+      """
+    expect succeed("changes") == history_header + """
+      1,variety,Freedom,0
+      2,load,-,4
+      3,harvest,H1,5
+      4,void shipment,S2,2
+
+      """
+    expect succeed("report 3") == corrected
+    expect succeed("balance") == balance_header + "Freedom,130,60,0,70,60,0\n"
+  })
+}
+
+test "a file is listed as it was given, even if its name couldn't be an id" with scenarios {
+  (name, cell) = each(("a, \"b\"", "\"a, \"\"b\"\"\""), ("a\nb", "\"a\nb\""), (" a ", " a "))
+  with_roses(() => {
+    scenarios.write_file(name, rows_header + "harvest,H3,Freedom,2027-01-04,1\n")
+    _ = succeed(shlex.join(["load", name]))
+    expect succeed("changes").ends_with("\n6,load,{cell},1\n")
   })
 }
 
@@ -686,6 +750,16 @@ fn Step.prepare(self) -> Text {
   }
 }
 
+// Its command and subject, as `changes` lists them.
+fn Step.cause(self) -> Text {
+  match self {
+    :variety(name, _, _) => "variety,{name}"
+    :record(row, _) => "{row.kind},R{row.id}"
+    :void(kind, id) => "void {kind},R{id}"
+    :load(_, _) => "load,rows.csv"
+  }
+}
+
 fn correcting(is_correction: Bool) -> Str {
   if is_correction { " --correct" } else { "" }
 }
@@ -709,7 +783,7 @@ test "each command that alters the store takes the next number, and its report i
       }
     }
 
-    var printed: List<Text> = [changes_header]
+    var printed: List<Text> = [changes_header], listed = history_header + "1,variety,red,0\n"
     for (step, is_report_lost) in steps {
       command = step.prepare()
       before = (succeed("varieties"), succeed("dump"))
@@ -725,12 +799,14 @@ test "each command that alters the store takes the next number, and its report i
 
       if (succeed("varieties"), succeed("dump")) != before {
         printed.push(twin.stdout)
+        listed.add("{printed.size},{step.cause()},{twin.stdout.count("\n") - 1}\n")
         expect twin.stderr.ends_with("saved as change {printed.size}\n")
       } else if twin.exit_code == 0 {
         expect twin == CommandResult { stdout: changes_header }
       }
 
       expect succeed("report") == printed.last()
+      expect succeed("changes") == listed
     }
 
     for at, report in printed {

@@ -1,11 +1,12 @@
 // What the commands print: tables as CSV, and a sentence about each repair.
 import csv
+import system
 import time
 import ./changes { Change }
 import ./join { Link, Pairing }
 import ./repair { Repaired }
 import ./rows { Day, Kind, Name, Row }
-import ./tables { Variety }
+import ./tables { SavedChange, Variety }
 import ./view { Balance }
 
 const link_columns = "variety,date,outcome,shipment,harvest,harvested_on"
@@ -14,6 +15,7 @@ pub const pairings_header = "{link_columns},stems\n"
 pub const balance_header = "variety,harvested,shipped,expired,in_stock,ordered,short\n"
 pub const varieties_header = "variety,shelf_days,marker_every\n"
 pub const rows_header = "kind,id,variety,date,stems\n"
+pub const history_header = "change,command,subject,pairings\n"
 
 // What a change prints, in pieces of whole lines. `pairings` counts the lines below the header.
 pub data Report { pieces: List<Text>, pairings: Size }
@@ -53,6 +55,12 @@ pub fn variety_line(variety: Variety) -> Text {
 
 pub fn row_line(kind: Kind, variety: Name, row: Row) -> Text {
   line([kind.name, row.key.id, variety, date(row.key.day), "{row.stems}"])
+}
+
+// A file's name needn't be UTF-8, and is printed as it was given.
+pub fn history_line(change: SavedChange) -> List<u8> {
+  SavedChange { number, cause, pairings } = change
+  system.raw_name_bytes(line(["{number}", cause.command, cause.subject, "{pairings}"]))
 }
 
 fn link_cells(variety: Name, link: Link) -> List<Text> {

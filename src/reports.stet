@@ -83,6 +83,14 @@ pub fn print_rows(folder: Path) {
   })
 }
 
+pub fn print_history(folder: Path) {
+  var db = store.snapshot(folder)
+  io.with_stdout(add => {
+    add(output.history_header)
+    tables.each_change(edit db, change => add(output.history_line(change)))
+  })
+}
+
 pub fn print_report(folder: Path, wanted: Numeral?) {
   var db = store.snapshot(folder)
   change = history.known_change(edit db, wanted)

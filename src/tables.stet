@@ -207,6 +207,11 @@ pub fn latest_change(edit db: Tree) -> SavedChange? {
   if entry.key.starts_with("c") { decode<SavedChange>(entry.value) } else { none }
 }
 
+// Visits them oldest first.
+pub fn each_change<E>(edit db: Tree, visit: fn(SavedChange) fails E) {
+  db.each("c", "d", entry => visit(decode<SavedChange>(entry.value)))
+}
+
 pub fn each_report_piece<E>(edit db: Tree, number: ChangeNumber, visit: fn([u8]) fails E) {
   db.each(piece_key(number, 0), piece_key(number, Int.max_value()), entry => visit(entry.value))
 }

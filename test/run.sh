@@ -13,3 +13,19 @@ Freedom,2027-01-02,shipped,S1,H1,2027-01-01,60,50
 Freedom,2027-01-02,short,S1,,,0,10
 Freedom,,in_stock,,H1,2027-01-01,40,0
 END
+
+# The report of a change whose output is on a full disk can be printed later.
+if [ -w /dev/full ]; then
+  "$PROGRAM" roses harvest H1 Freedom 2027-01-01 70 --correct > /dev/full 2> messages || code=$?
+  test "$code" -eq 4
+  grep -q '`report 5` prints it' messages
+  "$PROGRAM" roses report 5 | grep -qx 'Freedom,,in_stock,,H1,2027-01-01,0,10'
+fi
+
+"$PROGRAM" roses report 4 | cmp - changes
+
+# A file whose name isn't UTF-8 is listed by that name.
+latin_1=$(printf './ros\351.csv')
+printf 'kind,id,variety,date,stems\nharvest,H2,Freedom,2027-01-02,5\n' > "$latin_1"
+"$PROGRAM" roses load "$latin_1"
+test "$("$PROGRAM" roses changes | tail -n 1 | cut -d, -f2-)" = "load,$latin_1,1"
