@@ -57,7 +57,7 @@ Freedom,320,160,90,70,175,15
 | `varieties`, `dump` | List the varieties, and the rows |
 | `changes` | Lists the changes, oldest first: number, command, subject, and how many pairings changed |
 | `report [NUMBER]` | Prints a change's report again, or the latest change's |
-| `check` | Replays everything from the start, and compares it with what's stored |
+| `check` | Replays everything from the start, compares it with what's stored, and reads every report |
 
 A `variety`, `harvest`, `shipment`, `void` or `load` that alters the store is a change, even if no pairing changes. It takes the next number, and its report is kept for good. A command that's refused, or that alters nothing, takes no number. If a command is killed or exits with 4, `changes` shows whether it was saved, and `report` prints what it did.
 

@@ -4,7 +4,7 @@ import ./output
 import ./rows { Kind, Name, Row, end_of_time, start_of_time }
 import ./storage/pages { Damaged }
 import ./storage/tree { Tree }
-import ./tables { Variety }
+import ./tables { SavedChange, Variety }
 
 pub data Audited { rows: Int = 0, markers: Int = 0 }
 
@@ -36,7 +36,27 @@ pub fn audit(edit db: Tree) -> Audited {
     fail Damaged { detail: "the index has rows of an unknown variety" }
   }
 
+  audit_history(edit db)
   audited
+}
+
+// A report can't be worked out again, so it's read for its checksums and its length.
+fn audit_history(edit db: Tree) {
+  var saved = List<SavedChange>()
+  tables.each_change(edit db, change => saved.push(change))
+  for at, change in saved {
+    if change.number != at + 1 { fail Damaged { detail: "change {at + 1} is missing" } }
+
+    var lines = 0
+    tables.each_report_piece(
+      edit db,
+      change.number,
+      piece => lines += piece.count(byte => byte == '\n'),
+    )
+    if lines - 1 != change.pairings {
+      fail Damaged { detail: "the report of change {change.number} has the wrong length" }
+    }
+  }
 }
 
 fn audit_table(edit db: Tree, kind: Kind, variety: Name, indexed: [Row]) {

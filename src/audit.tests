@@ -3,7 +3,7 @@ import system { FakeDisk }
 import ./ledger
 import ./rows { Record, RowKey, Stems }
 import ./storage/pages { PageFile }
-import ./tables { Stretch }
+import ./tables { Cause, ChangeNumber, Stretch }
 
 with Fs, Disk, FileInfo, FileControl = FakeDisk.new()
 
@@ -30,6 +30,20 @@ test "a write that skips the ledger is found" {
   ]
 
   db.write(stray_writes[each(0..stray_writes.size)])
+  expect audit(edit db) fails Damaged { .. }
+}
+
+fn saved_change(number: ChangeNumber) -> List<tree.Write> {
+  change = SavedChange { number, cause: Cause { command: "load", subject: "-" }, pairings: 2 }
+  tables.put_change(change, ["header\none\n", "two\n"])
+}
+
+test "a gap in the changes is found, and so is a report that has lost a piece" {
+  var db = Tree(PageFile(io.open_to_write("pages"), 0), tree.Root {})
+  db.write(saved_change(1) + saved_change(2))
+  expect audit(edit db) == Audited {}
+
+  db.write([tree.Write { key: saved_change(1)[each(0..3)].key, value: none }])
   expect audit(edit db) fails Damaged { .. }
 }
 

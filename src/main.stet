@@ -54,7 +54,7 @@ type Command =
   | balance(Scope)  // print each variety's totals
   | changes  // list the changes that have been saved, oldest first
   | report(number: Numeral?)  // print a change's report again, or the latest one's
-  | check  // replay everything from the start, and compare it with what's stored
+  | check  // replay everything from the start, compare it with what's stored, and read every report
 
 data Markers {
   marker_every: Spacing?,  // save a marker of the stock about every N rows (64 at first)

@@ -508,6 +508,34 @@ test "wherever a store of many pages is damaged, a command is either right or re
   })
 }
 
+test "damage to an old report is found by check, and stops nothing that doesn't need it"
+    with scenarios {
+  set_time_limit(120s)
+  with_roses(() => {
+    ids = List.filled_by(200, at => "{at.zero_pad(3)}{"x".repeat(100)}")
+    file = rows_header + ids.map(id => "shipment,{id},Freedom,2026-01-01,1\n").join("")
+    report = run_command("db load -", input: file).stdout
+    _ = succeed("harvest H3 Freedom 2027-01-05 1")
+    commands = ["changes", "report 7", "pairings", "dump"]
+    sound_outputs = commands.map(command => succeed(command))
+
+    // Only the report has an id between commas.
+    saved = scenarios.read_file_bytes("db/pages.1") else panic("the store has pages")
+    for id in [ids[50], ids[100], ids[150]] {
+      var damaged = copy saved
+      damaged[saved.find_bytes(",{id},") else panic("the report is saved")] ^= 1
+      scenarios.write_file("db/pages.1", damaged)
+
+      checked = run_command("db check")
+      expect checked.exit_code == 3 and checked.stderr.starts_with("fifm: db: the store is damaged")
+
+      ran = run_command("db report 6")
+      expect ran.exit_code == 3 and report.starts_with(ran.stdout) and ran.stdout.ends_with("\n")
+      expect commands.map(command => succeed(command)) == sound_outputs
+    }
+  })
+}
+
 // `with_roses` makes five changes, and a test makes up to three more.
 const state_commands: List<Text> = [
   "db check",
