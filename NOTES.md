@@ -31,6 +31,7 @@ SPEC.md doesn't settle these. Each has the answer that the program gives today.
 - A change's report compares the old and new stock as of the same day, which is that of the latest row after the change. So stems that merely aged aren't in it, even if the change moves that day back. A pairing includes its dates, so moving a row shows as pairings that go to 0 and others that come from 0.
 - A change's report is printed after the change is saved. If printing it fails, even on a closed pipe, the command says so, gives the change's number and exits with 4. It lists varieties in order of name.
 - In `changes`, the command is `variety`, `harvest`, `shipment`, `void harvest`, `void shipment` or `load`. The subject is the variety's name, the row's id, or the file as it was given. A new spacing of markers is a change too.
+- A store from before reports were kept lists no changes, and its next change is number 1.
 - `report` refuses a number that no change has, however large, and refuses to print the latest before the first change. Anything but a whole number from 1 up is a bad command line.
 - Markers fall at the ends of days, at first about every 64 rows of a variety. They're further apart where more lots than that are in stock. A correction replays at least the whole of its day.
 - Changing a variety's shelf life or spacing replays all of its rows.

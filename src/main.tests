@@ -746,6 +746,29 @@ test "a file is listed as it was given, even if its name couldn't be an id" with
   })
 }
 
+// The program wrote this before it kept reports. It has H1, of 100 stems, and S1, of 60.
+const store_without_changes = embed "golden/without_changes/"
+
+test "a store from before reports were kept lists no changes, and its next is number 1"
+    with scenarios {
+  scenarios.run(main, autostart: false, () => {
+    for (name, contents) in store_without_changes { scenarios.write_file("db/{name}", contents) }
+    expect succeed("check") == "ok: 2 rows, 1 marker\n"
+    expect succeed("harvest H1 Freedom 2027-01-01 100") == changes_header
+    expect succeed("changes") == history_header
+    expect run_command("db report") == refusal("there are no changes yet")
+
+    voided = changes_header + """
+      Freedom,2027-01-02,shipped,S1,H1,2027-01-01,60,0
+      Freedom,,in_stock,,H1,2027-01-01,40,100
+
+      """
+    expect succeed("void shipment S1") == voided
+    expect succeed("changes") == history_header + "1,void shipment,S1,2\n"
+    expect succeed("report 1") == voided
+  })
+}
+
 // With so few names, steps often repeat, correct or void one another, and some are refused.
 type Colour = red | white
 type FewIds = Int where 0 <= it <= 2

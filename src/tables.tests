@@ -41,6 +41,23 @@ test "rows are in order of date and id, apart from those of a variety with a lon
   expect last_row_day(edit db, "White") is none
 }
 
+fn change_with_report(number: ChangeNumber, pieces: Int) -> List<Write> {
+  change = SavedChange { number, cause: Cause { command: "load", subject: "-" }, pairings: 0 }
+  put_change(change, List.filled(pieces, "x".repeat(4096)))
+}
+
+test "changes are in order of number, and one more appends a few pages, whatever is kept" {
+  var db = saved(List.filled_by(300, at => change_with_report(at + 1, 3)).flat_map(each => each))
+  size_before = db.file_bytes()
+  db.write(change_with_report(301, 1))
+  expect db.file_bytes() - size_before < 10 * 4096
+
+  var numbers = List<Int>()
+  each_change(edit db, change => numbers.push(change.number))
+  expect numbers == List.filled_by(301, at => at + 1)
+  expect latest_change(edit db)?.number == 301
+}
+
 test "a marker is at the end of its day" {
   ends = [("Pink", end_of_time), ("Red", 10), ("Red", 20), ("Red", end_of_time)]
   var db = saved(ends.map(((variety, through)) => put_stretch(variety, Stretch { through })))

@@ -19,7 +19,7 @@ new_store() {
 }
 
 new_store roses
-"$PROGRAM" roses load rows.csv > /dev/null
+"$PROGRAM" roses load rows.csv > loaded.csv
 test "$("$PROGRAM" roses load rows.csv | wc -l)" -eq 1
 
 # A backdated correction changes some pairings, and writes under a hundredth of the store.
@@ -28,6 +28,15 @@ size_before=$(cat roses/pages.* | wc -c)
 size_after=$(cat roses/pages.* | wc -c)
 test "$(wc -l < changes)" -gt 1
 test $((size_after - size_before)) -lt $((size_before / 100))
+
+# Both reports are kept, after the ten changes that added the varieties.
+"$PROGRAM" roses report 11 | cmp - loaded.csv
+"$PROGRAM" roses report | cmp - changes
+"$PROGRAM" roses changes | tail -n 2 > listed.csv
+diff - listed.csv <<END
+11,load,rows.csv,$(($(wc -l < loaded.csv) - 1))
+12,harvest,R7,$(($(wc -l < changes) - 1))
+END
 
 # The repaired view is the one that a new store makes of the same rows.
 new_store fresh

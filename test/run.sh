@@ -29,3 +29,16 @@ latin_1=$(printf './ros\351.csv')
 printf 'kind,id,variety,date,stems\nharvest,H2,Freedom,2027-01-02,5\n' > "$latin_1"
 "$PROGRAM" roses load "$latin_1"
 test "$("$PROGRAM" roses changes | tail -n 1 | cut -d, -f2-)" = "load,$latin_1,1"
+
+# Commands that run at once take the numbers from 1 up, and each is told its own.
+"$PROGRAM" busy init
+"$PROGRAM" busy variety Freedom 7
+for id in $(seq 2 21); do
+  "$PROGRAM" busy harvest "H$id" Freedom 2027-01-01 "$id" > "report-$id" 2> "messages-$id" &
+done
+
+wait
+test "$("$PROGRAM" busy changes | sed '1d; s/,.*//')" = "$(seq 21)"
+for id in $(seq 2 21); do
+  "$PROGRAM" busy report "$(sed -n 's/^saved as change //p' "messages-$id")" | cmp - "report-$id"
+done
