@@ -175,6 +175,17 @@ test "every report is as of the store's latest row, whatever its variety" with s
   })
 }
 
+test "when a mistyped year empties the stock, the balance names that date" with scenarios {
+  with_roses(() => {
+    _ = succeed("variety Vendela 5")
+    _ = succeed("harvest V1 Vendela 2072-01-05 25")
+    expect run_command("db balance") == CommandResult {
+      stdout: balance_header + "Freedom,180,130,50,0,130,0\nVendela,25,0,0,25,0,0\n",
+      stderr: "as of 2072-01-05\n",
+    }
+  })
+}
+
 data Trade { cut: FewRows, sent: FewRows, shelf_life: Small }
 type FewRows = List<(Small, Small)> where it.size <= 6
 
