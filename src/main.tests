@@ -278,6 +278,62 @@ test "the reports print what the model says" (red: Trade, white: Trade, on: Smal
   })
 }
 
+type FewDays = List<rows.Day> where 1 <= it.size <= 3
+
+fn date_of(day: rows.Day) -> Text { time.Date.from_day_number(day).text() }
+
+test "a listing that isn't given a day names the one that it's as of" (
+  red_day: rows.Day,
+  white_days: FewDays,
+  from: rows.Day,
+) with scenarios {
+  set_time_limit(120s)
+  scenarios.run(main, autostart: false, () => {
+    for command in ["init", "variety Red 7", "variety White 7"] { _ = succeed(command) }
+    _ = succeed("harvest R Red {date_of(red_day)} 10")
+    for at, day in white_days { _ = succeed("shipment W{at} White {date_of(day)} 10") }
+
+    // A row that's been voided doesn't count, however late it was.
+    _ = succeed("void shipment W0")
+    latest = max(red_day, white_days[1..].max() else red_day)
+    expect run_command("db trace harvest R").stderr == "as of {date_of(latest)}\n"
+
+    for (command, day) in [
+      ("pairings", latest),
+      ("pairings --variety Red", latest),
+      ("pairings --from {date_of(from)}", max(latest, from)),
+      ("balance", latest),
+      ("balance --variety Red", latest),
+    ] {
+      dated = run_command("db {command} --on {date_of(day)}")
+      expect dated.exit_code == 0 and dated.stderr == ""
+      expect run_command("db {command}")
+        == CommandResult { stdout: dated.stdout, stderr: "as of {date_of(day)}\n" }
+    }
+  })
+}
+
+test "only a store with no rows is listed without a day" with scenarios {
+  scenarios.run(main, autostart: false, () => {
+    for command in ["init", "variety Red 7"] { _ = succeed(command) }
+    expect run_command("db pairings") == CommandResult { stdout: pairings_header }
+    expect run_command("db balance")
+      == CommandResult { stdout: balance_header + "Red,0,0,0,0,0,0\n" }
+
+    _ = succeed("shipment S1 Red 0000-01-01 1")
+    for command in ["pairings", "trace shipment S1", "balance"] {
+      expect run_command("db {command}").stderr == "as of 0000-01-01\n"
+    }
+  })
+}
+
+test "the day is named even if a listing's reader has gone" with scenarios {
+  with_roses(() => {
+    ran = run_with_no_output("db {each("pairings", "trace harvest H1", "balance")}")
+    expect ran == CommandResult { exit_code: 141, stderr: "as of 2027-01-04\n" }
+  })
+}
+
 test "the first and last dates and the largest numbers are exact" with scenarios {
   most = Int.max_value()
   with_roses(() => {
@@ -744,7 +800,10 @@ test "changes are listed, and an earlier one's report is as it was" with scenari
 
       """
     expect succeed("report 3") == corrected
-    expect succeed("balance") == balance_header + "Freedom,130,60,0,70,60,0\n"
+    expect run_command("db balance") == CommandResult {
+      stdout: balance_header + "Freedom,130,60,0,70,60,0\n",
+      stderr: "as of 2027-01-04\n",
+    }
   })
 }
 
