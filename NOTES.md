@@ -1,9 +1,7 @@
 # Notes
 
 ## Open questions
-SPEC.md doesn't settle these. Each has the answer that the program gives today.
-
-- **Should a date far ahead be refused?** It isn't, since the clock is never read. One row that's dated 2072 shows every variety's stock as expired in reports that have no `--on`, until it's corrected. The alternative is to refuse dates after today.
+None.
 
 ## Rules that must always hold
 1. Every harvested stem is exactly one of shipped, expired or still in stock.
@@ -27,7 +25,7 @@ SPEC.md doesn't settle these. Each has the answer that the program gives today.
 - Names and ids are compared exactly, so `H1`, `h1` and `H1` with a zero-width character are three harvests. They can't be empty, have a space of any kind at either end or hold a control character. If a store already has one that ends in a no-break space, say, it can be listed, traced and voided, but not entered again. They're printed unchanged, even if a spreadsheet would take one for a formula.
 - A row has a whole number of stems, at least 1. Dates are YYYY-MM-DD. `load` finds its columns by name, and ignores any others. A column that it needs can't be there twice.
 - `load` needs no final line ending. So a file that's cut off inside its last number loads, with 10 stems for 100.
-- If `--from` is after the latest row, the listing is as of that day.
+- If `--from` is after the latest row, the listing is as of that day, and says so. In a store with no rows, a listing names no day.
 - A change's report compares the old and new stock as of the same day, which is that of the latest row after the change. So stems that merely aged aren't in it, even if the change moves that day back. A pairing includes its dates, so moving a row shows as pairings that go to 0 and others that come from 0.
 - A change's report is printed after the change is saved. If printing it fails, even on a closed pipe, the command says so, gives the change's number and exits with 4. It lists varieties in order of name.
 - In `changes`, the command is `variety`, `harvest`, `shipment`, `void harvest`, `void shipment` or `load`. The subject is the variety's name, the row's id, or the file as it was given. A new spacing of markers is a change too.

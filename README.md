@@ -35,10 +35,12 @@ change,command,subject,pairings
 2,load,-,8
 3,shipment,S2,4
 $ fifm roses trace shipment S3
+as of 2027-01-15
 variety,date,outcome,shipment,harvest,harvested_on,stems
 Freedom,2027-01-13,shipped,S3,H3,2027-01-12,50
 Freedom,2027-01-13,short,S3,,,15
 $ fifm roses balance
+as of 2027-01-15
 variety,harvested,shipped,expired,in_stock,ordered,short
 Freedom,320,160,90,70,175,15
 ```
@@ -61,7 +63,9 @@ Freedom,320,160,90,70,175,15
 
 A `variety`, `harvest`, `shipment`, `void` or `load` that alters the store is a change, even if no pairing changes. It takes the next number, and its report is kept for good. A command that's refused, or that alters nothing, takes no number. If a command is killed or exits with 4, `changes` shows whether it was saved, and `report` prints what it did.
 
-Listings are as of the latest date in the store, unless `--on` gives another. Tables go to standard output as CSV, and messages to standard error. The exit code is 1 if a command is refused, 2 for a bad command line, 3 for a file error or a damaged store, and 4 if a change may have been saved but couldn't be confirmed or reported. A listing whose reader closes the pipe ends quietly with 141.
+`pairings`, `trace` and `balance` are as of the latest date in the store, unless `--on` gives another. With no `--on`, they first name that day on standard error. **The program never reads the clock, so it can't tell that a date is wrong.** One row that's dated 2072 by mistake is accepted, and shows every variety's stock as expired until it's corrected or voided. The sign is a line such as `as of 2072-01-05`, and `dump` shows which row has that date.
+
+Tables go to standard output as CSV, and messages to standard error. The exit code is 1 if a command is refused, 2 for a bad command line, 3 for a file error or a damaged store, and 4 if a change may have been saved but couldn't be confirmed or reported. A listing whose reader closes the pipe ends with 141, and no error message.
 
 ## How it's stored
 The tables, an index of ids, the view and the reports share one copy-on-write B+ tree, in an append-only file of checksummed pages (src/storage). A change commits by replacing a small `head` file, and compacts the pages once most are garbage. Writers take turns, and readers work from a snapshot. The operator is src/join.stet, and the replay is src/repair.stet.

@@ -86,8 +86,11 @@ pub fn known_record(edit db: Tree, kind: Kind, id: Str) -> Record {
 }
 
 // The date of the latest row of any variety, which stands in for today.
-pub fn latest_day(edit db: Tree) -> Day {
-  tables.varieties(edit db).filter_map(variety => variety.last_day).max() else start_of_time
+pub fn latest_day(edit db: Tree) -> Day { latest_row_day(edit db) else start_of_time }
+
+// Returns none if the store has no rows.
+pub fn latest_row_day(edit db: Tree) -> Day? {
+  tables.varieties(edit db).filter_map(variety => variety.last_day).max()
 }
 
 fn apply(edit db: Tree, removed: [Record], added: [Record]) -> List<Repaired> {

@@ -564,7 +564,8 @@ test "wherever a store of many pages is damaged, a command is either right or re
         if ran.exit_code == 0 {
           expect ran.stdout == sound_outputs[index]
         } else {
-          expect ran.exit_code == 3 and ran.stderr.starts_with("fifm: db: the store is damaged")
+          complaint = ran.stderr.trim_prefix("as of 2027-01-04\n")
+          expect ran.exit_code == 3 and complaint.starts_with("fifm: db: the store is damaged")
           expect sound_outputs[index].starts_with(ran.stdout) and not is_passed
         }
       }

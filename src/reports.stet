@@ -15,7 +15,7 @@ pub fn print_pairings(folder: Path, only: Name?, from: time.Date?, on: time.Date
   var db = store.snapshot(folder)
   varieties = chosen_varieties(edit db, only)
   first_day = from?.day_number() else start_of_time
-  last_day = max(chosen_day(edit db, on), first_day)  // `from` may be after the latest row.
+  last_day = choose_day(edit db, on, first_day)
   io.with_stdout(add => {
     add(output.pairings_header)
     for variety in varieties {
@@ -34,7 +34,7 @@ pub fn print_trace(folder: Path, kind: Kind, id: Name) {
   var db = store.snapshot(folder)
   record = ledger.known_record(edit db, kind, id)
   variety = ledger.known_variety(edit db, record.variety)
-  today = ledger.latest_day(edit db)
+  today = choose_day(edit db, none)
   pairings = view.trace_row(edit db, variety, record, today)
   io.with_stdout(add => {
     add(output.pairings_header)
@@ -45,7 +45,7 @@ pub fn print_trace(folder: Path, kind: Kind, id: Name) {
 pub fn print_balance(folder: Path, only: Name?, on: time.Date?) {
   var db = store.snapshot(folder)
   varieties = chosen_varieties(edit db, only)
-  day = chosen_day(edit db, on)
+  day = choose_day(edit db, on)
   io.with_stdout(add => {
     add(output.balance_header)
     for variety in varieties {
@@ -109,6 +109,13 @@ fn chosen_varieties(edit db: Tree, only: Name?) -> List<Variety> {
   if only is some(name) { [ledger.known_variety(edit db, name)] } else { tables.varieties(edit db) }
 }
 
-fn chosen_day(edit db: Tree, on: time.Date?) -> Day {
-  on?.day_number() else ledger.latest_day(edit db)
+// Returns the day that a listing is as of, and names it if the user didn't. One mistyped year can
+// make that a day when all the stock has expired.
+fn choose_day(edit db: Tree, on: time.Date?, from: Day = start_of_time) -> Day {
+  if on is some(given) { return given.day_number() }
+
+  latest = ledger.latest_row_day(edit db) else return from
+  day = max(latest, from)
+  io.print_error("as of {output.date(day)}")
+  day
 }
