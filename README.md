@@ -93,6 +93,12 @@ These are about any such view. That the one on disk is such a view is what `chec
 - It stops before the end only where the stock that it has rebuilt equals the saved marker, lot by lot.
 - Of the old and new pairings that are compared, the report has each one that differs, once and with its real stems, and no other.
 
+**Proved of changes** (src/history.stet, and the top of src/main.stet):
+- No command alters a store except through the code that keeps its report, and one that takes no number has left the tree as it was.
+- A command takes at most one number, which is one more than the latest that it found. The report that's handed back for printing is the one that was passed to the tree under that number, before the commit.
+
+Finding the latest number, laying a report out in the tree, reading it back and printing it are only tested.
+
 **Proved of the store** (src/storage, and the top of src/main.stet):
 - Before the head is replaced, the pages in memory have been written, and a sync has followed the last write. The head names that tree and its length.
 - A change only succeeds once its head has been saved durably. Old pages are only removed after that, and the new head's aren't among them.
@@ -104,8 +110,10 @@ These are about the calls that the program makes. What a disk does with them in 
 
 **Only tested:**
 - Finding the days that a change disturbs and their rows and markers, that a replay joins every one of those rows and saves its stretches, changing a shelf life, ties within a day, and gathering the old and new pairings as of one day for the report. Random histories of corrections are compared with a model that moves one stem at a time.
-- What `pairings`, `trace` and `balance` print, against the same model, and that `check` finds a wrong pairing, marker or index entry.
+- What `pairings`, `trace` and `balance` print, against the same model, and the day that they name.
+- That `check` finds a wrong pairing, marker or index entry, a gap in the changes and a damaged report.
+- That just the commands that alter the store take a number, what `changes` lists, and that `report` prints the same bytes after later changes. Random histories lose some of their reports, and are compared with a second store that doesn't. A store from before reports were kept is tried too.
 - The tree, its depth and its cache, the saved formats, the CSV, the refusals and the exit codes.
-- That a change is all or nothing under kills, power cuts and disk errors, that commands can run at once, that a command stays with one store if the folder is renamed, and that files keep their permissions. These run on a simulated disk.
-- That damage is noticed: at every byte of the head and of a tree of three levels, and by six commands at points throughout a store of several pages.
+- That a change and its report are all or nothing under kills, power cuts and disk errors, that commands can run at once, that a command stays with one store if the folder is renamed, and that files keep their permissions. These run on a simulated disk.
+- That damage is noticed: at every byte of the head and of a tree of three levels, and by eight commands at points throughout a store of several pages.
 - A million rows through the built program, in test/large.sh.

@@ -23,6 +23,16 @@ fn run_and_keep<E>(
   cause: Cause,
   work: fn(edit Tree) -> List<Repaired> fails E,
 ) -> Outcome {
+  // A command goes without a number only if it leaves the tree as it was.
+  claim if succeeds and result.number is none { db.root == old db.root }
+
+  // The report that's handed back to be printed is the one that was kept, under that number.
+  claim if succeeds and result.number is some(number) {
+    last keep(report: kept) returned taken and taken == number and kept == result.report
+  }
+
+  claim keep.calls.size <= 1
+
   // Any write gives the tree a new root, and the ledger doesn't write what's already there.
   root_before = copy db.root
   repairs = work(edit db)
@@ -32,6 +42,19 @@ fn run_and_keep<E>(
 }
 
 fn keep(edit db: Tree, cause: Cause, report: Report) -> ChangeNumber {
+  // The number follows the latest one in the tree, and the whole report is written under it.
+  claim if succeeds {
+    last tables.latest_change returned latest and result == (latest?.number else 0) + 1
+  }
+
+  claim if succeeds {
+    last Tree.write(_, writes) returned _
+      and last tables.put_change(saved, pieces) returned made
+      and writes == made
+      and saved.number == result
+      and pieces == report.pieces
+  }
+
   number = (tables.latest_change(edit db)?.number else 0) + 1
   db.write(
     tables.put_change(SavedChange { number, cause, pairings: report.pairings }, report.pieces)

@@ -33,6 +33,9 @@ claim never uses files except [
   pages.PageFile.flush,
 ]
 
+// No command can alter a store without going through the code that keeps its report.
+claim never uses store.change except [history.change]
+
 // Pairs harvests with shipments, oldest usable stems first. STORE is the folder that has the data.
 data Options { store: cli.File, command: Command }
 Options is cli.Cli { store as "STORE", command as "COMMAND" }
