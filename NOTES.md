@@ -1,7 +1,7 @@
 # Notes
 
 ## Open questions
-None.
+- **Is it enough that small corrections stay as fast on average?** The occasional change that compacts the store copies the reports too, so it's slower, and rarer, the more there are. README.md has the figures. The alternative is a second file that's never compacted, which would cost every change another sync.
 
 ## Rules that must always hold
 1. Every harvested stem is exactly one of shipped, expired or still in stock.

@@ -72,7 +72,9 @@ The tables, an index of ids, the view and the reports share one copy-on-write B+
 
 The folder is the store's own: a change removes any other file there that's called `pages.` and a number. To back it up or restore it, copy the whole folder while holding its lock, as in `flock roses cp -a roses backup`. Don't use hard links (`cp -l`), since a change to one such copy can damage the other.
 
-With a million rows over ten years, loading took 4 s and 450 MB of memory, a correction that replayed 400 rows took 40 ms, and the store was about 100 MB.
+With a million rows over ten years, loading took 4 s and 450 MB of memory, a correction that replayed 400 rows took 40 ms, and the store was about 150 MB, a third of it the load's report.
+
+With 2 GB of reports added to that store, a small correction and the listings took no longer, and `changes` took 1 ms. But a change that compacts the store copies the reports too, so compaction gets longer, and rarer, in proportion to them. There it took 10 s, during which other commands wait, and it was next due after 2 GB of garbage.
 
 ## What's proved, and what isn't
 **Proved of each run of the join,** for any stock and shipments, including the runs that carry on from a marker and that age the stock for a report (src/join.stet):
