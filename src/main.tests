@@ -840,6 +840,31 @@ test "a store from before reports were kept lists no changes, and its next is nu
   })
 }
 
+// The program wrote this before a shipment could ask for days left. It has the rows of
+// `with_roses`, which its second change loaded, and a marker between them.
+const store_without_days_left = embed "golden/without_days_left/"
+
+test "a store from before days left has the same pairings and reports" with scenarios {
+  scenarios.run(main, autostart: false, () => {
+    for (name, contents) in store_without_days_left { scenarios.write_file("db/{name}", contents) }
+    expect succeed("check") == "ok: 4 rows, 2 markers\n"
+    expect succeed("pairings") == pairings_header + """
+      Freedom,2027-01-02,shipped,S1,H1,2027-01-01,60
+      Freedom,2027-01-04,shipped,S2,H1,2027-01-01,40
+      Freedom,2027-01-04,shipped,S2,H2,2027-01-03,30
+      Freedom,,in_stock,,H2,2027-01-03,50
+
+      """
+    expect succeed("report 2") == changes_header + """
+      Freedom,2027-01-02,shipped,S1,H1,2027-01-01,0,60
+      Freedom,2027-01-04,shipped,S2,H1,2027-01-01,0,40
+      Freedom,2027-01-04,shipped,S2,H2,2027-01-03,0,30
+      Freedom,,in_stock,,H2,2027-01-03,0,50
+
+      """
+  })
+}
+
 // With so few names, steps often repeat, correct or void one another, and some are refused.
 type Colour = red | white
 type FewIds = Int where 0 <= it <= 2
