@@ -1,6 +1,7 @@
 // The join operator: it pairs one variety's harvests with its shipments, oldest first.
 import ./fifo { Run }
-import ./rows { Day, Row, RowKey, Rows, ShelfLife, Stems, latest_day }
+import ./queue { Queue }
+import ./rows { Day, Row, RowKey, Rows, ShelfLife, Stems, latest_day, start_of_time }
 
 // What became of some stems.
 pub type Link =
@@ -43,18 +44,18 @@ pub fn join(take lots: List<Row>, shipments: [Row], shelf_life: ShelfLife, today
   // This fixes the whole result, so that one run can be compared with another.
   claim result.run() == fifo.joined(old lots, shipments, shelf_life, today)
 
-  var queue = Queue { lots, shelf_life, front: 0 }, pairings = List<Pairing>()
+  var stock = Queue(lots), pairings = List<Pairing>()
   for at, shipment in shipments {
-    invariant queue.run(pairings)
-        .then(fifo.joined(queue.remaining(), shipments[at..], shelf_life, today))
+    invariant so_far(pairings, stock)
+        .then(fifo.joined(stock.remaining(), shipments[at..], shelf_life, today))
       == fifo.joined(old lots, shipments, shelf_life, today)
 
-    queue.set_aside(shipment.key.day, edit pairings)
-    queue.fill(shipment, edit pairings)
+    set_aside(edit stock, shelf_life, shipment.key.day, edit pairings)
+    fill(edit stock, shelf_life, shipment, edit pairings)
   }
 
-  queue.set_aside(today, edit pairings)
-  Joined { pairings, stock: copy queue.lots[queue.front..] }
+  set_aside(edit stock, shelf_life, today, edit pairings)
+  Joined { pairings, stock: stock.into_lots() }
 }
 
 // Carries on from a marker's `stock`, as far as the last of `next`.
@@ -100,75 +101,61 @@ pub fn settle(take stock: List<Row>, shelf_life: ShelfLife, today: Day) -> List<
   aged.pairings + aged.stock.map(lot => Pairing { link: :in_stock(lot.key), stems: lot.stems })
 }
 
-// The lots before `front` are gone.
-type Queue { lots: List<Row>, shelf_life: ShelfLife, front: Size }
-  claim @front <= @lots.size
-  claim every j in 0..@lots.size {
-    every i in 0..j { @lots[i].key.day <= @lots[j].key.day }
-  }
-
-spec fn Queue.remaining(self) -> [Row] { @lots[@front..] }
-
-spec fn Queue.run(self, pairings: [Pairing]) -> Run { Run { pairings, stock: @remaining() } }
-
-fn Queue.set_aside(edit self, today: Day, edit pairings: List<Pairing>) {
-  proved require every pairing in pairings { is_timely(pairing.link, @shelf_life, today) }
-  proved require is_first_in_first_out(pairings, @remaining())
-  claim every pairing in pairings { is_timely(pairing.link, @shelf_life, today) }
-  claim is_first_in_first_out(pairings, @remaining())
-  claim every lot in @remaining() { today <= lot.key.day + @shelf_life }
+fn set_aside(edit stock: Queue, shelf_life: ShelfLife, today: Day, edit pairings: List<Pairing>) {
+  proved require every pairing in pairings { is_timely(pairing.link, shelf_life, today) }
+  proved require is_first_in_first_out(pairings, stock.remaining())
+  claim every pairing in pairings { is_timely(pairing.link, shelf_life, today) }
+  claim is_first_in_first_out(pairings, stock.remaining())
+  claim every lot in stock.remaining() { today <= lot.key.day + shelf_life }
   claim every harvest: RowKey {
-    stems_from(pairings, harvest) + stems_of(@remaining(), harvest)
-      == stems_from(old pairings, harvest) + stems_of((old self).remaining(), harvest)
+    stems_from(pairings, harvest) + stems_of(stock.remaining(), harvest)
+      == stems_from(old pairings, harvest) + stems_of((old stock).remaining(), harvest)
   }
 
   claim every key: RowKey { stems_for(pairings, key) == stems_for(old pairings, key) }
-  claim @run(pairings)
-    == (old self).run(old pairings).then(fifo.aged((old self).remaining(), @shelf_life, today))
+  claim so_far(pairings, stock)
+    == so_far(old pairings, old stock).then(fifo.aged((old stock).remaining(), shelf_life, today))
 
-  spec whole = @run(pairings).then(fifo.aged(@remaining(), @shelf_life, today))
-  while @front < @lots.size and today - @lots[@front].key.day > @shelf_life {
-    invariant @run(pairings).then(fifo.aged(@remaining(), @shelf_life, today)) == whole
+  spec whole = so_far(pairings, stock).then(fifo.aged(stock.remaining(), shelf_life, today))
+  last_aged = i128(today) - shelf_life - 1
+  loop {
+    invariant so_far(pairings, stock).then(fifo.aged(stock.remaining(), shelf_life, today)) == whole
 
-    lot = @lots[@front]
+    lot = stock.take_oldest(start_of_time, last_aged, Int.max_value()) else return
     pairings.push(Pairing {
-      link: :expired(lot.key, lot.key.day + @shelf_life + 1),
+      link: :expired(lot.key, lot.key.day + shelf_life + 1),
       stems: lot.stems,
     })
-
-    @front += 1
   }
 }
 
-fn Queue.fill(edit self, shipment: Row, edit pairings: List<Pairing>) {
-  proved require every pairing in pairings {
-    is_timely(pairing.link, @shelf_life, shipment.key.day)
-  }
+fn fill(edit stock: Queue, shelf_life: ShelfLife, shipment: Row, edit pairings: List<Pairing>) {
+  proved require every pairing in pairings { is_timely(pairing.link, shelf_life, shipment.key.day) }
 
-  proved require is_first_in_first_out(pairings, @remaining())
-  proved require every lot in @remaining() { shipment.key.day <= lot.key.day + @shelf_life }
-  claim every pairing in pairings { is_timely(pairing.link, @shelf_life, shipment.key.day) }
-  claim is_first_in_first_out(pairings, @remaining())
+  proved require is_first_in_first_out(pairings, stock.remaining())
+  proved require every lot in stock.remaining() { shipment.key.day <= lot.key.day + shelf_life }
+  claim every pairing in pairings { is_timely(pairing.link, shelf_life, shipment.key.day) }
+  claim is_first_in_first_out(pairings, stock.remaining())
   claim every harvest: RowKey {
-    stems_from(pairings, harvest) + stems_of(@remaining(), harvest)
-      == stems_from(old pairings, harvest) + stems_of((old self).remaining(), harvest)
+    stems_from(pairings, harvest) + stems_of(stock.remaining(), harvest)
+      == stems_from(old pairings, harvest) + stems_of((old stock).remaining(), harvest)
   }
 
   claim every key: RowKey {
     stems_for(pairings, key) == stems_for(old pairings, key) + stems_of([shipment], key)
   }
 
-  claim @run(pairings)
-    == (old self).run(old pairings).then(fifo.filled((old self).remaining(), shipment))
+  claim so_far(pairings, stock)
+    == so_far(old pairings, old stock).then(fifo.filled((old stock).remaining(), shipment))
 
-  spec whole = @run(pairings).then(fifo.filled(@remaining(), shipment))
+  spec whole = so_far(pairings, stock).then(fifo.filled(stock.remaining(), shipment))
   var needed: Int = shipment.stems
-  while needed > 0 and @front < @lots.size and @lots[@front].key.day <= shipment.key.day {
-    invariant every pairing in pairings { is_timely(pairing.link, @shelf_life, shipment.key.day) }
-    invariant is_first_in_first_out(pairings, @remaining())
+  while needed > 0 {
+    invariant every pairing in pairings { is_timely(pairing.link, shelf_life, shipment.key.day) }
+    invariant is_first_in_first_out(pairings, stock.remaining())
     invariant every harvest: RowKey {
-      stems_from(pairings, harvest) + stems_of(@remaining(), harvest)
-        == stems_from(old pairings, harvest) + stems_of((old self).remaining(), harvest)
+      stems_from(pairings, harvest) + stems_of(stock.remaining(), harvest)
+        == stems_from(old pairings, harvest) + stems_of((old stock).remaining(), harvest)
     }
 
     invariant every key: RowKey {
@@ -179,16 +166,15 @@ fn Queue.fill(edit self, shipment: Row, edit pairings: List<Pairing>) {
 
     invariant whole
       == if needed > 0 {
-        @run(pairings).then(fifo.filled(@remaining(), Row { key: shipment.key, stems: needed }))
+        so_far(pairings, stock)
+          .then(fifo.filled(stock.remaining(), Row { key: shipment.key, stems: needed }))
       } else {
-        @run(pairings)
+        so_far(pairings, stock)
       }
 
-    edit lot = @lots[@front]
-    stems = min(needed, lot.stems)
-    pairings.push(Pairing { link: :shipped(shipment.key, lot.key), stems })
-    needed -= stems
-    if stems == lot.stems { @front += 1 } else { lot.stems -= stems }
+    taken = stock.take_oldest(start_of_time, shipment.key.day, needed) else break
+    pairings.push(Pairing { link: :shipped(shipment.key, taken.key), stems: taken.stems })
+    needed -= taken.stems
   }
 
   if needed > 0 {
@@ -201,6 +187,10 @@ fn is_by_date(all: [Row]) -> Bool {
 }
 
 // The terms of the claims
+
+spec fn so_far(pairings: [Pairing], stock: Queue) -> Run {
+  Run { pairings, stock: stock.remaining() }
+}
 
 spec fn stems_of(all: [Row], key: RowKey) -> Int {
   all.sum(row => if row.key == key { row.stems } else { 0 })
