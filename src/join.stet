@@ -18,7 +18,7 @@ pub data Joined { pairings: List<Pairing>, stock: List<Row> }
 pub spec fn Joined.run(self) -> Run { Run { pairings: @pairings, stock: @stock } }
 
 // Fills `shipments` from `lots`, and then sets aside what has aged out by `today`. Both lists are
-// in order of date. A lot may be later than a shipment, which then doesn't see it.
+// in order of date. A shipment doesn't see a lot that's later than it, or has too few days left.
 pub fn join(take lots: List<Row>, shipments: [Row], shelf_life: ShelfLife, today: Day) -> Joined {
   require is_by_date(lots), is_by_date(shipments)
   require every shipment in shipments { shipment.key.day <= today }
@@ -149,6 +149,7 @@ fn fill(edit stock: Queue, shelf_life: ShelfLife, shipment: Row, edit pairings: 
     == so_far(old pairings, old stock).then(fifo.filled((old stock).remaining(), shipment))
 
   spec whole = so_far(pairings, stock).then(fifo.filled(stock.remaining(), shipment))
+  first_usable = i128(shipment.key.day) - shelf_life + shipment.min_days_left
   var needed: Int = shipment.stems
   while needed > 0 {
     invariant every pairing in pairings { is_timely(pairing.link, shelf_life, shipment.key.day) }
@@ -172,7 +173,7 @@ fn fill(edit stock: Queue, shelf_life: ShelfLife, shipment: Row, edit pairings: 
         so_far(pairings, stock)
       }
 
-    taken = stock.take_oldest(start_of_time, shipment.key.day, needed) else break
+    taken = stock.take_oldest(first_usable, shipment.key.day, needed) else break
     pairings.push(Pairing { link: :shipped(shipment.key, taken.key), stems: taken.stems })
     needed -= taken.stems
   }

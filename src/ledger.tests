@@ -104,7 +104,8 @@ fn random_change(edit rng: random.Rng, edit db: Tree, edit books: Books) -> List
   var batch = Map<(Kind, Text), Record>()
   for _ in 0..if choice == 3 { 15 } else { 1 } {
     (kind, id) = (Kind.all[rng.below(2)], "{rng.below(20)}")
-    row = Row { key: RowKey { day: rng.below(30), id }, stems: 1 + rng.below(4) }
+    var row = Row { key: RowKey { day: rng.below(30), id }, stems: 1 + rng.below(4) }
+    if kind == :shipment and rng.below(2) == 0 { row.min_days_left = rng.below(6) }
     batch[(kind, id)] = Record { kind, variety: any_variety(edit rng), row }
     books.remove(kind, id)
   }

@@ -1,4 +1,4 @@
-// A slow model of SPEC.md, which moves one stem at a time, a day at a time. It shares only its
+// A slow model of the rules, which moves one stem at a time, a day at a time. It shares only its
 // types with the program.
 import ./changes { Change }
 import ./join { Link, Pairing }
@@ -18,10 +18,9 @@ pub fn pairings(harvests: [Row], shipments: [Row], shelf_life: Int, today: Day) 
 
     for shipment in rows_of_day(shipments, day) {
       for _ in 0..shipment.stems {
-        if bucket.is_empty() {
-          tally.increment(:short(shipment.key))
-        } else {
-          tally.increment(:shipped(shipment.key, bucket.remove(0)))
+        match bucket.find_where(stem => stem.day + shelf_life - day >= shipment.min_days_left) {
+          some(at) => tally.increment(:shipped(shipment.key, bucket.remove(at)))
+          none => tally.increment(:short(shipment.key))
         }
       }
     }
@@ -59,4 +58,10 @@ pub fn table_of(prefix: Str, drawn: [(Small, Small)]) -> List<Row> {
   }
 
   rows.sorted_by(row => (row.key.day, row.key.id[..]))
+}
+
+// Has the first shipments ask for these days left. The rest ask for none.
+pub fn asking(take shipments: List<Row>, asked: [Small]) -> List<Row> {
+  for at, edit shipment in shipments { shipment.min_days_left = asked.get(at) else 0 }
+  shipments
 }

@@ -11,6 +11,9 @@ pub type Stems = Int where it >= 1, "must be at least 1"
 // How many days after its harvest a stem can still ship.
 pub type ShelfLife = Int where it >= 0, "can't be negative"
 
+// How many days of its shelf life a stem still has.
+pub type DaysLeft = Int where it >= 0, "can't be negative"
+
 // A variety's name, or a row's id. Keys rely on it having no zero byte.
 pub type Name = Text
   where is_name(it), "can't be empty, have a space at either end or hold a control character"
@@ -27,7 +30,8 @@ pub type Kind = harvest | shipment
 // A row's identity, and its place in its table.
 pub data RowKey { day: Day, id: Text }
 
-pub data Row { key: RowKey, stems: Stems }
+// `min_days_left` is what a shipment asks of its stems. It's 0 for a harvest.
+pub data Row { key: RowKey, stems: Stems, min_days_left: DaysLeft = 0 }
 
 // A row, and the table that it's in. No two rows of one kind share an id, whatever their varieties.
 pub data Record { kind: Kind, variety: Name, row: Row }

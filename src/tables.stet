@@ -5,11 +5,11 @@
 //   h variety 0 day id     a harvest's stems
 //   i kind id              the Indexed copy of the row that has this id
 //   r number piece         a piece of that change's report, as it was printed
-//   s variety 0 day id     a shipment's stems
+//   s variety 0 day id     a shipment's stems, and then the days left that it asks for, unless that's 0
 //   v variety 0 day        the Stretch of the view that ends with this day
 import bytes { Bytes }
 import ./join { Pairing }
-import ./rows { Day, Kind, Name, Record, Row, RowKey, Rows, ShelfLife, Stems }
+import ./rows { Day, DaysLeft, Kind, Name, Record, Row, RowKey, Rows, ShelfLife, Stems }
 import ./storage/pages { Damaged }
 import ./storage/tree { Entry, Tree, Write }
 
@@ -27,7 +27,7 @@ pub data Stretch { through: Day, pairings: List<Pairing> = [], marker: List<Row>
 Stretch is Bytes { is_saved = true }
 
 // It has the whole row, so that looking up many ids in order reads pages in order.
-data Indexed { variety: Name, day: Day, stems: Stems }
+data Indexed { variety: Name, day: Day, stems: Stems, min_days_left: DaysLeft = 0 }
 Indexed is Bytes { is_saved = true }
 
 pub type ChangeNumber = Int where it >= 1
@@ -47,6 +47,7 @@ table letter_of(kind: Kind) -> u8 {
 
 const view_letter: u8 = 'v'
 const day_bytes = 4
+const stems_bytes = 8
 
 // Varieties
 
@@ -119,9 +120,15 @@ pub fn last_row_day(edit db: Tree, variety: Name) -> Day? {
 
 pub fn put_record(record: Record) -> [Write; 2] {
   Record { kind, variety, row } = record
-  indexed = Indexed { variety, day: row.key.day, stems: row.stems }
+  indexed = Indexed {
+    variety,
+    day: row.key.day,
+    stems: row.stems,
+    min_days_left: row.min_days_left,
+  }
+
   [
-    Write { key: row_key(kind, variety, row.key), value: copy u64(row.stems).be_bytes()[..] },
+    Write { key: row_key(kind, variety, row.key), value: row_value(row) },
     Write { key: id_key(kind, row.key.id), value: bytes.encode(indexed) },
   ]
 }
@@ -139,14 +146,21 @@ fn row_key(kind: Kind, variety: Name, key: RowKey) -> List<u8> {
   day_key(letter_of(kind), variety, key.day) + key.id.bytes
 }
 
+fn row_value(row: Row) -> List<u8> {
+  var value = List<u8>()
+  value.put_be64(u64(row.stems))
+  if row.min_days_left > 0 { value.put_be64(u64(row.min_days_left)) }
+  value
+}
+
 fn decode_indexed(kind: Kind, id: Str, value: [u8]) -> Record {
-  Indexed { variety, day, stems } = take decode<Indexed>(value)
-  Record { kind, variety, row: Row { key: RowKey { day, id }, stems } }
+  Indexed { variety, day, stems, min_days_left } = take decode<Indexed>(value)
+  Record { kind, variety, row: Row { key: RowKey { day, id }, stems, min_days_left } }
 }
 
 fn decode_row(variety: Name, entry: Entry) -> Row {
   key = decode_row_key(entry.key[variety.size + 2..]) else fail unreadable()
-  Row { key, stems: decode_stems(entry.value) }
+  Row { key, stems: decode_stems(entry.value), min_days_left: decode_min_days_left(entry.value) }
 }
 
 fn decode_row_key(day_and_id: [u8]) -> RowKey? {
@@ -156,6 +170,11 @@ fn decode_row_key(day_and_id: [u8]) -> RowKey? {
 
 fn decode_stems(value: [u8]) -> Stems {
   Stems.of(value.be64(0) else fail unreadable()) else fail unreadable()
+}
+
+fn decode_min_days_left(value: [u8]) -> DaysLeft {
+  if value.size == stems_bytes { return 0 }
+  DaysLeft.of(value.be64(stems_bytes) else fail unreadable()) else fail unreadable()
 }
 
 // The view

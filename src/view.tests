@@ -1,16 +1,23 @@
 import io
 import system { FakeDisk }
 import ./ledger
-import ./model { Small, table_of }
+import ./model { Small, asking, table_of }
 import ./storage/pages { PageFile }
 
 with Fs, Disk, FileInfo, FileControl = FakeDisk.new()
 
-data Trade { cut: List<(Small, Small)>, sent: List<(Small, Small)>, shelf_life: Small }
+data Trade {
+  cut: List<(Small, Small)>,
+  sent: List<(Small, Small)>,
+  asked: List<Small>,
+  shelf_life: Small,
+}
+
+fn Trade.shipments(self) -> List<Row> { asking(table_of("", @sent), @asked) }
 
 fn Trade.records(self) -> List<Record> {
   table_of("", @cut).map(row => Record { kind: :harvest, variety: "Red", row })
-    + table_of("", @sent).map(row => Record { kind: :shipment, variety: "Red", row })
+    + @shipments().map(row => Record { kind: :shipment, variety: "Red", row })
 }
 
 fn Trade.stored(self) -> (Tree, Variety) {
@@ -22,7 +29,7 @@ fn Trade.stored(self) -> (Tree, Variety) {
 }
 
 fn Trade.expected(self, on: Day) -> List<Pairing> {
-  model.pairings(table_of("", @cut), table_of("", @sent), @shelf_life, on)
+  model.pairings(table_of("", @cut), @shipments(), @shelf_life, on)
 }
 
 test "any run of days reads as the model has it" (trade: Trade, from: Small, days: Small) {
