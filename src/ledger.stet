@@ -1,7 +1,7 @@
 // The changes that a user can make. Each one updates the tables and then repairs the views that it
 // has disturbed.
 import ./repair { Repaired }
-import ./rows { Day, Kind, Name, Record, ShelfLife, end_of_time, start_of_time }
+import ./rows { Day, Draft, Kind, Name, Record, ShelfLife, end_of_time, start_of_time }
 import ./storage/tree { Tree, Write }
 import ./tables { Spacing, Stretch, Variety }
 
@@ -9,7 +9,7 @@ pub type Refusal =
   | unknown_variety(Text)
   | unknown_id(Kind, Text)
   | repeated_id(Kind, Text)
-  | id_in_use(Record)
+  | id_in_use(existing: Record, wanted: Record)
   | unknown_change(Text)
   | no_changes
 
@@ -49,24 +49,26 @@ pub fn set_variety(
 
 // Adds rows. One that's already there is left alone, so it's safe to repeat this. One that differs
 // from the row with its id replaces that row if `is_correction`, and is otherwise refused.
-pub fn record(edit db: Tree, take records: List<Record>, is_correction: Bool) -> List<Repaired> {
-  records.sort_by(each => (Int(each.kind), each.row.key.id[..]))
-  for at in 1..records.size {
-    (kind, id) = (records[at].kind, records[at].row.key.id)
-    if kind == records[at - 1].kind and id == records[at - 1].row.key.id {
+pub fn record(edit db: Tree, take drafts: List<Draft>, is_correction: Bool) -> List<Repaired> {
+  drafts.sort_by(each => (Int(each.kind), each.key.id[..]))
+  for at in 1..drafts.size {
+    (kind, id) = (drafts[at].kind, drafts[at].key.id)
+    if kind == drafts[at - 1].kind and id == drafts[at - 1].key.id {
       fail Refusal.repeated_id(kind, id)
     }
   }
 
   var removed = List<Record>(), added = List<Record>()
-  for each in take records {
-    if tables.find_record(edit db, each.kind, each.row.key.id) is some(existing) {
-      if existing == each { continue }
-      if not is_correction { fail Refusal.id_in_use(existing) }
+  for draft in take drafts {
+    found = tables.find_record(edit db, draft.kind, draft.key.id)
+    wanted = draft.into_record(found)
+    if found is some(existing) {
+      if existing == wanted { continue }
+      if not is_correction { fail Refusal.id_in_use(existing, wanted) }
       removed.push(existing)
     }
 
-    added.push(each)
+    added.push(wanted)
   }
 
   apply(edit db, removed, added)

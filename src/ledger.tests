@@ -3,7 +3,7 @@ import random
 import system { FakeDisk }
 import ./audit
 import ./join { Pairing }
-import ./model { Small }
+import ./model { Small, drafts }
 import ./rows { Row, RowKey, Stems }
 import ./storage/pages { PageFile }
 
@@ -22,24 +22,34 @@ fn harvest(variety: Name, id: Str, day: Day, stems: Stems) -> Record {
 test "what would lose or misfile a row is refused" {
   var db = two_varieties(1)
   first = harvest("Red", "H1", 1, 10)
-  _ = record(edit db, [first], false)
+  _ = record(edit db, drafts([first]), false)
 
-  expect record(edit db, [first], false) == []
-  expect record(edit db, [harvest("White", "H1", 1, 10)], false) fails Refusal.id_in_use(_)
-  expect record(edit db, [first, harvest("Red", "H1", 2, 5)], true) fails Refusal.repeated_id(_, _)
-  expect record(edit db, [harvest("Blue", "H1", 1, 10)], true) fails Refusal.unknown_variety(_)
+  expect record(edit db, drafts([first]), false) == []
+  expect record(edit db, drafts([harvest("White", "H1", 1, 10)]), false) fails Refusal.id_in_use(
+    _, _,
+  )
+  expect record(
+    edit db,
+    drafts([first, harvest("Red", "H1", 2, 5)]),
+    true,
+  ) fails Refusal.repeated_id(_, _)
+  expect record(
+    edit db,
+    drafts([harvest("Blue", "H1", 1, 10)]),
+    true,
+  ) fails Refusal.unknown_variety(_)
   expect void(edit db, :shipment, "H1") fails Refusal.unknown_id(_, _)
   expect known_record(edit db, :harvest, "H1") == first
 }
 
 test "a row that differs in any one way only replaces the old one as a correction" {
   var db = two_varieties(1)
-  _ = record(edit db, [harvest("Red", "H1", 1, 10)], false)
+  _ = record(edit db, drafts([harvest("Red", "H1", 1, 10)]), false)
 
   other =
     each(harvest("White", "H1", 1, 10), harvest("Red", "H1", 2, 10), harvest("Red", "H1", 1, 11))
-  expect record(edit db, [other], false) fails Refusal.id_in_use(_)
-  _ = record(edit db, [other], true)
+  expect record(edit db, drafts([other]), false) fails Refusal.id_in_use(_, _)
+  _ = record(edit db, drafts([other]), true)
   expect known_record(edit db, :harvest, "H1") == other
 }
 
@@ -48,7 +58,7 @@ test "a repeated id is refused, whatever lies between the two rows" {
   between =
     each(harvest("Red", "H2", 1, 5), Record { ..harvest("Red", "H1", 1, 5), kind: :shipment })
   batch: List<Record> = [harvest("Red", "H1", 1, 10), between, harvest("White", "H1", 2, 5)]
-  expect record(edit db, batch, each(true, false)) fails Refusal.repeated_id(:harvest, "H1")
+  expect record(edit db, drafts(batch), each(true, false)) fails Refusal.repeated_id(:harvest, "H1")
 }
 
 // What the store should hold, kept in the plainest way.
@@ -71,6 +81,19 @@ fn Books.pairings(self, variety: Str, today: Day) -> List<Pairing> {
 
 fn Books.remove(edit self, kind: Kind, id: Str) {
   @records.retain(each => each.kind != kind or each.row.key.id != id)
+}
+
+fn Books.enter(edit self, draft: Draft) {
+  var row = Row { key: draft.key, stems: draft.stems }
+  for each in @records {
+    if each.kind == draft.kind and each.row.key.id == draft.key.id {
+      row.min_days_left = each.row.min_days_left
+    }
+  }
+
+  if draft.min_days_left is some(given) { row.min_days_left = given }
+  @remove(draft.kind, draft.key.id)
+  @records.push(Record { kind: draft.kind, variety: draft.variety, row })
 }
 
 fn stored_pairings(edit db: Tree, name: Name, today: Day) -> List<Pairing> {
@@ -101,16 +124,19 @@ fn random_change(edit rng: random.Rng, edit db: Tree, edit books: Books) -> List
     return void(edit db, chosen.kind, chosen.row.key.id)
   }
 
-  var batch = Map<(Kind, Text), Record>()
+  var batch = Map<(Kind, Text), Draft>()
   for _ in 0..if choice == 3 { 15 } else { 1 } {
     (kind, id) = (Kind.all[rng.below(2)], "{rng.below(20)}")
-    var row = Row { key: RowKey { day: rng.below(30), id }, stems: 1 + rng.below(4) }
-    if kind == :shipment and rng.below(2) == 0 { row.min_days_left = rng.below(6) }
-    batch[(kind, id)] = Record { kind, variety: any_variety(edit rng), row }
-    books.remove(kind, id)
+    batch[(kind, id)] = Draft {
+      kind,
+      variety: any_variety(edit rng),
+      key: RowKey { day: rng.below(30), id },
+      stems: 1 + rng.below(4),
+      min_days_left: if kind == :shipment and rng.below(2) == 0 { rng.below(6) } else { none },
+    }
   }
 
-  books.records += batch.values()
+  for _, draft in batch { books.enter(draft) }
   record(edit db, batch.values(), true)
 }
 
@@ -126,6 +152,9 @@ test "after any corrections, the view and the report match starting over" (
     today = books.records.map(each => each.row.key.day).max() else start_of_time
     expect latest_day(edit db) == today
     expect audit.audit(edit db).rows == books.records.size
+    for each in books.records {
+      expect known_record(edit db, each.kind, each.row.key.id) == each
+    }
 
     for name in ["Red", "White"] {
       expected = books.pairings(name, today)

@@ -8,7 +8,7 @@ import ./ledger
 import ./output
 import ./repair { Repaired }
 import ./reports
-import ./rows { Kind, Name, NewName, Record, Row, RowKey, ShelfLife, Stems }
+import ./rows { DaysLeft, Draft, Kind, Name, NewName, Record, Row, RowKey, ShelfLife, Stems }
 import ./sheet
 import ./storage/pages
 import ./storage/store
@@ -48,7 +48,7 @@ type Command =
   // record a harvest
   | harvest(id: NewName, variety: Name, date: time.Date, stems: Stems, Recording)
   // record a shipment
-  | shipment(id: NewName, variety: Name, date: time.Date, stems: Stems, Recording)
+  | shipment(id: NewName, variety: Name, date: time.Date, stems: Stems, Shipping)
   | void(kind: Kind, id: Name)  // remove a harvest or a shipment
   | load(file: cli.FileOrDash, Recording)  // record all the rows of a CSV file, or none of them
   | dump  // print every row, in the form that `load` reads
@@ -65,6 +65,11 @@ data Markers {
 
 data Recording {
   correct: Bool,  // replace the row that has the same id, if there is one
+}
+
+data Shipping {
+  days_left: DaysLeft?,  // take only stems with at least N days left (0 at first)
+  correct: Bool,         // replace the row that has the same id, if there is one
 }
 
 data Scope {
@@ -118,17 +123,20 @@ fn run(folder: Path, command: Command) {
     )
     :varieties => reports.print_varieties(folder)
     :harvest(id, variety, date, stems, recording) =>
-      record_one(folder, Record.new(:harvest, id, variety, date, stems), recording)
-    :shipment(id, variety, date, stems, recording) =>
-      record_one(folder, Record.new(:shipment, id, variety, date, stems), recording)
+      record_one(folder, Draft.new(:harvest, id, variety, date, stems), recording.correct)
+    :shipment(id, variety, date, stems, shipping) => record_one(
+      folder,
+      Draft.new(:shipment, id, variety, date, stems, shipping.days_left),
+      shipping.correct,
+    )
     :void(kind, id) => change(
       folder,
       Cause { command: "void {kind}", subject: id },
       (edit db) => ledger.void(edit db, kind, id),
     )
     :load(file, recording) => {
-      records = sheet.parse(io.reader_or_stdin(file.path()).read_all())
-      record(folder, Cause { command: "load", subject: file.text() }, records, recording)
+      drafts = sheet.parse(io.reader_or_stdin(file.path()).read_all())
+      record(folder, Cause { command: "load", subject: file.text() }, drafts, recording.correct)
     }
     :dump => reports.print_rows(folder)
     :pairings(listing) => reports.print_pairings(folder, listing.variety, listing.from, listing.on)
@@ -140,15 +148,15 @@ fn run(folder: Path, command: Command) {
   }
 }
 
-fn record_one(folder: Path, only: Record, recording: Recording) {
-  record(folder, Cause { command: only.kind.name, subject: only.row.key.id }, [only], recording)
+fn record_one(folder: Path, only: Draft, is_correction: Bool) {
+  record(folder, Cause { command: only.kind.name, subject: only.key.id }, [only], is_correction)
 }
 
-fn record(folder: Path, cause: Cause, take records: List<Record>, recording: Recording) {
+fn record(folder: Path, cause: Cause, take drafts: List<Draft>, is_correction: Bool) {
   change(
     folder,
     cause,
-    (edit db) => ledger.record(edit db, replace(edit records, []), recording.correct),
+    (edit db) => ledger.record(edit db, replace(edit drafts, []), is_correction),
   )
 }
 
@@ -177,9 +185,12 @@ fn explain(refusal: ledger.Refusal) -> Text {
     :unknown_variety(name) => "there's no variety {name}: `variety` adds one"
     :unknown_id(kind, id) => "there's no {kind} {id}"
     :repeated_id(kind, id) => "{kind} {id} is listed twice"
-    :id_in_use(Record { kind, variety, row }) =>
-      "{kind} {row.key.id} is already {row.stems} of {variety} on {output.date(row.key.day)}: "
-        + "--correct replaces it"
+    :id_in_use(Record { kind, variety, row }, wanted) => {
+      is_asking = row.min_days_left > 0 or wanted.row.min_days_left > 0
+      asked = if is_asking { " with --days-left {row.min_days_left}" } else { "" }
+      "{kind} {row.key.id} is already {row.stems} of {variety} on {output.date(row.key.day)}"
+        + "{asked}: --correct replaces it"
+    }
     :unknown_change(number) => "there's no change {number}"
     :no_changes => "there are no changes yet"
   }

@@ -3,7 +3,7 @@ import shlex
 import sim
 import server/scenarios { CommandResult, check_all_or_nothing, check_concurrent, run_command }
 import ./join { Pairing }
-import ./model { Small, table_of }
+import ./model { Small, drafts, table_of }
 
 const changes_header = "variety,date,outcome,shipment,harvest,harvested_on,before,after\n"
 const pairings_header = "variety,date,outcome,shipment,harvest,harvested_on,stems\n"
@@ -124,6 +124,81 @@ test "mistakes are refused, and repeats are harmless" with scenarios {
     ] {
       expect run_command("db harvest {operands}").exit_code == 2
     }
+  })
+}
+
+test "a shipment that asks for days left passes over older stems, and may be short" with scenarios {
+  with_roses(() => {
+    expect succeed("shipment S2 Freedom 2027-01-04 90 --days-left 5 --correct")
+      == changes_header + """
+        Freedom,2027-01-04,shipped,S2,H1,2027-01-01,40,0
+        Freedom,2027-01-04,shipped,S2,H2,2027-01-03,30,80
+        Freedom,2027-01-04,short,S2,,,0,10
+        Freedom,,in_stock,,H1,2027-01-01,0,40
+        Freedom,,in_stock,,H2,2027-01-03,50,0
+
+        """
+    expect succeed("shipment S3 Freedom 2027-01-04 5 --days-left {each(8, Int.max_value())}")
+      == changes_header + "Freedom,2027-01-04,short,S3,,,0,5\n"
+  })
+}
+
+test "days left are a whole number from 0 up, and only a shipment asks for them" with scenarios {
+  with_roses(() => {
+    for number in ["-1", "1.5", "1e1", "four", "''", "' 1'", "9223372036854775808", ""] {
+      expect run_command("db shipment S3 Freedom 2027-01-04 5 --days-left {number}").exit_code == 2
+    }
+
+    expect run_command("db harvest H3 Freedom 2027-01-04 5 --days-left 0").exit_code == 2
+  })
+}
+
+test "other days left need --correct, and are a change even if no pairing changes" with scenarios {
+  with_roses(() => {
+    row = "db shipment S1 Freedom 2027-01-02 60"
+    already = "shipment S1 is already 60 of Freedom on 2027-01-02"
+    expect run_command("{row} --days-left 0") == CommandResult { stdout: changes_header }
+    expect run_command("{row}0") == refusal("{already}: --correct replaces it")
+    expect run_command("{row} --days-left 3")
+      == refusal("{already} with --days-left 0: --correct replaces it")
+
+    corrected = run_command("{row} --days-left 3 --correct")
+    expect corrected.stdout == changes_header and corrected.stderr.ends_with("saved as change 6\n")
+    expect succeed("changes").ends_with("\n6,shipment,S1,0\n")
+
+    for same in [row, "{row} --correct", "{row} --days-left 3"] {
+      expect run_command(same) == CommandResult { stdout: changes_header }
+    }
+
+    for other in ["{row} --days-left 0", "{row} --days-left 4", "{row}0"] {
+      expect run_command(other) == refusal("{already} with --days-left 3: --correct replaces it")
+    }
+  })
+}
+
+test "a shipment keeps its days left wherever it moves, until it's given others or voided"
+    with scenarios {
+  with_roses(() => {
+    for command in [
+      "variety White 7",
+      "harvest W1 White 2027-01-01 10",
+      "shipment S3 Freedom 2027-01-04 5 --days-left 4",
+      "shipment S3 White 2027-01-05 6 --correct",
+    ] {
+      _ = succeed(command)
+    }
+
+    expect succeed("trace shipment S3") == pairings_header + "White,2027-01-05,short,S3,,,6\n"
+
+    if each(true, false) {
+      _ = succeed("shipment S3 White 2027-01-05 6 --days-left 0 --correct")
+    } else {
+      _ = succeed("void shipment S3")
+      _ = succeed("shipment S3 White 2027-01-05 6")
+    }
+
+    expect succeed("trace shipment S3")
+      == pairings_header + "White,2027-01-05,shipped,S3,W1,2027-01-01,6\n"
   })
 }
 
@@ -396,7 +471,7 @@ test "any row is dumped just as it was loaded" (record: Record, variety: NewName
     _ = succeed(shlex.join(["variety", "--", variety, "7"]))
     expect run_command("db load -", input: "{rows_header}{quoted}\n").exit_code == 0
     expect sheet.parse(succeed("dump"))
-      == [Record.new(record.kind, id, variety, date, record.row.stems)]
+      == [Draft.new(record.kind, id, variety, date, record.row.stems)]
   })
 }
 
@@ -463,7 +538,7 @@ test "a saved name with a no-break space at one end can still be read and cleare
     row = Row { key: RowKey { day: 0, id }, stems: 5 }
     scenarios.main_host().run_function(() => store.change("db", (edit db) => {
       _ = ledger.set_variety(edit db, variety, 7, none)
-      _ = ledger.record(edit db, [Record { kind: :harvest, variety, row }], false)
+      _ = ledger.record(edit db, drafts([Record { kind: :harvest, variety, row }]), false)
     }))
 
     expect succeed("pairings --variety '{variety}'") == succeed("trace harvest '{id}'")
@@ -618,6 +693,8 @@ const state_commands: List<Text> = [
 table Concurrent | arguments: Str {
   correction     | "db harvest H1 Freedom 2027-01-02 50 --correct"
   new_row        | "db shipment S3 Freedom 2027-01-03 30"
+  days_left      | "db shipment S2 Freedom 2027-01-04 70 --days-left 5 --correct"
+  recount        | "db shipment S2 Freedom 2027-01-04 75 --correct"
   removal        | "db void shipment S1"
   shelf_life     | "db variety Freedom 1"
   listing        | "db pairings"

@@ -2,7 +2,7 @@
 // types with the program.
 import ./changes { Change }
 import ./join { Link, Pairing }
-import ./rows { Day, Row, RowKey }
+import ./rows { Day, Draft, Record, Row, RowKey }
 
 // Returns all that has happened by the end of `today`, in order, and then what's still in stock.
 pub fn pairings(harvests: [Row], shipments: [Row], shelf_life: Int, today: Day) -> List<Pairing> {
@@ -64,4 +64,15 @@ pub fn table_of(prefix: Str, drawn: [(Small, Small)]) -> List<Row> {
 pub fn asking(take shipments: List<Row>, asked: [Small]) -> List<Row> {
   for at, edit shipment in shipments { shipment.min_days_left = asked.get(at) else 0 }
   shipments
+}
+
+// Enters these rows in full, with each shipment's days left.
+pub fn drafts(records: [Record]) -> List<Draft> {
+  records.map(each => Draft {
+    kind: each.kind,
+    variety: each.variety,
+    key: each.row.key,
+    stems: each.row.stems,
+    min_days_left: if each.kind == :shipment { each.row.min_days_left } else { none },
+  })
 }

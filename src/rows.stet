@@ -36,8 +36,25 @@ pub data Row { key: RowKey, stems: Stems, min_days_left: DaysLeft = 0 }
 // A row, and the table that it's in. No two rows of one kind share an id, whatever their varieties.
 pub data Record { kind: Kind, variety: Name, row: Row }
 
-pub fn Record.new(kind: Kind, id: NewName, variety: Name, date: time.Date, stems: Stems) -> Record {
-  Record { kind, variety, row: Row { key: RowKey { day: date.day_number(), id }, stems } }
+// A row as it was entered, which needn't give its days left.
+pub data Draft { kind: Kind, variety: Name, key: RowKey, stems: Stems, min_days_left: DaysLeft? }
+
+pub fn Draft.new(
+  kind: Kind,
+  id: NewName,
+  variety: Name,
+  date: time.Date,
+  stems: Stems,
+  min_days_left: DaysLeft? = none,
+) -> Draft {
+  Draft { kind, variety, key: RowKey { day: date.day_number(), id }, stems, min_days_left }
+}
+
+// `existing` is the row that already has this id. It keeps its days left unless others are given.
+pub fn Draft.into_record(take self, existing: Record?) -> Record {
+  Draft { kind, variety, key, stems, min_days_left } = take self
+  kept = existing?.row.min_days_left else 0
+  Record { kind, variety, row: Row { key, stems, min_days_left: min_days_left else kept } }
 }
 
 // One variety's rows for a run of days, each list in order of date and then of id.

@@ -1,7 +1,7 @@
 // Reads harvests and shipments from CSV.
 import csv
 import time
-import ./rows { Kind, Name, NewName, Record, Stems }
+import ./rows { Draft, Kind, Name, NewName, Stems }
 
 data Line { kind: Kind, id: NewName, variety: Name, date: time.Date, stems: Stems }
 Line is csv.Csv
@@ -9,7 +9,7 @@ Line is csv.Csv
 pub data BadSheet { problem: Text }
 
 // Columns are found by name, and any others are ignored.
-pub fn parse(contents: [u8]) -> List<Record> {
+pub fn parse(contents: [u8]) -> List<Draft> {
   text = contents.utf8() else fail BadSheet { problem: "it isn't UTF-8" }
   repeated = repeated_column(text) catch e { fail BadSheet { problem: "{e}" } }
   if repeated is some(name) { fail BadSheet { problem: "two columns are called {name}" } }
@@ -20,7 +20,7 @@ pub fn parse(contents: [u8]) -> List<Record> {
   }
 
   lines = csv.decode_with<Line>(text, options) catch e { fail BadSheet { problem: "{e}" } }
-  lines.map(each => Record.new(each.kind, each.id, each.variety, each.date, each.stems))
+  lines.map(each => Draft.new(each.kind, each.id, each.variety, each.date, each.stems))
 }
 
 // Returns a column that's needed, and that the header has more than once.

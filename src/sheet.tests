@@ -23,7 +23,8 @@ test "extra columns change nothing, unless one has the name of a column that's n
   if columns.count(column => needed.any(other => other.0 == column.0)) > needed.size {
     expect parse(file) fails BadSheet { .. }
   } else {
-    row = rows.Row { key: rows.RowKey { day: 1, id: "H1" }, stems: 5 }
-    expect parse(file) == [Record { kind: :harvest, variety: "Red", row }]
+    key = rows.RowKey { day: 1, id: "H1" }
+    expect parse(file)
+      == [Draft { kind: :harvest, variety: "Red", key, stems: 5, min_days_left: none }]
   }
 }

@@ -1,7 +1,7 @@
 import io
 import system { FakeDisk }
 import ./ledger
-import ./model { Small, asking, table_of }
+import ./model { Small, asking, drafts, table_of }
 import ./storage/pages { PageFile }
 
 with Fs, Disk, FileInfo, FileControl = FakeDisk.new()
@@ -23,7 +23,7 @@ fn Trade.records(self) -> List<Record> {
 fn Trade.stored(self) -> (Tree, Variety) {
   var db = Tree(PageFile(io.open_to_write("pages"), 0), tree.Root {})
   _ = ledger.set_variety(edit db, "Red", @shelf_life, 2)
-  _ = ledger.record(edit db, @records(), false)
+  _ = ledger.record(edit db, drafts(@records()), false)
   variety = ledger.known_variety(edit db, "Red")
   (db, variety)
 }
