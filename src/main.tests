@@ -3,7 +3,7 @@ import shlex
 import sim
 import server/scenarios { CommandResult, check_all_or_nothing, check_concurrent, run_command }
 import ./join { Pairing }
-import ./model { Small, drafts, table_of }
+import ./model { Small, asking, drafts, table_of }
 
 const changes_header = "variety,date,outcome,shipment,harvest,harvested_on,before,after\n"
 const pairings_header = "variety,date,outcome,shipment,harvest,harvested_on,stems\n"
@@ -261,14 +261,14 @@ test "when a mistyped year empties the stock, the balance names that date" with 
   })
 }
 
-data Trade { cut: FewRows, sent: FewRows, shelf_life: Small }
+data Trade { cut: FewRows, sent: FewRows, asked: List<Small>, shelf_life: Small }
 type FewRows = List<(Small, Small)> where it.size <= 6
 
 // The model's day 0 is 1970-01-01.
 fn january(day: Int) -> Text { "1970-01-{(day + 1).zero_pad(2)}" }
 
 fn Trade.table(self, kind: Kind, variety: Str) -> List<Row> {
-  table_of(variety, if kind == :harvest { @cut } else { @sent })
+  if kind == :harvest { table_of(variety, @cut) } else { asking(table_of(variety, @sent), @asked) }
 }
 
 fn Trade.pairings(self, variety: Str, on: Int) -> List<Pairing> {
@@ -319,12 +319,13 @@ test "the reports print what the model says" (red: Trade, white: Trade, on: Smal
   trades: List<(Text, Trade)> = [("Red", red), ("White", white)]
   scenarios.run(main, autostart: false, () => {
     _ = succeed("init")
-    var file = copy rows_header, latest = 0
+    var file = copy dump_header, latest = 0
     for (name, trade) in trades {
       _ = succeed("variety {name} {trade.shelf_life} --marker-every 2")
       for kind in Kind.all {
         for row in trade.table(kind, name) {
-          file.add("{kind},{row.key.id},{name},{january(row.key.day)},{row.stems}\n")
+          days_left = if kind == :shipment { "{row.min_days_left}" } else { "" }
+          file.add("{kind},{row.key.id},{name},{january(row.key.day)},{row.stems},{days_left}\n")
           latest = max(latest, row.key.day)
         }
       }
@@ -422,16 +423,17 @@ test "the first and last dates and the largest numbers are exact" with scenarios
       == pairings_header
         + "Dried,9999-12-31,shipped,C,A,0000-01-01,1\nDried,,in_stock,,A,0000-01-01,{most - 1}\n"
     expect succeed("dump").starts_with(
-      rows_header + """
-        harvest,A,Dried,0000-01-01,{most}
-        harvest,B,Dried,9999-12-31,{most}
-        shipment,C,Dried,9999-12-31,1
+      dump_header + """
+        harvest,A,Dried,0000-01-01,{most},
+        harvest,B,Dried,9999-12-31,{most},
+        shipment,C,Dried,9999-12-31,1,0
         """
     )
   })
 }
 
 const rows_header = "kind,id,variety,date,stems\n"
+const dump_header = "kind,id,variety,date,stems,days_left\n"
 
 test "a file is loaded in any order, and dumped as it can be loaded" with scenarios {
   with_roses(() => {
@@ -440,16 +442,47 @@ test "a file is loaded in any order, and dumped as it can be loaded" with scenar
     expect run_command("db load -", input: late).exit_code == 0
 
     dumped = succeed("dump")
-    expect dumped == rows_header + """
-      harvest,H0,Freedom,2026-12-30,9
-      harvest,H1,Freedom,2027-01-01,100
-      harvest,H2,Freedom,2027-01-03,80
-      shipment,"S,0",Freedom,2026-12-31,5
-      shipment,S1,Freedom,2027-01-02,60
-      shipment,S2,Freedom,2027-01-04,70
+    expect dumped == dump_header + """
+      harvest,H0,Freedom,2026-12-30,9,
+      harvest,H1,Freedom,2027-01-01,100,
+      harvest,H2,Freedom,2027-01-03,80,
+      shipment,"S,0",Freedom,2026-12-31,5,0
+      shipment,S1,Freedom,2027-01-02,60,0
+      shipment,S2,Freedom,2027-01-04,70,0
 
       """
     expect run_command("db load -", input: dumped) == CommandResult { stdout: changes_header }
+  })
+}
+
+test "a file that doesn't give a shipment's days left leaves them as they are" with scenarios {
+  with_roses(() => {
+    _ = succeed("shipment S2 Freedom 2027-01-04 70 --days-left 5 --correct")
+    (header, end) = each((rows_header, "\n"), (dump_header, ",\n"))
+    expect run_command("db load -", input: "{header}shipment,S2,Freedom,2027-01-04,70{end}")
+      == CommandResult { stdout: changes_header }
+
+    file = "{header}shipment,S2,Freedom,2027-01-05,75{end}shipment,S3,Freedom,2027-01-05,1{end}"
+    expect run_command("db load - --correct", input: file).exit_code == 0
+    expect succeed("dump")
+      .ends_with("S2,Freedom,2027-01-05,75,5\nshipment,S3,Freedom,2027-01-05,1,0\n")
+  })
+}
+
+test "one bad days_left refuses the whole file" with scenarios {
+  with_roses(() => {
+    before = succeed("dump")
+    for (bad_row, message) in [
+      ("shipment,S4,Freedom,2027-01-05,1,-1", "line 3"),
+      ("harvest,H3,Freedom,2027-01-05,1,0", "harvest H3 has days_left"),
+      ("shipment,S2,Freedom,2027-01-04,70,1", "with --days-left 0"),
+    ] {
+      file = "{dump_header}shipment,S3,Freedom,2027-01-05,1,2\n{bad_row}\n"
+      ran = run_command("db load -", input: file)
+      expect ran.exit_code == 1 and ran.stderr.contains(message)
+    }
+
+    expect succeed("dump") == before
   })
 }
 
@@ -457,21 +490,29 @@ test "columns that aren't needed are ignored, even if two have one name" with sc
   with_roses(() => {
     file = "kind,id,note,variety,date,stems,note\nharvest,H3,a,Freedom,2027-01-05,1,b\n"
     expect run_command("db load -", input: file).exit_code == 0
-    expect succeed("dump").contains("harvest,H3,Freedom,2027-01-05,1\n")
+    expect succeed("dump").contains("harvest,H3,Freedom,2027-01-05,1,\n")
   })
 }
 
 test "any row is dumped just as it was loaded" (record: Record, variety: NewName) with scenarios {
   id = NewName.of(record.row.key.id) else "=1+1, \"é\""
   date = time.Date.from_day_number(record.row.key.day)
-  cells: List<Text> = [record.kind.name, id, variety, "{date}", "{record.row.stems}"]
+  days_left = if record.kind == :shipment { some(record.row.min_days_left) } else { none }
+  cells: List<Text> = [
+    record.kind.name,
+    id,
+    variety,
+    "{date}",
+    "{record.row.stems}",
+    days_left.map(days => "{days}") else "",
+  ]
   quoted = cells.map(cell => "\"" + cell.replace("\"", "\"\"") + "\"").join(",")
   scenarios.run(main, autostart: false, () => {
     _ = succeed("init")
     _ = succeed(shlex.join(["variety", "--", variety, "7"]))
-    expect run_command("db load -", input: "{rows_header}{quoted}\n").exit_code == 0
+    expect run_command("db load -", input: "{dump_header}{quoted}\n").exit_code == 0
     expect sheet.parse(succeed("dump"))
-      == [Draft.new(record.kind, id, variety, date, record.row.stems)]
+      == [Draft.new(record.kind, id, variety, date, record.row.stems, days_left)]
   })
 }
 
@@ -939,6 +980,23 @@ test "a store from before days left has the same pairings and reports" with scen
       Freedom,,in_stock,,H2,2027-01-03,0,50
 
       """
+
+    dumped = succeed("dump")
+    expect dumped.ends_with("S1,Freedom,2027-01-02,60,0\nshipment,S2,Freedom,2027-01-04,70,0\n")
+    expect run_command("db load -", input: dumped) == CommandResult { stdout: changes_header }
+
+    // The replay stops at a marker that the old program wrote, or carries on from one.
+    asked = run_command("db shipment S1 Freedom 2027-01-02 60 --days-left 6 --correct")
+    expect asked.stderr.contains("which matched; 0 pairings changed")
+    expect succeed("shipment S2 Freedom 2027-01-04 70 --days-left 5 --correct")
+      == changes_header + """
+        Freedom,2027-01-04,shipped,S2,H1,2027-01-01,40,0
+        Freedom,2027-01-04,shipped,S2,H2,2027-01-03,30,70
+        Freedom,,in_stock,,H1,2027-01-01,0,40
+        Freedom,,in_stock,,H2,2027-01-03,50,10
+
+        """
+    expect succeed("check") == "ok: 4 rows, 2 markers\n"
   })
 }
 

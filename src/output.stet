@@ -14,7 +14,7 @@ const changes_header = "{link_columns},before,after\n"
 pub const pairings_header = "{link_columns},stems\n"
 pub const balance_header = "variety,harvested,shipped,expired,in_stock,ordered,short\n"
 pub const varieties_header = "variety,shelf_days,marker_every\n"
-pub const rows_header = "kind,id,variety,date,stems\n"
+pub const rows_header = "kind,id,variety,date,stems,days_left\n"
 pub const history_header = "change,command,subject,pairings\n"
 
 // What a change prints, in pieces of whole lines. `pairings` counts the lines below the header.
@@ -54,7 +54,8 @@ pub fn variety_line(variety: Variety) -> Text {
 }
 
 pub fn row_line(kind: Kind, variety: Name, row: Row) -> Text {
-  line([kind.name, row.key.id, variety, date(row.key.day), "{row.stems}"])
+  days_left = if kind == :shipment { "{row.min_days_left}" } else { "" }
+  line([kind.name, row.key.id, variety, date(row.key.day), "{row.stems}", days_left])
 }
 
 // A file's name needn't be UTF-8, and is printed as it was given.

@@ -1,9 +1,17 @@
 // Reads harvests and shipments from CSV.
 import csv
 import time
-import ./rows { Draft, Kind, Name, NewName, Stems }
+import ./rows { DaysLeft, Draft, Kind, Name, NewName, Stems }
 
-data Line { kind: Kind, id: NewName, variety: Name, date: time.Date, stems: Stems }
+data Line {
+  kind: Kind,
+  id: NewName,
+  variety: Name,
+  date: time.Date,
+  stems: Stems,
+  days_left: DaysLeft?,
+}
+
 Line is csv.Csv
 
 pub data BadSheet { problem: Text }
@@ -19,11 +27,21 @@ pub fn parse(contents: [u8]) -> List<Draft> {
     max_row_bytes: text.size,
   }
 
-  lines = csv.decode_with<Line>(text, options) catch e { fail BadSheet { problem: "{e}" } }
-  lines.map(each => Draft.new(each.kind, each.id, each.variety, each.date, each.stems))
+  records = csv.RecordOptions { allow_missing: ["days_left"] }
+  lines = csv.decode_with<Line>(text, options, records: records) catch e {
+    fail BadSheet { problem: "{e}" }
+  }
+
+  if lines.first_where(each => each.kind == :harvest and each.days_left is not none) is some(bad) {
+    fail BadSheet { problem: "harvest {bad.id} has days_left, which is only for shipments" }
+  }
+
+  lines.map(
+    each => Draft.new(each.kind, each.id, each.variety, each.date, each.stems, each.days_left)
+  )
 }
 
-// Returns a column that's needed, and that the header has more than once.
+// Returns a column that's read, and that the header has more than once.
 fn repeated_column(text: Str) -> Text? {
   var header = csv.reader(text, ',')
   if not header.next() { return none }

@@ -28,3 +28,33 @@ test "extra columns change nothing, unless one has the name of a column that's n
       == [Draft { kind: :harvest, variety: "Red", key, stems: 5, min_days_left: none }]
   }
 }
+
+fn with_days_left(kind: Kind, cell: Str) -> Text {
+  "id,days_left,kind,variety,date,stems\nR1,{cell},{kind},Red,1970-01-02,5\n"
+}
+
+test "a shipment's days left are a whole number from 0 up, or aren't given" (number: DaysLeft) {
+  expect parse(with_days_left(:shipment, "{number}"))[0].min_days_left == number
+  for kind in Kind.all {
+    for blank in ["", `""`] {
+      expect parse(with_days_left(kind, blank))[0].min_days_left is none
+    }
+
+    for bad in ["-1", "1.5", "four", "null", "NA", "-", " ", "9223372036854775808"] {
+      expect parse(with_days_left(kind, bad)) fails BadSheet { .. }
+    }
+  }
+}
+
+test "a harvest can't have days left, not even 0" {
+  expect parse(with_days_left(:harvest, each("0", "4"))) fails BadSheet {
+    problem: "harvest R1 has days_left, which is only for shipments",
+  }
+}
+
+test "days_left can't be there twice, even if it's blank" {
+  header = "kind,id,variety,date,stems,days_left,days_left\n"
+  expect parse(header + each("", "shipment,S1,Red,1970-01-02,5,,\n")) fails BadSheet {
+    problem: "two columns are called days_left",
+  }
+}
