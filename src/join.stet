@@ -1,7 +1,7 @@
 // The join operator: it pairs one variety's harvests with its shipments, oldest first.
 import ./fifo { Run }
 import ./queue { Queue }
-import ./rows { Day, Row, RowKey, Rows, ShelfLife, Stems, latest_day, start_of_time }
+import ./rows { Day, DaysLeft, Row, RowKey, Rows, ShelfLife, Stems, latest_day, start_of_time }
 
 // What became of some stems.
 pub type Link =
@@ -101,6 +101,22 @@ pub fn settle(take stock: List<Row>, shelf_life: ShelfLife, today: Day) -> List<
   aged.pairings + aged.stock.map(lot => Pairing { link: :in_stock(lot.key), stems: lot.stems })
 }
 
+// Returns the lots of `stock` that a shipment on `today` could draw on.
+pub fn usable(
+  stock: [Row],
+  shelf_life: ShelfLife,
+  today: Day,
+  min_days_left: DaysLeft,
+) -> List<Row> {
+  first_day = first_usable_day(shelf_life, today, min_days_left)
+  stock.filter(lot => first_day <= lot.key.day <= today)
+}
+
+// The earliest harvest date whose stems still have `min_days_left` on `today`.
+fn first_usable_day(shelf_life: ShelfLife, today: Day, min_days_left: DaysLeft) -> i128 {
+  i128(today) - shelf_life + min_days_left
+}
+
 fn set_aside(edit stock: Queue, shelf_life: ShelfLife, today: Day, edit pairings: List<Pairing>) {
   proved require every pairing in pairings { is_timely(pairing.link, shelf_life, today) }
   proved require is_first_in_first_out(pairings, stock.remaining())
@@ -149,7 +165,7 @@ fn fill(edit stock: Queue, shelf_life: ShelfLife, shipment: Row, edit pairings: 
     == so_far(old pairings, old stock).then(fifo.filled((old stock).remaining(), shipment))
 
   spec whole = so_far(pairings, stock).then(fifo.filled(stock.remaining(), shipment))
-  first_usable = i128(shipment.key.day) - shelf_life + shipment.min_days_left
+  first_day = first_usable_day(shelf_life, shipment.key.day, shipment.min_days_left)
   var needed: Int = shipment.stems
   while needed > 0 {
     invariant every pairing in pairings { is_timely(pairing.link, shelf_life, shipment.key.day) }
@@ -173,7 +189,7 @@ fn fill(edit stock: Queue, shelf_life: ShelfLife, shipment: Row, edit pairings: 
         so_far(pairings, stock)
       }
 
-    taken = stock.take_oldest(first_usable, shipment.key.day, needed) else break
+    taken = stock.take_oldest(first_day, shipment.key.day, needed) else break
     pairings.push(Pairing { link: :shipped(shipment.key, taken.key), stems: taken.stems })
     needed -= taken.stems
   }

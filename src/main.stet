@@ -55,6 +55,7 @@ type Command =
   | pairings(Listing)  // list what was shipped, short, expired and left in stock
   | trace(kind: Kind, id: Name)  // list the pairings of one harvest or shipment
   | balance(Scope)  // print each variety's totals
+  | stock(Stocktaking)  // list what remains of each harvest, and its days left
   | changes  // list the changes that have been saved, oldest first
   | report(number: Numeral?)  // print a change's report again, or the latest one's
   | check  // replay everything from the start, compare it with what's stored, and read every report
@@ -75,6 +76,12 @@ data Shipping {
 data Scope {
   variety: Name?,  // only this variety
   on: time.Date?,  // as of the end of this day, and not of the latest row's
+}
+
+data Stocktaking {
+  variety: Name?,           // only this variety
+  on: time.Date?,           // as of the end of this day, and not of the latest row's
+  days_left: DaysLeft = 0,  // only stems with at least N days left
 }
 
 data Listing {
@@ -142,6 +149,7 @@ fn run(folder: Path, command: Command) {
     :pairings(listing) => reports.print_pairings(folder, listing.variety, listing.from, listing.on)
     :trace(kind, id) => reports.print_trace(folder, kind, id)
     :balance(scope) => reports.print_balance(folder, scope.variety, scope.on)
+    :stock(wanted) => reports.print_stock(folder, wanted.variety, wanted.on, wanted.days_left)
     :changes => reports.print_history(folder)
     :report(number) => reports.print_report(folder, number)
     :check => reports.print_audit(folder)

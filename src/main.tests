@@ -8,6 +8,7 @@ import ./model { Small, asking, drafts, table_of }
 const changes_header = "variety,date,outcome,shipment,harvest,harvested_on,before,after\n"
 const pairings_header = "variety,date,outcome,shipment,harvest,harvested_on,stems\n"
 const balance_header = "variety,harvested,shipped,expired,in_stock,ordered,short\n"
+const stock_header = "variety,harvest,harvested_on,days_left,stems\n"
 const history_header = "change,command,subject,pairings\n"
 
 fn succeed(command: Str) -> Text {
@@ -147,6 +148,7 @@ test "days left are a whole number from 0 up, and only a shipment asks for them"
   with_roses(() => {
     for number in ["-1", "1.5", "1e1", "four", "''", "' 1'", "9223372036854775808", ""] {
       expect run_command("db shipment S3 Freedom 2027-01-04 5 --days-left {number}").exit_code == 2
+      expect run_command("db stock --days-left {number}").exit_code == 2
     }
 
     expect run_command("db harvest H3 Freedom 2027-01-04 5 --days-left 0").exit_code == 2
@@ -199,6 +201,81 @@ test "a shipment keeps its days left wherever it moves, until it's given others 
 
     expect succeed("trace shipment S3")
       == pairings_header + "White,2027-01-05,shipped,S3,W1,2027-01-01,6\n"
+  })
+}
+
+test "stock is listed through its last day, and only of a variety that's there" with scenarios {
+  with_roses(() => {
+    expect succeed("stock --on 2027-01-10") == stock_header + "Freedom,H2,2027-01-03,0,50\n"
+    expect succeed("stock --on 2027-01-11") == stock_header
+    expect run_command("db stock --variety Fredom")
+      == refusal("there's no variety Fredom: `variety` adds one")
+  })
+}
+
+test "days left go through a load, a correction, a new shelf life, the stock and a dump"
+    with scenarios {
+  scenarios.run(main, autostart: false, () => {
+    for command in ["init", "variety Freedom 7"] { _ = succeed(command) }
+    harvests = dump_header + """
+      harvest,H1,Freedom,2027-01-01,100,
+      harvest,H2,Freedom,2027-01-03,40,
+      harvest,H3,Freedom,2027-01-05,50,
+
+      """
+    file = harvests + """
+      shipment,S1,Freedom,2027-01-06,60,4
+      shipment,S2,Freedom,2027-01-06,30,
+      shipment,S3,Freedom,2027-01-07,50,5
+
+      """
+    loaded = run_command("db load -", input: file)
+    expect loaded.exit_code == 0
+    expect loaded.stdout == changes_header + """
+      Freedom,2027-01-06,shipped,S1,H2,2027-01-03,0,40
+      Freedom,2027-01-06,shipped,S1,H3,2027-01-05,0,20
+      Freedom,2027-01-06,shipped,S2,H1,2027-01-01,0,30
+      Freedom,2027-01-07,shipped,S3,H3,2027-01-05,0,30
+      Freedom,2027-01-07,short,S3,,,0,20
+      Freedom,,in_stock,,H1,2027-01-01,0,70
+
+      """
+    expect succeed("stock --on 2027-01-06")
+      == stock_header + "Freedom,H1,2027-01-01,2,70\nFreedom,H3,2027-01-05,6,30\n"
+    expect succeed("shipment S1 Freedom 2027-01-06 45 --correct") == changes_header + """
+      Freedom,2027-01-06,shipped,S1,H3,2027-01-05,20,5
+      Freedom,2027-01-07,shipped,S3,H3,2027-01-05,30,45
+      Freedom,2027-01-07,short,S3,,,20,5
+
+      """
+    expect succeed("variety Freedom 9") == changes_header + """
+      Freedom,2027-01-06,shipped,S1,H1,2027-01-01,0,45
+      Freedom,2027-01-06,shipped,S1,H2,2027-01-03,40,0
+      Freedom,2027-01-06,shipped,S1,H3,2027-01-05,5,0
+      Freedom,2027-01-07,shipped,S3,H2,2027-01-03,0,40
+      Freedom,2027-01-07,shipped,S3,H3,2027-01-05,45,10
+      Freedom,2027-01-07,short,S3,,,5,0
+      Freedom,,in_stock,,H1,2027-01-01,70,25
+      Freedom,,in_stock,,H3,2027-01-05,0,40
+
+      """
+    expect run_command("db stock --days-left 4") == CommandResult {
+      stdout: stock_header + "Freedom,H3,2027-01-05,7,40\n",
+      stderr: "as of 2027-01-07\n",
+    }
+
+    dumped = succeed("dump")
+    expect dumped == harvests + """
+      shipment,S1,Freedom,2027-01-06,45,4
+      shipment,S2,Freedom,2027-01-06,30,0
+      shipment,S3,Freedom,2027-01-07,50,5
+
+      """
+    for command in ["init", "variety Freedom 9", "load -"] {
+      expect run_command("new {command}", input: dumped).exit_code == 0
+    }
+
+    expect run_command("new pairings").stdout == succeed("pairings")
   })
 }
 
@@ -306,6 +383,19 @@ fn totals(variety: Str, pairings: [Pairing]) -> Text {
   "{variety},{harvested},{shipped},{expired},{in_stock},{ordered},{short}\n"
 }
 
+fn Trade.stock_lines(self, variety: Str, on: Int, min_days_left: Int) -> Text {
+  var text = ""
+  for pairing in @pairings(variety, on) {
+    :in_stock(harvest) = pairing.link else continue
+    days_left = harvest.day + @shelf_life - on
+    if days_left >= min_days_left {
+      text.add("{variety},{harvest.id},{january(harvest.day)},{days_left},{pairing.stems}\n")
+    }
+  }
+
+  text
+}
+
 fn mentions(pairing: Pairing, kind: Kind, key: RowKey) -> Bool {
   match kind {
     :harvest => pairing.link is :shipped(_, harvest) | :expired(harvest, _) | :in_stock(harvest)
@@ -314,7 +404,8 @@ fn mentions(pairing: Pairing, kind: Kind, key: RowKey) -> Bool {
   }
 }
 
-test "the reports print what the model says" (red: Trade, white: Trade, on: Small) with scenarios {
+test "the reports print what the model says" (red: Trade, white: Trade, on: Small, asked: Small)
+    with scenarios {
   set_time_limit(120s)
   trades: List<(Text, Trade)> = [("Red", red), ("White", white)]
   scenarios.run(main, autostart: false, () => {
@@ -342,6 +433,10 @@ test "the reports print what the model says" (red: Trade, white: Trade, on: Smal
         == pairings_header + lines("White", of_white)
       expect succeed("balance {option}")
         == balance_header + totals("Red", of_red) + totals("White", of_white)
+      expect succeed("stock {option}")
+        == stock_header + red.stock_lines("Red", day, 0) + white.stock_lines("White", day, 0)
+      expect succeed("stock --variety White --days-left {asked} {option}")
+        == stock_header + white.stock_lines("White", day, asked)
     }
 
     of_red = red.pairings("Red", latest)
@@ -380,6 +475,8 @@ test "a listing that isn't given a day names the one that it's as of" (
       ("pairings --from {date_of(from)}", max(latest, from)),
       ("balance", latest),
       ("balance --variety Red", latest),
+      ("stock", latest),
+      ("stock --variety Red", latest),
     ] {
       dated = run_command("db {command} --on {date_of(day)}")
       expect dated.exit_code == 0 and dated.stderr == ""
@@ -393,11 +490,12 @@ test "only a store with no rows is listed without a day" with scenarios {
   scenarios.run(main, autostart: false, () => {
     for command in ["init", "variety Red 7"] { _ = succeed(command) }
     expect run_command("db pairings") == CommandResult { stdout: pairings_header }
+    expect run_command("db stock") == CommandResult { stdout: stock_header }
     expect run_command("db balance")
       == CommandResult { stdout: balance_header + "Red,0,0,0,0,0,0\n" }
 
     _ = succeed("shipment S1 Red 0000-01-01 1")
-    for command in ["pairings", "trace shipment S1", "balance"] {
+    for command in ["pairings", "trace shipment S1", "balance", "stock"] {
       expect run_command("db {command}").stderr == "as of 0000-01-01\n"
     }
   })
@@ -405,7 +503,7 @@ test "only a store with no rows is listed without a day" with scenarios {
 
 test "the day is named even if a listing's reader has gone" with scenarios {
   with_roses(() => {
-    ran = run_with_no_output("db {each("pairings", "trace harvest H1", "balance")}")
+    ran = run_with_no_output("db {each("pairings", "trace harvest H1", "balance", "stock")}")
     expect ran == CommandResult { exit_code: 141, stderr: "as of 2027-01-04\n" }
   })
 }
@@ -419,6 +517,10 @@ test "the first and last dates and the largest numbers are exact" with scenarios
     _ = succeed("shipment C Dried 9999-12-31 1")
     expect succeed("balance --variety Dried")
       == balance_header + "Dried,18446744073709551614,1,0,18446744073709551613,1,0\n"
+    expect succeed("stock --days-left {most}")
+      == stock_header + "Dried,B,9999-12-31,{most},{most}\n"
+    expect succeed("stock --on 0000-01-02")
+      == stock_header + "Dried,A,0000-01-01,{most - 1},{most}\n"
     expect succeed("trace harvest A")
       == pairings_header
         + "Dried,9999-12-31,shipped,C,A,0000-01-01,1\nDried,,in_stock,,A,0000-01-01,{most - 1}\n"
@@ -622,7 +724,7 @@ test "check passes a sound store, and no command reads a damaged one" with scena
     var saved = scenarios.read_file_bytes("db/pages.1") else panic("the store has pages")
     saved[saved.size - 1] ^= 1
     scenarios.write_file("db/pages.1", saved)
-    for command in ["check", "pairings", "balance", "dump", "void harvest H1"] {
+    for command in ["check", "pairings", "balance", "stock", "dump", "void harvest H1"] {
       ran = run_command("db {command}")
       expect ran.exit_code == 3 and ran.stderr.starts_with("fifm: db: the store is damaged")
       expect ran.stdout == ""

@@ -13,6 +13,7 @@ const link_columns = "variety,date,outcome,shipment,harvest,harvested_on"
 const changes_header = "{link_columns},before,after\n"
 pub const pairings_header = "{link_columns},stems\n"
 pub const balance_header = "variety,harvested,shipped,expired,in_stock,ordered,short\n"
+pub const stock_header = "variety,harvest,harvested_on,days_left,stems\n"
 pub const varieties_header = "variety,shelf_days,marker_every\n"
 pub const rows_header = "kind,id,variety,date,stems,days_left\n"
 pub const history_header = "change,command,subject,pairings\n"
@@ -47,6 +48,11 @@ pub fn pairing_line(variety: Name, pairing: Pairing) -> Text {
 pub fn balance_line(variety: Name, totals: Balance) -> Text {
   Balance { harvested, shipped, expired, in_stock, ordered, short } = totals
   line([variety, "{harvested}", "{shipped}", "{expired}", "{in_stock}", "{ordered}", "{short}"])
+}
+
+pub fn stock_line(variety: Variety, lot: Row, on: Day) -> Text {
+  days_left = variety.shelf_life - (on - lot.key.day)
+  line([variety.name, lot.key.id, date(lot.key.day), "{days_left}", "{lot.stems}"])
 }
 
 pub fn variety_line(variety: Variety) -> Text {

@@ -5,7 +5,7 @@ import ./audit
 import ./history { Numeral }
 import ./ledger
 import ./output
-import ./rows { Day, Kind, Name, end_of_time, start_of_time }
+import ./rows { Day, DaysLeft, Kind, Name, end_of_time, start_of_time }
 import ./storage/store
 import ./storage/tree { Tree }
 import ./tables { Variety }
@@ -50,6 +50,20 @@ pub fn print_balance(folder: Path, only: Name?, on: time.Date?) {
     add(output.balance_header)
     for variety in varieties {
       add(output.balance_line(variety.name, view.balance(edit db, variety, day)))
+    }
+  })
+}
+
+pub fn print_stock(folder: Path, only: Name?, on: time.Date?, min_days_left: DaysLeft) {
+  var db = store.snapshot(folder)
+  varieties = chosen_varieties(edit db, only)
+  day = choose_day(edit db, on)
+  io.with_stdout(add => {
+    add(output.stock_header)
+    for variety in varieties {
+      for lot in view.usable_stock(edit db, variety, day, min_days_left) {
+        add(output.stock_line(variety, lot, day))
+      }
     }
   })
 }

@@ -1,6 +1,6 @@
 // Answers questions from the stored view, as things stood at the end of a given day.
 import ./join { Link, Pairing }
-import ./rows { Day, Record, Row, end_of_time, start_of_time }
+import ./rows { Day, DaysLeft, Record, Row, end_of_time, start_of_time }
 import ./storage/tree { Tree }
 import ./tables { Variety }
 
@@ -51,6 +51,21 @@ fn visit_since<E>(from: Day, pairings: [Pairing], visit: fn(Pairing) fails E) {
 
     if is_wanted { visit(pairing) }
   }
+}
+
+// Returns the lots that one more shipment, last on the day `on`, could draw on.
+pub fn usable_stock(
+  edit db: Tree,
+  variety: Variety,
+  on: Day,
+  min_days_left: DaysLeft,
+) -> List<Row> {
+  var stock = List<Row>()
+  each_pairing(edit db, variety, on, on, pairing => {
+    if pairing.link is :in_stock(key) { stock.push(Row { key, stems: pairing.stems }) }
+  })
+
+  join.usable(stock, variety.shelf_life, on, min_days_left)
 }
 
 // Returns where a shipment's stems came from, or where a harvest's had gone by `today`.

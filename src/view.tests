@@ -52,6 +52,23 @@ test "the books balance on every day" (trade: Trade) {
   }
 }
 
+test "the usable stock is just what one more shipment takes, if it wants everything" (
+  trade: Trade,
+  on: Small,
+  min_days_left: Small,
+) {
+  var (db, variety) = trade.stored()
+  listed = usable_stock(edit db, variety, on, min_days_left)
+
+  // Its id comes after any of digits.
+  row = Row { key: rows.RowKey { day: on, id: "last" }, stems: Int.max_value(), min_days_left }
+  extra = Record { kind: :shipment, variety: "Red", row }
+  _ = ledger.record(edit db, drafts([extra]), false)
+  variety = ledger.known_variety(edit db, "Red")
+  taken = trace_row(edit db, variety, extra, on).filter(each => each.link is :shipped(_, _))
+  expect taken == listed.map(lot => Pairing { link: :shipped(row.key, lot.key), stems: lot.stems })
+}
+
 test "a trace accounts for every stem of its row" (trade: Trade, days_later: Small) {
   var (db, variety) = trade.stored()
   expected = trade.expected(12 + days_later)
