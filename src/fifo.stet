@@ -1,6 +1,7 @@
 // Defines what a run of the join gives, for claims to use. None of this is built.
 import ./join { Pairing }
-import ./rows { Day, Row, ShelfLife, latest_day }
+import ./queue { after_taking }
+import ./rows { Day, Row, ShelfLife, days_left, latest_day }
 
 // What has happened, in order, and the lots that remain.
 pub spec data Run { pairings: List<Pairing>, stock: List<Row> }
@@ -21,27 +22,26 @@ pub spec fn aged(lots: [Row], shelf_life: ShelfLife, today: Day) -> Run {
   Run { pairings: [expired], stock: lots[1..] }.then(aged(lots[1..], shelf_life, today))
 }
 
-// Takes the stems that a shipment still needs from the lots at the front.
-pub spec fn filled(lots: [Row], shipment: Row) -> Run {
-  if lots.size == 0 or lots[0].key.day > shipment.key.day {
-    return Run {
-      pairings: [Pairing { link: :short(shipment.key), stems: shipment.stems }],
-      stock: lots,
-    }
+// Whether the lot has been cut by the shipment's day, and has the days left that it asks for.
+pub spec fn can_fill(lot: Row, shipment: Row, shelf_life: ShelfLife) -> Bool {
+  lot.key.day <= shipment.key.day
+    and days_left(lot.key, shelf_life, shipment.key.day) >= shipment.min_days_left
+}
+
+// Takes the stems that a shipment still needs from the first lots that can fill it.
+pub spec fn filled(lots: [Row], shipment: Row, shelf_life: ShelfLife) -> Run {
+  decreases shipment.stems
+
+  at = lots.find_where(lot => can_fill(lot, shipment, shelf_life)) else return Run {
+    pairings: [Pairing { link: :short(shipment.key), stems: shipment.stems }],
+    stock: lots,
   }
 
-  lot = lots[0]
+  lot = lots[at]
   pairing = Pairing { link: :shipped(shipment.key, lot.key), stems: min(lot.stems, shipment.stems) }
-  if lot.stems > shipment.stems {
-    return Run {
-      pairings: [pairing],
-      stock: [Row { key: lot.key, stems: lot.stems - shipment.stems }] + lots[1..],
-    }
-  }
-
-  used_up = Run { pairings: [pairing], stock: lots[1..] }
-  if lot.stems == shipment.stems { return used_up }
-  used_up.then(filled(lots[1..], Row { key: shipment.key, stems: shipment.stems - lot.stems }))
+  first = Run { pairings: [pairing], stock: after_taking(lots, at, shipment.stems) }
+  if lot.stems >= shipment.stems { return first }
+  first.then(filled(first.stock, Row { ..shipment, stems: shipment.stems - lot.stems }, shelf_life))
 }
 
 // Fills each shipment in turn, from the lots that haven't aged out by its day.
@@ -50,7 +50,7 @@ pub spec fn joined(lots: [Row], shipments: [Row], shelf_life: ShelfLife, today: 
 
   if shipments.size == 0 { return aged(lots, shelf_life, today) }
   usable = aged(lots, shelf_life, shipments[0].key.day)
-  first = usable.then(filled(usable.stock, shipments[0]))
+  first = usable.then(filled(usable.stock, shipments[0], shelf_life))
   first.then(joined(first.stock, shipments[1..], shelf_life, today))
 }
 

@@ -1,6 +1,6 @@
 // The lots that the join draws on, oldest first. Stems can be taken from any run of days, without
 // walking past the older lots or the ones that are gone.
-import ./rows { Row, Stems, is_by_date }
+import ./rows { Row, RowKey, Stems, is_by_date, stems_of }
 
 // A lot that's gone keeps its slot, so that no other has to move. `skip` is 0 until then.
 // Afterwards it counts some slots, from this one on, whose lots are all gone.
@@ -48,27 +48,60 @@ pub fn Queue.take_oldest(edit self, from: i128, through: i128, most: Stems) -> R
       and @remaining() == after_taking(lots, at, most)
   }
 
-  at = @first_present(@slots.partition_point(slot => slot.lot.key.day < from))
+  claim every key: RowKey {
+    stems_of(lots, key)
+      == stems_of(@remaining(), key)
+        + if result is some(taken) and taken.key == key { taken.stems } else { 0 }
+  }
+
+  // No older lot of those days is left behind, and none at all if nothing is taken.
+  claim every lot in lots {
+    if from <= lot.key.day <= through { result is some(taken) and taken.key.day <= lot.key.day }
+  }
+
+  claim every lot in @remaining() {
+    any earlier in lots { earlier.key == lot.key }
+  }
+
+  proof stays_in_order(@slots)
+  proof if oldest(lots, from, through) is some(place) { taking_loses_nothing(lots, place, most) }
+  start = @slots.partition_point(slot => slot.lot.key.day < from)
+  prove every i in 0..@slots.size { (@slots[i].lot.key.day < from) == (i < start) }
+  at = @first_present(start)
+  spec slots = @slots
+  proof finds_the_oldest(slots, at, from, through)
   if at == @slots.size or @slots[at].lot.key.day > through { return none }
 
   edit slot = @slots[at]
   taken = Row { ..slot.lot, stems: min(most, slot.lot.stems) }
   if most < slot.lot.stems { slot.lot.stems -= most } else { slot.skip = 1 }
+  proof editing_one_slot(slots, at, @slots[at])
+  prove @slots == slots.with_item_at(at, @slots[at])
   taken
 }
 
 // Returns the first slot from `start` on whose lot isn't gone, or else the number of slots.
 fn Queue.first_present(edit self, start: Size) -> Size {
   proved require start <= @slots.size
+  claim start <= result <= @slots.size
+  claim every i in start..result { @slots[i].skip > 0 }
+  claim result == @slots.size or @slots[result].skip == 0
+  claim have_same_lots(@slots, old @slots)
+  claim @remaining() == (old self).remaining()
 
   var at = start
   while at < @slots.size and @slots[at].skip > 0 {
+    invariant start <= at <= @slots.size
+    invariant every i in start..at { @slots[i].skip > 0 }
+    invariant have_same_lots(@slots, old @slots)
+
     // Joining each skip to the next halves the steps that the next search takes.
     next = at + @slots[at].skip
     if next < @slots.size { @slots[at].skip += @slots[next].skip }
     at = next
   }
 
+  proof skips_dont_matter(@slots, old @slots)
   at
 }
 
@@ -89,4 +122,85 @@ pub spec fn after_taking(lots: [Row], at: Int, most: Stems) -> [Row] {
 
   if most >= lots[at].stems { return lots.without(at) }
   lots.with_item_at(at, Row { ..lots[at], stems: lots[at].stems - most })
+}
+
+spec fn have_same_lots(a: [Slot], b: [Slot]) -> Bool {
+  a.size == b.size and every i in 0..a.size {
+    a[i].lot == b[i].lot and (a[i].skip == 0) == (b[i].skip == 0)
+  }
+}
+
+proof fn skips_dont_matter(a: [Slot], b: [Slot]) {
+  require have_same_lots(a, b)
+  claim present(a) == present(b)
+
+  if a.size > 0 { skips_dont_matter(a[..a.size - 1], b[..b.size - 1]) }
+}
+
+proof fn split_at(slots: [Slot], at: Int) {
+  require 0 <= at < slots.size
+  claim present(slots)
+    == present(slots[..at])
+      + (if slots[at].skip == 0 { [slots[at].lot] } else { [] })
+      + present(slots[at + 1..])
+
+  prove slots == slots[..at] + [slots[at]] + slots[at + 1..]
+}
+
+proof fn finds_the_oldest(slots: [Slot], at: Int, from: Int, through: Int) {
+  require 0 <= at <= slots.size
+  require every i in 0..at { slots[i].skip > 0 or slots[i].lot.key.day < from }
+  require every i in at..slots.size { slots[i].lot.key.day >= slots[at].lot.key.day >= from }
+  require at == slots.size or slots[at].skip == 0
+  claim if at == slots.size or slots[at].lot.key.day > through {
+    oldest(present(slots), from, through) is none
+  } else {
+    oldest(present(slots), from, through) == present(slots[..at]).size
+  }
+
+  prove every lot in present(slots[..at]) { lot.key.day < from }
+
+  if at < slots.size {
+    split_at(slots, at)
+    prove every lot in present(slots[at + 1..]) { lot.key.day >= slots[at].lot.key.day }
+  }
+}
+
+proof fn editing_one_slot(slots: [Slot], at: Int, slot: Slot) {
+  require 0 <= at < slots.size and slots[at].skip == 0
+
+  spec place = present(slots[..at]).size
+  claim place < present(slots).size and present(slots)[place] == slots[at].lot
+  claim present(slots.with_item_at(at, slot))
+    == if slot.skip == 0 {
+      present(slots).with_item_at(place, slot.lot)
+    } else {
+      present(slots).without(place)
+    }
+
+  edited = slots.with_item_at(at, slot)
+  split_at(slots, at)
+  split_at(edited, at)
+  prove edited[..at] == slots[..at] and edited[at + 1..] == slots[at + 1..]
+}
+
+proof fn stays_in_order(slots: [Slot]) {
+  require every j in 0..slots.size {
+    every i in 0..j { slots[i].lot.key.day <= slots[j].lot.key.day }
+  }
+
+  claim is_by_date(present(slots))
+}
+
+proof fn taking_loses_nothing(lots: [Row], at: Int, most: Stems) {
+  require 0 <= at < lots.size
+  claim every key: RowKey {
+    stems_of(lots, key)
+      == stems_of(after_taking(lots, at, most), key)
+        + if lots[at].key == key { min(most, lots[at].stems) } else { 0 }
+  }
+
+  claim every lot in after_taking(lots, at, most) {
+    any earlier in lots { earlier.key == lot.key }
+  }
 }

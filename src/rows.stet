@@ -116,6 +116,14 @@ pub fn is_ordered_through(all: [Row], through: Day) -> Bool {
 
 // The terms of the claims
 
+pub spec fn stems_of(all: [Row], key: RowKey) -> Int {
+  all.sum(row => if row.key == key { row.stems } else { 0 })
+}
+
+pub spec fn days_left(harvest: RowKey, shelf_life: Int, day: Int) -> Int {
+  harvest.day + shelf_life - day
+}
+
 // The date of the last row of two tables. Nothing has aged by the start of time.
 pub spec fn latest_day(harvests: [Row], shipments: [Row]) -> Day {
   max(harvests.last()?.key.day else start_of_time, shipments.last()?.key.day else start_of_time)

@@ -1,7 +1,7 @@
 // Proves that a view whose stretches each follow from the marker before is what starting over would
 // give, and that it stays so when a replay stops at a matching marker. None of this is built.
 import ./fifo { Run, advanced }
-import ./join { is_first_in_first_out, is_timely }
+import ./join { are_fresh_enough, is_first_in_first_out, is_timely }
 import ./rows { Day, Row, Rows, ShelfLife, is_by_date, is_within, latest_day, start_of_time }
 import ./stretches
 
@@ -46,7 +46,8 @@ pub proof fn sound_view_keeps_the_rules(view: [Piece], all: Rows, shelf_life: Sh
   spec whole = read_whole(view, [])
   claim if join.advance([], all, shelf_life) returns starting_over {
     whole == starting_over.run()
-      and is_first_in_first_out(whole.pairings, whole.stock)
+      and is_first_in_first_out(whole.pairings, whole.stock, all.shipments, shelf_life)
+      and are_fresh_enough(whole.pairings, all.shipments, shelf_life)
       and every pairing in whole.pairings {
         is_timely(pairing.link, shelf_life, latest_day(all.harvests, all.shipments))
       }

@@ -1,6 +1,7 @@
 // Proves that a marker changes nothing: joining in two stretches gives what joining in one does.
 // None of this is built.
 import ./fifo { Run, advanced, aged, filled, joined }
+import ./queue { after_taking }
 import ./rows { Day, Row, Rows, ShelfLife, is_by_date, latest_day, within }
 
 // Joining the rows through `marker_day`, and then the later ones from the stock that's left, gives
@@ -122,9 +123,9 @@ proof fn pausing_changes_nothing(
     )
   } else {
     usable = aged(lots, shelf_life, shipments[0].key.day)
-    left = filled(usable.stock, shipments[0]).stock
+    left = filled(usable.stock, shipments[0], shelf_life).stock
     later_lots_dont_age(lots, later_lots, shelf_life, shipments[0].key.day)
-    later_lots_dont_ship(usable.stock, later_lots, shipments[0])
+    later_lots_dont_ship(usable.stock, later_lots, shipments[0], shelf_life)
     prove (shipments + later_shipments)[1..] == shipments[1..] + later_shipments
     pausing_changes_nothing(
       left,
@@ -156,18 +157,25 @@ proof fn later_lots_dont_age(lots: [Row], later: [Row], shelf_life: ShelfLife, t
   if lots.size > 0 { later_lots_dont_age(lots[1..], later, shelf_life, today) }
 }
 
-proof fn later_lots_dont_ship(lots: [Row], later: [Row], shipment: Row) {
+proof fn later_lots_dont_ship(lots: [Row], later: [Row], shipment: Row, shelf_life: ShelfLife) {
   require every lot in later { lot.key.day > shipment.key.day }
+  decreases shipment.stems
 
-  spec alone = filled(lots, shipment)
-  claim filled(lots + later, shipment) == Run { ..alone, stock: alone.stock + later }
+  spec alone = filled(lots, shipment, shelf_life)
+  claim filled(lots + later, shipment, shelf_life) == Run { ..alone, stock: alone.stock + later }
 
-  if lots.size > 0 {
-    if shipment.stems > lots[0].stems {
-      later_lots_dont_ship(lots[1..], later, Row {
-        ..shipment,
-        stems: shipment.stems - lots[0].stems,
-      })
+  found = lots.find_where(lot => fifo.can_fill(lot, shipment, shelf_life))
+  prove (lots + later).find_where(lot => fifo.can_fill(lot, shipment, shelf_life)) == found
+  if found is some(at) {
+    left = after_taking(lots, at, shipment.stems)
+    prove after_taking(lots + later, at, shipment.stems) == left + later
+    if shipment.stems > lots[at].stems {
+      later_lots_dont_ship(
+        left,
+        later,
+        Row { ..shipment, stems: shipment.stems - lots[at].stems },
+        shelf_life,
+      )
     }
   }
 }
