@@ -130,6 +130,10 @@ pub fn usable(
   today: Day,
   min_days_left: DaysLeft,
 ) -> List<Row> {
+  claim result == stock.filter(
+    lot => lot.key.day <= today and days_left(lot.key, shelf_life, today) >= min_days_left
+  )
+
   first_day = first_usable_day(shelf_life, today, min_days_left)
   stock.filter(lot => first_day <= lot.key.day <= today)
 }
