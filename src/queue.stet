@@ -143,8 +143,6 @@ proof fn split_at(slots: [Slot], at: Int) {
     == present(slots[..at])
       + (if slots[at].skip == 0 { [slots[at].lot] } else { [] })
       + present(slots[at + 1..])
-
-  prove slots == slots[..at] + [slots[at]] + slots[at + 1..]
 }
 
 proof fn finds_the_oldest(slots: [Slot], at: Int, from: Int, through: Int) {
@@ -158,12 +156,7 @@ proof fn finds_the_oldest(slots: [Slot], at: Int, from: Int, through: Int) {
     oldest(present(slots), from, through) == present(slots[..at]).size
   }
 
-  prove every lot in present(slots[..at]) { lot.key.day < from }
-
-  if at < slots.size {
-    split_at(slots, at)
-    prove every lot in present(slots[at + 1..]) { lot.key.day >= slots[at].lot.key.day }
-  }
+  if at < slots.size { split_at(slots, at) }
 }
 
 proof fn editing_one_slot(slots: [Slot], at: Int, slot: Slot) {
@@ -178,10 +171,7 @@ proof fn editing_one_slot(slots: [Slot], at: Int, slot: Slot) {
       present(slots).without(place)
     }
 
-  edited = slots.with_item_at(at, slot)
   split_at(slots, at)
-  split_at(edited, at)
-  prove edited[..at] == slots[..at] and edited[at + 1..] == slots[at + 1..]
 }
 
 proof fn stays_in_order(slots: [Slot]) {

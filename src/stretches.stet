@@ -126,7 +126,6 @@ proof fn pausing_changes_nothing(
     left = filled(usable.stock, shipments[0], shelf_life).stock
     later_lots_dont_age(lots, later_lots, shelf_life, shipments[0].key.day)
     later_lots_dont_ship(usable.stock, later_lots, shipments[0], shelf_life)
-    prove (shipments + later_shipments)[1..] == shipments[1..] + later_shipments
     pausing_changes_nothing(
       left,
       shipments[1..],
@@ -168,7 +167,6 @@ proof fn later_lots_dont_ship(lots: [Row], later: [Row], shipment: Row, shelf_li
   prove (lots + later).find_where(lot => fifo.can_fill(lot, shipment, shelf_life)) == found
   if found is some(at) {
     left = after_taking(lots, at, shipment.stems)
-    prove after_taking(lots + later, at, shipment.stems) == left + later
     if shipment.stems > lots[at].stems {
       later_lots_dont_ship(
         left,
