@@ -20,7 +20,7 @@ None.
 - Rows have dates and no times, so a day's harvests can fill that day's shipments. Ties go by id, compared byte by byte (S10 is before S9), and never by when a row was entered or the days left that it asks for.
 - A shortage is never filled later. It stays a shortage until a correction supplies the stems.
 - A new shelf life applies to the past, days left included, so shortening one can turn a shipment of years ago into a shortage.
-- A shipment may ask for more days left than the shelf life, and is then wholly short. Like stems and a shelf life, the number has to fit in 63 bits.
+- A shipment may ask for more days left than the shelf life, and is then wholly short. Like stems and a shelf life, the number can't be above 9,223,372,036,854,775,807.
 - The days left that a shipment asks for are part of its row. A different number needs `--correct`, and is a change even if no pairing changes. A refusal names the row's number, unless that and the new one are both 0.
 - Where no days left are given, a new shipment asks for 0, and an existing one keeps its own, even if it moves to another date or variety. Voiding a shipment forgets them. In a store from before they could be given, every shipment asks for 0.
 - A harvest's id is unique among all harvests, whatever their variety, and likewise a shipment's. So a correction can move a row to another variety or date.

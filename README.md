@@ -45,17 +45,34 @@ variety,harvested,shipped,expired,in_stock,ordered,short
 Freedom,320,160,90,70,175,15
 ```
 
+A stem's **days left** on a date are its harvest date plus its shelf life, minus that date. A shipment for a long journey can ask for some with `--days-left`, and then passes over the stems that have fewer. `stock` says what one more shipment could be promised.
+
+```console
+$ fifm roses harvest H5 Freedom 2027-01-17 30 > /dev/null 2>&1
+$ fifm roses stock
+as of 2027-01-17
+variety,harvest,harvested_on,days_left,stems
+Freedom,H4,2027-01-14,4,70
+Freedom,H5,2027-01-17,7,30
+$ fifm roses shipment S5 Freedom 2027-01-17 40 --days-left 5 2> /dev/null
+variety,date,outcome,shipment,harvest,harvested_on,before,after
+Freedom,2027-01-17,shipped,S5,H5,2027-01-17,0,30
+Freedom,2027-01-17,short,S5,,,0,10
+Freedom,,in_stock,,H5,2027-01-17,30,0
+```
+
 | `fifm STORE …` | What it does |
 |-|-|
 | `init` | Makes an empty store |
 | `variety NAME SHELF-DAYS [--marker-every ROWS]` | Adds a variety, or changes its terms |
 | `harvest ID VARIETY DATE STEMS [--correct]` | Records a harvest. Only `--correct` replaces a different row with that id |
-| `shipment ID VARIETY DATE STEMS [--correct]` | The same for a shipment |
+| `shipment ID VARIETY DATE STEMS [--days-left N] [--correct]` | The same for a shipment, which takes only stems with at least N days left. With no N, a new one has 0 and an existing one keeps its own |
 | `void harvest\|shipment ID` | Removes a row |
-| `load FILE [--correct]` | Records all the rows of a CSV file, or none. `-` is standard input |
+| `load FILE [--correct]` | Records all the rows of a CSV file, or none. `-` is standard input. An optional column, `days_left`, gives a shipment's N |
 | `pairings [--variety NAME] [--from DATE] [--on DATE]` | Lists what was shipped, short, expired and left in stock |
 | `trace harvest\|shipment ID` | Lists one row's pairings |
 | `balance [--variety NAME] [--on DATE]` | Prints each variety's totals |
+| `stock [--variety NAME] [--on DATE] [--days-left N]` | Lists what remains of each harvest that has at least N days left |
 | `varieties`, `dump` | List the varieties, and the rows |
 | `changes` | Lists the changes, oldest first: number, command, subject, and how many pairings changed |
 | `report [NUMBER]` | Prints a change's report again, or the latest change's |
@@ -63,25 +80,32 @@ Freedom,320,160,90,70,175,15
 
 A `variety`, `harvest`, `shipment`, `void` or `load` that alters the store is a change, even if no pairing changes. It takes the next number, and its report is kept for good. A command that's refused, or that alters nothing, takes no number. If a command is killed or exits with 4, `changes` shows whether it was saved, and `report` prints what it did.
 
-`pairings`, `trace` and `balance` are as of the latest date in the store, unless `--on` gives another. With no `--on`, they first name that day on standard error. **The program never reads the clock, so it can't tell that a date is wrong.** One row that's dated 2072 by mistake is accepted, and shows every variety's stock as expired until it's corrected or voided. The sign is a line such as `as of 2072-01-05`, and `dump` shows which row has that date.
+`pairings`, `trace`, `balance` and `stock` are as of the latest date in the store, unless `--on` gives another. With no `--on`, they first name that day on standard error. **The program never reads the clock, so it can't tell that a date is wrong.** One row that's dated 2072 by mistake is accepted, and shows every variety's stock as expired until it's corrected or voided. The sign is a line such as `as of 2072-01-05`, and `dump` shows which row has that date.
 
 Tables go to standard output as CSV, and messages to standard error. The exit code is 1 if a command is refused, 2 for a bad command line, 3 for a file error or a damaged store, and 4 if a change may have been saved but couldn't be confirmed or reported. A listing whose reader closes the pipe ends with 141, and no error message.
 
 ## How it's stored
-The tables, an index of ids, the view and the reports share one copy-on-write B+ tree, in an append-only file of checksummed pages (src/storage). A change commits by replacing a small `head` file, and compacts the pages once most are garbage. Writers take turns, and readers work from a snapshot. The operator is src/join.stet, and the replay is src/repair.stet.
+The tables, an index of ids, the view and the reports share one copy-on-write B+ tree, in an append-only file of checksummed pages (src/storage). A change commits by replacing a small `head` file, and compacts the pages once most are garbage. Writers take turns, and readers work from a snapshot. The operator is src/join.stet, its stock is src/queue.stet, and the replay is src/repair.stet.
+
+A store from before `--days-left` opens as it is. But once this program has changed a store, the earlier program may call it damaged.
 
 The folder is the store's own: a change removes any other file there that's called `pages.` and a number. To back it up or restore it, copy the whole folder while holding its lock, as in `flock roses cp -a roses backup`. Don't use hard links (`cp -l`), since a change to one such copy can damage the other.
 
 With a million rows over ten years, loading took 4 s and 450 MB of memory, a correction that replayed 400 rows took 40 ms, and the store was about 150 MB, a third of it the load's report.
 
-With 2 GB of reports added to that store, a small correction and the listings took no longer, and `changes` took 1 ms. But a change that compacts the store copies the reports too, so compaction gets longer, and rarer, in proportion to them. There it took 10 s, during which other commands wait, and it was next due after 2 GB of garbage.
+Passing over older harvests adds no time for each one: a million rows, whose 400,000 shipments each passed over 200,000 harvests or more, loaded as quickly. A marker lists every lot in stock, though, so with that many a small correction took a quarter of a second.
+
+With 2 GB of reports added to the first of those stores, a small correction and the listings took no longer, and `changes` took 1 ms. But a change that compacts the store copies the reports too, so compaction gets longer, and rarer, in proportion to them. There it took 10 s, during which other commands wait, and it was next due after 2 GB of garbage.
 
 ## What's proved, and what isn't
 **Proved of each run of the join,** for any stock and shipments, including the runs that carry on from a marker and that age the stock for a report (src/join.stet):
 - Every stem of each harvest is exactly one of shipped, expired or still in stock.
 - Every stem that a shipment needed is traced to a harvest or shown as short.
 - No shipment draws on a later harvest or on stems that have aged out. Stems expire on the day after their shelf life.
-- No shipment passes over usable stems of an earlier date, or goes short while usable stems remain.
+- No shipment gets a stem with fewer days left than it asked for.
+- No shipment passes over stems of an earlier date that have enough days left for it, or goes short while any such stems remain.
+
+**Proved of `stock`** (src/promise.stet): of the lots that are found in stock on a day, it picks just those with enough days left. They are what one more shipment would get from those lots, if it asked for the same days left and for more stems than they have. Finding the day's lots and printing them are only tested.
 
 **Proved of markers** (src/stretches.stet and src/soundness.stet, from the definition in src/fifo.stet, which the join is proved to follow):
 - Joining in two stretches gives the same pairings and stock as joining in one, whichever day the marker ends.
@@ -108,14 +132,15 @@ Finding the latest number, laying a report out in the tree, reading it back and 
 
 These are about the calls that the program makes. What a disk does with them in a crash is only tested.
 
-**Checked on every call,** with a panic before anything is committed: that the rows given to the join or a replay are in order of date, and that the pairings given to the report are in the join's order.
+**Checked on every call,** with a panic before anything is committed: that the rows given to the join or a replay are in order of date, that a day's shipments are in order of id, and that the pairings given to the report are in the join's order.
 
 **Only tested:**
 - Finding the days that a change disturbs and their rows and markers, that a replay joins every one of those rows and saves its stretches, changing a shelf life, ties within a day, and gathering the old and new pairings as of one day for the report. Random histories of corrections are compared with a model that moves one stem at a time.
-- What `pairings`, `trace` and `balance` print, against the same model, and the day that they name.
+- That a shipment's days left are saved with it, kept by a correction that gives none, and forgotten when it's voided.
+- What `pairings`, `trace`, `balance` and `stock` print, against the same model, and the day that they name.
 - That `check` finds a wrong pairing, marker or index entry, a gap in the changes and a damaged report.
-- That just the commands that alter the store take a number, what `changes` lists, and that `report` prints the same bytes after later changes. Random histories lose some of their reports, and are compared with a second store that doesn't. A store from before reports were kept is tried too.
+- That just the commands that alter the store take a number, what `changes` lists, and that `report` prints the same bytes after later changes. Random histories lose some of their reports, and are compared with a second store that doesn't. Stores from before reports were kept, and from before days left, are tried too.
 - The tree, its depth and its cache, the saved formats, the CSV, the refusals and the exit codes.
 - That a change and its report are all or nothing under kills, power cuts and disk errors, that commands can run at once, that a command stays with one store if the folder is renamed, and that files keep their permissions. These run on a simulated disk.
 - That damage is noticed: at every byte of the head and of a tree of three levels, and by eight commands at points throughout a store of several pages.
-- A million rows through the built program, in test/large.sh.
+- A million rows through the built program, in test/large.sh, and a million whose shipments pass over older harvests, in test/passing_over.sh.
