@@ -1,7 +1,7 @@
 # Notes
 
 ## Open questions
-None.
+- **Should a rename that would move stems be allowed?** A day's rows go in order of id, so a new id can change a row's turn. If `S2` and `TMP` ship on one day, `AWB-4471` goes before `S2`, and may get the older stems that `S2` had. A rename is only a new label, so today that one is refused, which will be common where a variety has several shipments a day. To allow it, either a rename moves those stems and reports them, or a row keeps its turn under its new id. Then ties would no longer go by id, and `dump` would need another column to give the same pairings when it's loaded.
 
 ## Rules that must always hold
 1. Every harvested stem is exactly one of shipped, expired or still in stock.
@@ -14,6 +14,9 @@ None.
 8. A change and its report are saved together or not at all. Changes are numbered from 1 with no gaps and no repeats, even when commands run at once.
 9. `report N` prints, byte for byte, the report that change N printed or would have printed, whatever has changed since.
 10. `stock --on DATE --days-left N` lists exactly the stems that one more shipment, last on that day and asking for N, could take.
+11. A rename leaves the same stems with the same shipments. Afterwards there are as many rows as before, only that row's id is different in `dump`, and the pairings are still what starting over would give.
+12. No two harvests, and no two shipments, ever share an id.
+13. A refused rename changes nothing, and takes no number.
 
 ## Other rules
 - Each variety has a shelf life in days. With 7, a stem cut on the 1st can ship through the 8th, and expires on the 9th.
@@ -25,15 +28,17 @@ None.
 - Where no days left are given, a new shipment asks for 0, and an existing one keeps its own, even if it moves to another date or variety. Voiding a shipment forgets them. In a store from before they could be given, every shipment asks for 0.
 - A harvest's id is unique among all harvests, whatever their variety, and likewise a shipment's. So a correction can move a row to another variety or date.
 - Recording a row that's already there changes nothing, so a `harvest`, `shipment` or `load` can be repeated. Voiding a row that isn't there is refused, and so is a file that lists an id twice.
+- A renamed row takes its new id's place among its day's rows, in listings and for later changes. The rename is refused if that would change any pairing, be it shipped, short, expired or in stock. Passing another row isn't by itself a reason to refuse it.
+- Earlier reports, and their lines in `changes`, keep the id that a row had then. Renaming a row that isn't there is refused, even to the same id, so a rename can't be repeated.
 - A variety has to be added before its rows, so that a misspelled one is refused. It can't be renamed or removed.
-- Names and ids are compared exactly, so `H1`, `h1` and `H1` with a zero-width character are three harvests. They can't be empty, have a space of any kind at either end or hold a control character. If a store already has one that ends in a no-break space, say, it can be listed, traced and voided, but not entered again. They're printed unchanged, even if a spreadsheet would take one for a formula.
+- Names and ids are compared exactly, so `H1`, `h1` and `H1` with a zero-width character are three harvests. They can't be empty, have a space of any kind at either end or hold a control character. If a store already has one that ends in a no-break space, say, it can be listed, traced, voided and renamed, but not entered again or given as a new id. They're printed unchanged, even if a spreadsheet would take one for a formula.
 - A row has a whole number of stems, at least 1. Dates are YYYY-MM-DD. `load` finds its columns by name, and ignores any others. A column that it reads can't be there twice.
 - In a file, an empty `days_left` cell, or no such column, gives no days left. A bad number there, or anything there on a harvest, even 0, refuses the file. `dump` always ends with that column, which is empty for a harvest.
 - `load` needs no final line ending. So a file that's cut off inside its last number loads, with 10 stems for 100.
 - If `--from` is after the latest row, the listing is as of that day, and says so. In a store with no rows, a listing names no day.
 - A change's report compares the old and new stock as of the same day, which is that of the latest row after the change. So stems that merely aged aren't in it, even if the change moves that day back. A pairing includes its dates, so moving a row shows as pairings that go to 0 and others that come from 0.
 - A change's report is printed after the change is saved. If printing it fails, even on a closed pipe, the command says so, gives the change's number and exits with 4. It lists varieties in order of name.
-- In `changes`, the command is `variety`, `harvest`, `shipment`, `void harvest`, `void shipment` or `load`. The subject is the variety's name, the row's id, or the file as it was given. A new spacing of markers is a change too.
+- In `changes`, the command is `variety`, `harvest`, `shipment`, `void harvest`, `void shipment`, `rename harvest`, `rename shipment` or `load`. The subject is the variety's name, the row's id, `OLD to NEW`, or the file as it was given. A new spacing of markers is a change too.
 - A store from before reports were kept lists no changes, and its next change is number 1.
 - `report` refuses a number that no change has, however large, and refuses to print the latest before the first change. Anything but a whole number from 1 up is a bad command line.
 - `stock` lists by variety, then oldest first, then by id.
