@@ -1,7 +1,8 @@
 // The changes that a user can make. Each one updates the tables and then repairs the views that it
 // has disturbed.
+import ./renaming { Renaming }
 import ./repair { Repaired }
-import ./rows { Day, Draft, Kind, Name, Record, ShelfLife, end_of_time, start_of_time }
+import ./rows { Day, Draft, Kind, Name, NewName, Record, ShelfLife, end_of_time, start_of_time }
 import ./storage/tree { Tree, Write }
 import ./tables { Spacing, Stretch, Variety }
 
@@ -10,6 +11,8 @@ pub type Refusal =
   | unknown_id(Kind, Text)
   | repeated_id(Kind, Text)
   | id_in_use(existing: Record, wanted: Record)
+  | id_taken(by: Record)
+  | moves_stems(existing: Record, new_id: Text)
   | unknown_change(Text)
   | no_changes
 
@@ -77,6 +80,22 @@ pub fn record(edit db: Tree, take drafts: List<Draft>, is_correction: Bool) -> L
 pub fn void(edit db: Tree, kind: Kind, id: Str) -> List<Repaired> {
   existing = known_record(edit db, kind, id)
   apply(edit db, [existing], [])
+}
+
+// Gives a row a new id, unless that would move any stems. Only a replay can tell, so after that
+// refusal the tree has to be thrown away, as `store.change` does.
+pub fn rename(edit db: Tree, kind: Kind, id: Str, new_id: NewName) {
+  existing = known_record(edit db, kind, id)
+  if new_id == id { return }
+  if tables.find_record(edit db, kind, new_id) is some(other) { fail Refusal.id_taken(other) }
+
+  var renamed = copy existing
+  renamed.row.key.id = new_id
+  wanted = Renaming { kind, from: existing.row.key, to: renamed.row.key }
+  repairs = apply(edit db, [existing], [renamed])
+  if not repairs.all(repaired => wanted.moves_no_stems(repaired.changes)) {
+    fail Refusal.moves_stems(existing, new_id)
+  }
 }
 
 pub fn known_variety(edit db: Tree, name: Str) -> Variety {

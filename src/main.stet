@@ -50,6 +50,8 @@ type Command =
   // record a shipment
   | shipment(id: NewName, variety: Name, date: time.Date, stems: Stems, Shipping)
   | void(kind: Kind, id: Name)  // remove a harvest or a shipment
+  // give a harvest or a shipment a new id, unless that would move any stems
+  | rename(kind: Kind, old: Name, new: NewName)
   | load(file: cli.FileOrDash, Recording)  // record all the rows of a CSV file, or none of them
   | dump  // print every row, in the form that `load` reads
   | pairings(Listing)  // list what was shipped, short, expired and left in stock
@@ -141,6 +143,14 @@ fn run(folder: Path, command: Command) {
       Cause { command: "void {kind}", subject: id },
       (edit db) => ledger.void(edit db, kind, id),
     )
+    :rename(kind, id, new_id) => change(
+      folder,
+      Cause { command: "rename {kind}", subject: "{id} to {new_id}" },
+      (edit db) => {
+        ledger.rename(edit db, kind, id, new_id)
+        []  // No stems have moved, so there's nothing to report.
+      },
+    )
     :load(file, recording) => {
       drafts = sheet.parse(io.reader_or_stdin(file.path()).read_all())
       record(folder, Cause { command: "load", subject: file.text() }, drafts, recording.correct)
@@ -198,6 +208,13 @@ fn explain(refusal: ledger.Refusal) -> Text {
       asked = if is_asking { " with --days-left {row.min_days_left}" } else { "" }
       "{kind} {row.key.id} is already {row.stems} of {variety} on {output.date(row.key.day)}"
         + "{asked}: --correct replaces it"
+    }
+    :id_taken(Record { kind, variety, row }) =>
+      "there's already a {kind} {row.key.id}, of {variety} on {output.date(row.key.day)}"
+    :moves_stems(Record { kind, row, .. }, new_id) => {
+      asked = if row.min_days_left > 0 { " with --days-left {row.min_days_left}" } else { "" }
+      "renaming {kind} {row.key.id} to {new_id} would move stems, since the {kind}s of "
+        + "{output.date(row.key.day)} go in order of id: to move them, void it and enter it again{asked}"
     }
     :unknown_change(number) => "there's no change {number}"
     :no_changes => "there are no changes yet"
