@@ -6,6 +6,7 @@ import ./join { Pairing }
 import ./model { Small, drafts }
 import ./rows { Row, RowKey, Stems }
 import ./storage/pages { PageFile }
+import ./storage/store
 
 with Fs, Disk, FileInfo, FileControl = FakeDisk.new()
 
@@ -165,4 +166,88 @@ test "after any corrections, the view and the report match starting over" (
       expect Set.of(reported) == differences and reported.size == differences.size
     }
   }
+}
+
+// How many stems went where, with the row `hidden` given no id.
+fn Books.pairings_hiding(self, hidden: Record, today: Day) -> Set<Pairing> {
+  Set.of(@pairings(hidden.variety, today).map(pairing => Pairing {
+    ..pairing,
+    link: match pairing.link {
+      :shipped(shipment, lot) =>
+        :shipped(hide(hidden, :shipment, shipment), hide(hidden, :harvest, lot))
+      :short(shipment) => :short(hide(hidden, :shipment, shipment))
+      :expired(lot, day) => :expired(hide(hidden, :harvest, lot), day)
+      :in_stock(lot) => :in_stock(hide(hidden, :harvest, lot))
+    },
+  }))
+}
+
+fn hide(hidden: Record, kind: Kind, key: RowKey) -> RowKey {
+  if kind == hidden.kind and key.id == hidden.row.key.id { RowKey { ..key, id: "" } } else { key }
+}
+
+// There are few days and few ids, so most rows tie with another, and harvests share shipments' ids.
+fn crowded_books(edit rng: random.Rng) -> Books {
+  var books = Books { shelf_lives: Map.of_pairs([("Red", rng.below(5)), ("White", 2)]) }
+  for _ in 0..24 {
+    kind = Kind.all[rng.below(2)]
+    books.enter(Draft {
+      kind,
+      variety: any_variety(edit rng),
+      key: RowKey { day: rng.below(6), id: "{rng.below(40)}" },
+      stems: 1 + rng.below(4),
+      min_days_left: if kind == :shipment { rng.below(3) } else { none },
+    })
+  }
+
+  books
+}
+
+test "a rename is refused just when its id is taken or the model's stems would move" (
+  seed: u64,
+  extra: Small,
+) {
+  var rng = random.new(seed)
+  var books = crowded_books(edit rng)
+  today: Day = books.records.map(each => each.row.key.day).max() else start_of_time
+  store.create("db")
+  store.change("db", (edit db) => {
+    for name in ["Red", "White"] {
+      _ = set_variety(edit db, name, books.shelf_lives[name], 1 + extra)
+    }
+
+    _ = record(edit db, drafts(books.records), false)
+  })
+
+  for _ in 0..15 {
+    (at, new_id) = (rng.below(books.records.size), "{rng.below(40)}")
+    chosen = books.records[at]
+    (kind, id) = (chosen.kind, chosen.row.key.id)
+    var renamed = copy books
+    renamed.records[at].row.key.id = new_id
+
+    if renamed.records.count(each => each.kind == kind and each.row.key.id == new_id) > 1 {
+      expect rename_in_store(kind, id, new_id) fails Refusal.id_taken(_)
+    } else if renamed.pairings_hiding(renamed.records[at], today)
+        != books.pairings_hiding(chosen, today) {
+      expect rename_in_store(kind, id, new_id) fails Refusal.moves_stems(_, _)
+    } else {
+      rename_in_store(kind, id, new_id)
+      books = renamed
+    }
+
+    var db = store.snapshot("db")
+    expect audit.audit(edit db).rows == books.records.size
+    for each in books.records {
+      expect known_record(edit db, each.kind, each.row.key.id) == each
+    }
+
+    for name in ["Red", "White"] {
+      expect stored_pairings(edit db, name, today) == books.pairings(name, today)
+    }
+  }
+}
+
+fn rename_in_store(kind: Kind, id: Str, new_id: NewName) {
+  store.change("db", (edit db) => rename(edit db, kind, id, new_id))
 }
