@@ -781,6 +781,7 @@ test "no command adds a name with any kind of space at either end" with scenario
           "variety '{name}' 7",
           "harvest '{name}' Freedom 2027-01-05 1",
           "shipment '{name}' Freedom 2027-01-05 1",
+          "rename harvest H1 '{name}'",
         ] {
           expect run_command("db {command}").exit_code == 2
         }
@@ -806,8 +807,15 @@ test "a saved name with a no-break space at one end can still be read and cleare
     }))
 
     expect succeed("pairings --variety '{variety}'") == succeed("trace harvest '{id}'")
-    expect succeed("void harvest '{id}'")
-      == changes_header + "{variety},1970-01-09,expired,,{id},1970-01-01,5,0\n"
+    if each(true, false) {
+      expect succeed("void harvest '{id}'")
+        == changes_header + "{variety},1970-01-09,expired,,{id},1970-01-01,5,0\n"
+    } else {
+      expect run_command("db rename harvest '{id}' '{id}'").exit_code == 2
+      expect succeed("rename harvest '{id}' W1") == changes_header
+      expect succeed("trace harvest W1")
+        == pairings_header + "{variety},1970-01-09,expired,,W1,1970-01-01,5\n"
+    }
   })
 }
 
@@ -960,6 +968,8 @@ table Concurrent | arguments: Str {
   days_left      | "db shipment S2 Freedom 2027-01-04 70 --days-left 5 --correct"
   recount        | "db shipment S2 Freedom 2027-01-04 75 --correct"
   removal        | "db void shipment S1"
+  new_id         | "db rename shipment S1 S3"
+  same_new_id    | "db rename shipment S2 S3"
   shelf_life     | "db variety Freedom 1"
   listing        | "db pairings"
 }
@@ -972,7 +982,12 @@ test "two commands at once act as if one ran after the other" with scenarios {
 
 test "whatever fails, a change is made whole or not at all" with scenarios {
   set_time_limit(120s)
-  command = each("db load late.csv --correct", "db void shipment S1", "db variety Freedom 1")
+  command = each(
+    "db load late.csv --correct",
+    "db void shipment S1",
+    "db rename harvest H1 H3",
+    "db variety Freedom 1",
+  )
   with_roses(() => {
     late = "harvest,H1,Freedom,2027-01-02,50\nshipment,S3,Freedom,2027-01-03,30\n"
     scenarios.write_file("late.csv", rows_header + late)
@@ -1223,6 +1238,19 @@ test "a store from before days left has the same pairings and reports" with scen
   })
 }
 
+test "a row of an older store can be renamed" with scenarios {
+  (files, number) = each((store_without_changes, 1), (store_without_days_left, 3))
+  (kind, id) = each(("harvest", "H1"), ("shipment", "S1"))
+  scenarios.run(main, autostart: false, () => {
+    for (name, contents) in files { scenarios.write_file("db/{name}", contents) }
+    listings = ["dump", "pairings", "stock", "check"]
+    expected = listings.map(command => succeed(command).replace(id, "X"))
+    expect run_command("db rename {kind} {id} X")
+      == CommandResult { stdout: changes_header, stderr: "saved as change {number}\n" }
+    expect listings.map(command => succeed(command)) == expected
+  })
+}
+
 // With so few names, steps often repeat, correct or void one another, and some are refused.
 type Colour = red | white
 type FewIds = Int where 0 <= it <= 2
@@ -1233,6 +1261,7 @@ type Step =
   | variety(Colour, shelf_life: FewIds, extra_spacing: FewIds)
   | record(DrawnRow, is_correction: Bool)
   | void(Kind, FewIds)
+  | rename(Kind, id: FewIds, new_id: FewIds)
   | load(DrawnRows, is_correction: Bool)
 
 type Steps = List<(Step, Bool)> where it.size <= 10
@@ -1247,6 +1276,7 @@ fn Step.prepare(self) -> Text {
     :variety(name, shelf_life, extra) => "variety {name} {shelf_life} --marker-every {1 + extra}"
     :record(row, is_correction) => row.cells().join(" ") + correcting(is_correction)
     :void(kind, id) => "void {kind} R{id}"
+    :rename(kind, id, new_id) => "rename {kind} R{id} R{new_id}"
     :load(drawn, is_correction) => {
       lines_of_file = drawn.map(row => row.cells().join(",") + "\n")
       scenarios.write_file("rows.csv", rows_header + lines_of_file.join(""))
@@ -1261,6 +1291,7 @@ fn Step.cause(self) -> Text {
     :variety(name, _, _) => "variety,{name}"
     :record(row, _) => "{row.kind},R{row.id}"
     :void(kind, id) => "void {kind},R{id}"
+    :rename(kind, id, new_id) => "rename {kind},R{id} to R{new_id}"
     :load(_, _) => "load,rows.csv"
   }
 }
