@@ -38,6 +38,14 @@ diff - listed.csv <<END
 12,harvest,R7,$(($(wc -l < changes) - 1))
 END
 
+# A rename that keeps the row's turn changes just its id, and one that would move stems is refused.
+"$PROGRAM" roses pairings | sed 's/,R7,/,R7-B,/' > relabelled.csv
+test "$("$PROGRAM" roses rename harvest R7 R7-B | wc -l)" -eq 1
+"$PROGRAM" roses shipment TMP V1 2019-06-15 1000000 > /dev/null
+"$PROGRAM" roses rename shipment TMP AWB 2>&1 | grep -q 'would move stems'
+"$PROGRAM" roses void shipment TMP > /dev/null
+"$PROGRAM" roses pairings | cmp - relabelled.csv
+
 # The repaired view is the one that a new store makes of the same rows.
 new_store fresh
 "$PROGRAM" roses dump | "$PROGRAM" fresh load - > report.csv

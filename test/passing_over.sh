@@ -34,4 +34,9 @@ test "$("$PROGRAM" roses stock --days-left 8000 | wc -l)" -eq 1
 oldest=$(sed -n 2p stock.csv | cut -d, -f2,3)
 "$PROGRAM" roses shipment S0 Dried 2026-01-01 2 --days-left 0 --correct > changes
 grep -qx "Dried,2026-01-01,shipped,S0,$oldest,0,2" changes
+
+# A harvest that's in every later marker can be renamed.
+newest=$(tail -n 1 stock.csv | cut -d, -f2)
+timeout 60 "$PROGRAM" roses rename harvest "$newest" A > /dev/null
+test "$("$PROGRAM" roses stock | grep -c '^Dried,A,')" -eq 1
 "$PROGRAM" roses check | grep -q '^ok: 1,000,000 rows'
