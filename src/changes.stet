@@ -94,14 +94,14 @@ fn place(link: Link) -> (Int, Str, Int, Str) {
 }
 
 fn is_in_order(pairings: [Pairing]) -> Bool {
-  claim if result { is_ascending(pairings) }
+  claim result == is_ascending(pairings)
 
   every i in 1..pairings.size { place(pairings[i - 1].link) < place(pairings[i].link) }
 }
 
 // The terms of the claims
 
-spec fn is_ascending(pairings: [Pairing]) -> Bool {
+pub spec fn is_ascending(pairings: [Pairing]) -> Bool {
   every j in 0..pairings.size {
     every i in 0..j { place(pairings[i].link) < place(pairings[j].link) }
   }
@@ -116,7 +116,7 @@ proof fn listed_once(pairings: [Pairing], at: Int) {
   claim stems_in(pairings, pairings[at].link) == pairings[at].stems
 }
 
-spec fn stems_in(pairings: [Pairing], link: Link) -> Int {
+pub spec fn stems_in(pairings: [Pairing], link: Link) -> Int {
   pairings.sum(pairing => if pairing.link == link { pairing.stems } else { 0 })
 }
 

@@ -2,7 +2,9 @@
 // has disturbed.
 import ./renaming { Renaming }
 import ./repair { Repaired }
-import ./rows { Day, Draft, Kind, Name, NewName, Record, ShelfLife, end_of_time, start_of_time }
+import ./rows {
+  Day, Draft, Kind, Name, NewName, Record, Row, RowKey, ShelfLife, end_of_time, start_of_time,
+}
 import ./storage/tree { Tree, Write }
 import ./tables { Spacing, Stretch, Variety }
 
@@ -85,6 +87,29 @@ pub fn void(edit db: Tree, kind: Kind, id: Str) -> List<Repaired> {
 // Gives a row a new id, unless that would move any stems. Only a replay can tell, so after that
 // refusal the tree has to be thrown away, as `store.change` does.
 pub fn rename(edit db: Tree, kind: Kind, id: Str, new_id: NewName) {
+  // It only takes an id that it has found to be free among the rows of that kind.
+  claim before apply(_, _, _) {
+    last tables.find_record(kind: kind, id: new_id) returned none
+  }
+
+  // One row goes and one comes, and they differ only in their ids.
+  claim before apply(_, removed, added) {
+    last known_record(kind: kind, id: id) returned was
+      and removed == [was]
+      and added
+        == [Record { ..was, row: Row { ..was.row, key: RowKey { ..was.row.key, id: new_id } } }]
+  }
+
+  claim if succeeds and new_id != id {
+    last apply(_, removed, added) returned repairs and every repaired in repairs {
+      Renaming { kind, from: removed[0].row.key, to: added[0].row.key }.moves_no_stems(
+        repaired.changes
+      )
+    }
+  }
+
+  claim if new_id == id { Tree.write never called }
+
   existing = known_record(edit db, kind, id)
   if new_id == id { return }
   if tables.find_record(edit db, kind, new_id) is some(other) { fail Refusal.id_taken(other) }
