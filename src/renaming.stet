@@ -69,7 +69,6 @@ proof fn passing_keeps(link: Link, wanted: Renaming, before: [Pairing], after: [
     if stems_in(before, link) != stems_in(after, link) {
       prove any each in found { each.link == link }
     } else if other != link {
-      prove stems_in(after, link) == 0 and stems_in(before, other) == 0
       prove every each in found { each.link != other }
     }
   }
@@ -80,17 +79,6 @@ proof fn new_label_mirrors(link: Link, wanted: Renaming, before: [Pairing], afte
   require every pairing in after { not names(pairing.link, wanted.kind, wanted.from) }
   require keeps_every_pairing(wanted, before, after)
   claim is_mirrored(link, wanted, before, after)
-
-  other = wanted.swap_ids(link)
-  if names(link, wanted.kind, wanted.to) {
-    prove stems_in(before, link) == 0 and stems_in(after, other) == 0
-    prove relabelled(other, wanted) == link
-  } else {
-    prove relabelled(link, wanted) == other
-    if other != link {
-      prove stems_in(after, link) == 0 and stems_in(before, other) == 0
-    }
-  }
 }
 
 // The terms of the claims
