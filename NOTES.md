@@ -1,7 +1,7 @@
 # Notes
 
 ## Open questions
-- **Should a rename that would move stems be allowed?** A day's rows go in order of id, so a new id can change a row's turn. If `S2` and `TMP` ship on one day, `AWB-4471` goes before `S2`, and may get the older stems that `S2` had. A rename is only a new label, so today that one is refused, which will be common where a variety has several shipments a day. To allow it, either a rename moves those stems and reports them, or a row keeps its turn under its new id. Then ties would no longer go by id, and `dump` would need another column to give the same pairings when it's loaded.
+- **Should a rename that would move stems be allowed?** A day's rows go in order of id, so a new id can change a row's turn. If `S2` and `TMP` ship on one day, `AWB-4471` goes before `S2`, and may get the older stems that `S2` had. A rename is only a new label, so today that one is refused. That will be common: in made-up books with 2 to 8 shipments of a variety each day, it was a third to a half of the renames to a waybill number. To allow it, either a rename moves those stems and reports them, or a row keeps its turn under its new id. Then ties would no longer go by id, and `dump` would need another column to give the same pairings when it's loaded.
 
 ## Rules that must always hold
 1. Every harvested stem is exactly one of shipped, expired or still in stock.

@@ -61,6 +61,14 @@ Freedom,2027-01-17,short,S5,,,0,10
 Freedom,,in_stock,,H5,2027-01-17,30,0
 ```
 
+`rename` gives a row a new id. It's only a new label, so its report is just the header. **A day's rows go in order of id, though, so a rename is refused if the row's new turn would move any stems.** Then choose an id that keeps its turn, or void the row and enter it again, which reports what moved.
+
+```console
+$ fifm roses rename shipment S5 AWB-4471
+variety,date,outcome,shipment,harvest,harvested_on,before,after
+saved as change 6
+```
+
 | `fifm STORE …` | What it does |
 |-|-|
 | `init` | Makes an empty store |
@@ -68,6 +76,7 @@ Freedom,,in_stock,,H5,2027-01-17,30,0
 | `harvest ID VARIETY DATE STEMS [--correct]` | Records a harvest. Only `--correct` replaces a different row with that id |
 | `shipment ID VARIETY DATE STEMS [--days-left N] [--correct]` | The same for a shipment, which takes only stems with at least N days left. With no N, a new one has 0 and an existing one keeps its own |
 | `void harvest\|shipment ID` | Removes a row |
+| `rename harvest\|shipment OLD NEW` | Gives a row a new id, unless another row of that kind has it or any stems would move |
 | `load FILE [--correct]` | Records all the rows of a CSV file, or none. `-` is standard input. An optional column, `days_left`, gives a shipment's N |
 | `pairings [--variety NAME] [--from DATE] [--on DATE]` | Lists what was shipped, short, expired and left in stock |
 | `trace harvest\|shipment ID` | Lists one row's pairings |
@@ -78,7 +87,7 @@ Freedom,,in_stock,,H5,2027-01-17,30,0
 | `report [NUMBER]` | Prints a change's report again, or the latest change's |
 | `check` | Replays everything from the start, compares it with what's stored, and reads every report |
 
-A `variety`, `harvest`, `shipment`, `void` or `load` that alters the store is a change, even if no pairing changes. It takes the next number, and its report is kept for good. A command that's refused, or that alters nothing, takes no number. If a command is killed or exits with 4, `changes` shows whether it was saved, and `report` prints what it did.
+A `variety`, `harvest`, `shipment`, `void`, `rename` or `load` that alters the store is a change, even if no pairing changes. It takes the next number, and its report is kept for good. A command that's refused, or that alters nothing, takes no number. If a command is killed or exits with 4, `changes` shows whether it was saved, and `report` prints what it did.
 
 `pairings`, `trace`, `balance` and `stock` are as of the latest date in the store, unless `--on` gives another. With no `--on`, they first name that day on standard error. **The program never reads the clock, so it can't tell that a date is wrong.** One row that's dated 2072 by mistake is accepted, and shows every variety's stock as expired until it's corrected or voided. The sign is a line such as `as of 2072-01-05`, and `dump` shows which row has that date.
 
@@ -93,7 +102,7 @@ The folder is the store's own: a change removes any other file there that's call
 
 With a million rows over ten years, loading took 4 s and 450 MB of memory, a correction that replayed 400 rows took 40 ms, and the store was about 150 MB, a third of it the load's report.
 
-Passing over older harvests adds no time for each one: a million rows, whose 400,000 shipments each passed over 200,000 harvests or more, loaded as quickly. A marker lists every lot in stock, though, so with that many a small correction took a quarter of a second.
+Passing over older harvests adds no time for each one: a million rows, whose 400,000 shipments each passed over 200,000 harvests or more, loaded as quickly. A marker lists every lot in stock, though, so with that many a small correction took a quarter of a second. A rename replays as a correction does, and took 2 ms in the first store and up to half a second in this one.
 
 With 2 GB of reports added to the first of those stores, a small correction and the listings took no longer, and `changes` took 1 ms. But a change that compacts the store copies the reports too, so compaction gets longer, and rarer, in proportion to them. There it took 10 s, during which other commands wait, and it was next due after 2 GB of garbage.
 
@@ -119,6 +128,12 @@ These are about any such view. That the one on disk is such a view is what `chec
 - It stops before the end only where the stock that it has rebuilt equals the saved marker, lot by lot.
 - Of the old and new pairings that are compared, the report has each one that differs, once and with its real stems, and no other.
 
+**Proved of `rename`** (src/renaming.stet and src/ledger.stet):
+- It only takes an id that it has looked up and found free. It asks for one row to be removed and one to be added, which differ only in their ids, and it writes nothing if the id is the same.
+- Whether stems would move is checked on every call, from what the replay changed. Of the old and new pairings that are compared, that check passes just when each has the same stems under the new id.
+
+Looking up ids, saving the row, that a rename which passes isn't refused, and that a refused one changes nothing are only tested.
+
 **Proved of changes** (src/history.stet, and the top of src/main.stet):
 - No command alters a store except through the code that keeps its report, and one that takes no number has left the tree as it was.
 - A command takes at most one number, which is one more than the latest that it found. The report that's handed back for printing is the one that was passed to the tree under that number, before the commit.
@@ -137,6 +152,7 @@ These are about the calls that the program makes. What a disk does with them in 
 **Only tested:**
 - Finding the days that a change disturbs and their rows and markers, that a replay joins every one of those rows and saves its stretches, changing a shelf life, ties within a day, and gathering the old and new pairings as of one day for the report. Random histories of corrections are compared with a model that moves one stem at a time.
 - That a shipment's days left are saved with it, kept by a correction that gives none, and forgotten when it's voided.
+- That a rename of a row is refused just when its new id is taken or the model's stems would move, on days crowded with rows, and that it works on both kinds of older store.
 - What `pairings`, `trace`, `balance` and `stock` print, against the same model, and the day that they name.
 - That `check` finds a wrong pairing, marker or index entry, a gap in the changes and a damaged report.
 - That just the commands that alter the store take a number, what `changes` lists, and that `report` prints the same bytes after later changes. Random histories lose some of their reports, and are compared with a second store that doesn't. Stores from before reports were kept, and from before days left, are tried too.
