@@ -107,45 +107,51 @@ Passing over older harvests adds no time for each one: a million rows, whose 400
 With 2 GB of reports added to the first of those stores, a small correction and the listings took no longer, and `changes` took 1 ms. But a change that compacts the store copies the reports too, so compaction gets longer, and rarer, in proportion to them. There it took 10 s, during which other commands wait, and it was next due after 2 GB of garbage.
 
 ## What's proved, and what isn't
-**Proved of each run of the join,** for any stock and shipments, including the runs that carry on from a marker and that age the stock for a report (src/join.stet):
+The proofs are about the steps inside a command. **Finding the right rows for each step, and turning its answer into the lines that you see, are only tested.**
+
+**Proved of the join,** which pairs one variety's harvests with its shipments, whatever stock it starts from (src/join.stet):
 - Every stem of each harvest is exactly one of shipped, expired or still in stock.
 - Every stem that a shipment needed is traced to a harvest or shown as short.
 - No shipment draws on a later harvest or on stems that have aged out. Stems expire on the day after their shelf life.
 - No shipment gets a stem with fewer days left than it asked for.
 - No shipment passes over stems of an earlier date that have enough days left for it, or goes short while any such stems remain.
 
-**Proved of `stock`** (src/promise.stet): of the lots that are found in stock on a day, it picks just those with enough days left. They are what one more shipment would get from those lots, if it asked for the same days left and for more stems than they have. Finding the day's lots and printing them are only tested.
+**Proved of `stock`** (src/promise.stet): given a day's lots (what remains of each harvest), it picks just those with enough days left. One more shipment that asked for those days left could take all of their stems, and no others. The `days_left` column that it prints is only tested.
 
-**Proved of markers** (src/stretches.stet and src/soundness.stet, from the definition in src/fifo.stet, which the join is proved to follow):
-- Joining in two stretches gives the same pairings and stock as joining in one, whichever day the marker ends.
-- If each stretch of a view follows from its rows and the marker before it, the whole view is what starting over would give, and keeps the rules above across its markers.
-- Replacing the stretches whose rows changed by a replay leaves such a view, if the replay reaches the end or stops at a marker with the same stock. This doesn't cover a change of shelf life.
+**Proved of markers** (src/stretches.stet and src/soundness.stet). A stretch is the days from one marker to the next, and it's sound if its pairings and marker are what the join makes of its rows and the marker before.
+- Putting a marker at the end of any day changes neither the pairings nor the stock.
+- If every stretch is sound, the pairings are what starting over would give, and so keep the join's rules.
+- A replay can safely stop at a marker with the same stock: the stretches after it are still sound, unless their rows or the shelf life changed.
 
-These are about any such view. That the one on disk is such a view is what `check` looks at, and that every command leaves one is only tested.
+That every command leaves the saved stretches sound is only tested. `check` tells you whether yours are.
 
 **Proved of corrections** (src/repair.stet and src/changes.stet):
-- A replay starts from the stock of the marker that it looked up, and carries on from the stock that it rebuilds. Wherever its new markers fall, its pairings are those of one run of the join over the rows that it joins.
+- A replay starts from the stock of the marker that it looked up, and carries on from the stock that it rebuilds. Each stretch that it rebuilds gets the join's pairings, wherever the new markers fall.
 - It stops before the end only where the stock that it has rebuilt equals the saved marker, lot by lot.
-- Of the old and new pairings that are compared, the report has each one that differs, once and with its real stems, and no other.
+- Comparing old and new pairings finds each one that differs, once and with its real stems, and no other.
+
+That a report has every pairing that changed is only tested, since gathering the pairings to compare and writing out the differences aren't proved.
 
 **Proved of `rename`** (src/renaming.stet and src/ledger.stet):
-- It only takes an id that it has looked up and found free. It asks for one row to be removed and one to be added, which differ only in their ids, and it writes nothing if the id is the same.
-- Whether stems would move is checked on every call, from what the replay changed. Of the old and new pairings that are compared, that check passes just when each has the same stems under the new id.
+- It only takes an id that it has looked up and found free.
+- The row that it hands over to be saved differs from the old one only in its id. If the id is the same, it writes no row.
+- That no stems move is checked on every call. The check passes just when each pairing that it's given has the same stems under the new id.
 
-Looking up ids, saving the row, that a rename which passes isn't refused, and that a refused one changes nothing are only tested.
+It's only tested that the row is then saved, that a harmless rename is never refused, and that a refused one changes nothing.
 
 **Proved of changes** (src/history.stet, and the top of src/main.stet):
-- No command alters a store except through the code that keeps its report, and one that takes no number has left the tree as it was.
-- A command takes at most one number, which is one more than the latest that it found. The report that's handed back for printing is the one that was passed to the tree under that number, before the commit.
+- Apart from `init`, a command can only alter the store through the code that keeps its report. If that code takes no number, nothing was altered.
+- A change takes one number, which is one more than the latest that it found.
+- The report that's handed over to be printed is the one that's handed over to be saved under that number.
 
-Finding the latest number, laying a report out in the tree, reading it back and printing it are only tested.
+Finding the latest number, saving a report and reading it back are only tested.
 
 **Proved of the store** (src/storage, and the top of src/main.stet):
-- Before the head is replaced, the pages in memory have been written, and a sync has followed the last write. The head names that tree and its length.
-- A change only succeeds once its head has been saved durably. Old pages are only removed after that, and the new head's aren't among them.
+- A change's pages are written and synced to disk before the head is replaced.
+- A change only succeeds once its head has been saved durably. Until then, it doesn't delete the file of pages that it started from.
 - No page is read from the file without matching its checksum.
 
-These are about the calls that the program makes. What a disk does with them in a crash is only tested.
+**That saved data is never lost is only tested.** The proofs don't show that the new head names the right file, that clearing away old or unfinished pages spares the ones in use, that `init` refuses an existing store, or what a disk does in a crash.
 
 **Checked on every call,** with a panic before anything is committed: that the rows given to the join or a replay are in order of date, that a day's shipments are in order of id, and that the pairings given to the report are in the join's order.
 
