@@ -98,13 +98,28 @@ The tables, an index of ids, the view and the reports share one copy-on-write B+
 
 A store from before `--days-left` opens as it is. But once this program has changed a store, the earlier program may call it damaged.
 
-The folder is the store's own: a change removes any other file there that's called `pages.` and a number. To back it up or restore it, copy the whole folder while holding its lock, as in `flock roses cp -a roses backup`. Don't use hard links (`cp -l`), since a change to one such copy can damage the other.
+The folder is the store's own: a change removes any other file there that's called `pages.` and a number.
 
 With a million rows over ten years, loading took 4 s and 450 MB of memory, a correction that replayed 400 rows took 40 ms, and the store was about 150 MB, a third of it the load's report.
 
 Passing over older harvests adds no time for each one: a million rows, whose 400,000 shipments each passed over 200,000 harvests or more, loaded as quickly. A marker lists every lot in stock, though, so with that many a small correction took a quarter of a second. A rename replays as a correction does, and took 2 ms in the first store and up to half a second in this one.
 
 With 2 GB of reports added to the first of those stores, a small correction and the listings took no longer, and `changes` took 1 ms. But a change that compacts the store copies the reports too, so compaction gets longer, and rarer, in proportion to them. There it took 10 s, during which other commands wait, and it was next due after 2 GB of garbage.
+
+## Backing up
+To back up the store `roses`:
+
+```sh
+flock roses cp -a roses backup
+```
+
+To restore it:
+
+```sh
+flock roses cp -a backup roses
+```
+
+Don't use hard links (`cp -l`), since a change to one such copy can damage the other.
 
 ## What's proved, and what isn't
 The proofs are about the steps inside a command. **Finding the right rows for each step, and turning its answer into the lines that you see, are only tested.**
