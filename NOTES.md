@@ -17,6 +17,7 @@
 11. A rename leaves the same stems with the same shipments. Afterwards there are as many rows as before, only that row's id is different in `dump`, and the pairings are still what starting over would give.
 12. No two harvests, and no two shipments, ever share an id.
 13. A refused rename changes nothing, and takes no number.
+14. A backup that's made as README.md says is an independent copy of the store as it is then, and restoring it gives that store back.
 
 ## Other rules
 - Each variety has a shelf life in days. With 7, a stem cut on the 1st can ship through the 8th, and expires on the 9th.

@@ -107,19 +107,39 @@ Passing over older harvests adds no time for each one: a million rows, whose 400
 With 2 GB of reports added to the first of those stores, a small correction and the listings took no longer, and `changes` took 1 ms. But a change that compacts the store copies the reports too, so compaction gets longer, and rarer, in proportion to them. There it took 10 s, during which other commands wait, and it was next due after 2 GB of garbage.
 
 ## Backing up
-To back up the store `roses`:
+To back up the store `roses` as it is now, in place of any earlier backup:
 
 ```sh
-flock roses cp -a roses backup
+flock roses/ sh -ec '
+  if [ backup -ef roses ]; then rm backup; fi
+  mkdir -p -m "$(stat -Lc %a roses)" backup
+  trap "rm -rf backup/.new" EXIT
+  rm -rf backup/.new && mkdir backup/.new
+  cp -p roses/pages.* roses/head backup/.new
+  sync backup/.new/*
+  mv backup/.new/pages.* backup/.new/head backup
+  sync backup
+  for file in backup/pages.*; do [ -e "roses/${file##*/}" ] || rm "$file"; done
+'
 ```
 
-To restore it:
+To restore it, over a newer store or where the folder is gone:
 
 ```sh
-flock roses cp -a backup roses
+mkdir -p -m "$(stat -Lc %a backup)" "$(realpath -m roses)" && flock roses/ sh -ec '
+  if [ backup -ef roses ]; then echo "backup is only a link to roses" >&2; exit 1; fi
+  trap "rm -rf roses/.new" EXIT
+  rm -rf roses/.new && mkdir roses/.new
+  cp -p backup/pages.* backup/head roses/.new
+  sync roses/.new/*
+  mv roses/.new/pages.* roses/.new/head roses
+  sync roses
+'
 ```
 
-Don't use hard links (`cp -l`), since a change to one such copy can damage the other.
+These are for Linux. Either name may be a symbolic link, and the backup is an independent store, which `fifm backup check` can read. Other commands wait while either runs. Nothing is replaced until the whole copy has been made, so there has to be room for it. If one fails or is interrupted, run it again. A backup copies damage too, so run `check` before you replace your only one.
+
+Don't copy a store with hard links (`cp -l`), since a change to one such copy can damage the other.
 
 ## What's proved, and what isn't
 The proofs are about the steps inside a command. **Finding the right rows for each step, and turning its answer into the lines that you see, are only tested.**
@@ -180,4 +200,5 @@ Finding the latest number, saving a report and reading it back are only tested.
 - The tree, its depth and its cache, the saved formats, the CSV, the refusals and the exit codes.
 - That a change and its report are all or nothing under kills, power cuts and disk errors, that commands can run at once, that a command stays with one store if the folder is renamed, and that files keep their permissions. These run on a simulated disk.
 - That damage is noticed: at every byte of the head and of a tree of three levels, and by eight commands at points throughout a store of several pages.
+- The commands to back up and restore, as they're printed above, in test/backup.sh.
 - A million rows through the built program, in test/large.sh, and a million whose shipments pass over older harvests, in test/passing_over.sh.
