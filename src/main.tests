@@ -717,6 +717,23 @@ test "columns that aren't needed are ignored, even if two have one name" with sc
   })
 }
 
+test "a file whose days left are under a misspelled heading is refused" with scenarios {
+  scenarios.run(main, autostart: false, () => {
+    for command in ["init", "variety Freedom 7"] { _ = succeed(command) }
+    file = """
+      kind,id,variety,date,stems,days-left
+      harvest,H1,Freedom,2027-01-01,100,
+      harvest,H2,Freedom,2027-01-05,80,
+      shipment,S1,Freedom,2027-01-07,60,4
+
+      """
+    expect run_command("db load -{each("", " --correct")}", input: file)
+      == refusal(`the file can't be loaded: the heading "days-left" has to be spelled days_left`)
+    expect succeed("dump") == dump_header
+    expect succeed("changes") == history_header + "1,variety,Freedom,0\n"
+  })
+}
+
 test "any row is dumped just as it was loaded" (record: Record, variety: NewName) with scenarios {
   id = NewName.of(record.row.key.id) else "=1+1, \"é\""
   date = time.Date.from_day_number(record.row.key.day)
