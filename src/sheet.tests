@@ -58,3 +58,56 @@ test "days_left can't be there twice, even if it's blank" {
     problem: "two columns are called days_left",
   }
 }
+
+const gaps: List<Text> = ["", "_", "-", " ", "_ -", "\u{a0}", "\t", "\n", "\u{2010}", "\u{2011}"]
+type Gap = Int where 0 <= it < 10
+
+// Each letter of "daysleft" may be a capital, and may have a gap before it. One more gap ends it.
+data Spelling { capitals: [Bool; 8], gaps: [Gap; 9] }
+
+fn Spelling.heading(self) -> Text {
+  var heading = ""
+  for at, letter in "daysleft".bytes {
+    heading.add("{gaps[@gaps[at]]}{Char(if @capitals[at] { letter - 32 } else { letter })}")
+  }
+
+  heading + gaps[@gaps[8]]
+}
+
+// The shipment has 4 under each of these headings.
+fn with_headings(extra: [Text], is_first: Bool) -> Text {
+  added: List<(Text, Text)> = extra.map(heading => (heading, "4"))
+  own: List<(Text, Text)> = [("kind", "shipment")] + needed[1..]
+  columns = if is_first { added + own } else { own + added }
+  header = columns.map(((heading, _)) => "\"{heading}\"").join(",")
+  "\u{feff}{header}\n" + columns.map(column => column.1).join(",")
+}
+
+test "however days left are headed, they're either read or the file is refused" (
+  drawn: Spelling,
+  is_first: Bool,
+) {
+  for heading in [drawn.heading(), "days_left", "daysleft", "Days_left", " days_left"] {
+    if heading == "days_left" {
+      expect parse(with_headings([heading], is_first))[0].min_days_left == 4
+      continue
+    }
+
+    problem = "the heading \"{heading}\" has to be spelled days_left"
+    choices: List<List<Text>> = [[heading], [heading, "days_left"], ["days_left", heading]]
+    for extra in choices {
+      expect parse(with_headings(extra, is_first)) fails BadSheet { problem: found }
+        and found == problem
+    }
+  }
+}
+
+test "a heading with anything more or less than those letters is ignored" (
+  drawn: Spelling,
+  is_first: Bool,
+) {
+  near = drawn.heading()
+  for heading in ["{near}2", "min{near}", "{near}.", "day_left", "days.left", "left_days", "_"] {
+    expect parse(with_headings([heading], is_first))[0].min_days_left is none
+  }
+}
