@@ -33,7 +33,8 @@
 - Earlier reports, and their lines in `changes`, keep the id that a row had then. Renaming a row that isn't there is refused, even to the same id, so a rename can't be repeated.
 - A variety has to be added before its rows, so that a misspelled one is refused. It can't be renamed or removed.
 - Names and ids are compared exactly, so `H1`, `h1` and `H1` with a zero-width character are three harvests. They can't be empty, have a space of any kind at either end or hold a control character. If a store already has one that ends in a no-break space, say, it can be listed, traced, voided and renamed, but not entered again or given as a new id. They're printed unchanged, even if a spreadsheet would take one for a formula.
-- A row has a whole number of stems, at least 1. Dates are YYYY-MM-DD. `load` finds its columns by name, and ignores any others. A column that it reads can't be there twice.
+- A row has a whole number of stems, at least 1. Dates are YYYY-MM-DD. `load` finds its columns by name. A column that it reads can't be there twice.
+- A misspelled `days_left` heading refuses the file even if the column is empty. A tab, a line break or a no-break space in it counts as a space, and Unicode's hyphen and no-break hyphen count as hyphens.
 - In a file, an empty `days_left` cell, or no such column, gives no days left. A bad number there, or anything there on a harvest, even 0, refuses the file. `dump` always ends with that column, which is empty for a harvest.
 - `load` needs no final line ending. So a file that's cut off inside its last number loads, with 10 stems for 100.
 - If `--from` is after the latest row, the listing is as of that day, and says so. In a store with no rows, a listing names no day.

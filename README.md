@@ -87,6 +87,8 @@ saved as change 6
 | `report [NUMBER]` | Prints a change's report again, or the latest change's |
 | `check` | Replays everything from the start, compares it with what's stored, and reads every report |
 
+`load` refuses a file with a heading such as `days-left` or `Days Left`, which differs from `days_left` only in its capitals, spaces, hyphens or underscores. **Any other column that it doesn't know is ignored without a word,** so days left under `day_left` or `min_days` aren't read.
+
 A `variety`, `harvest`, `shipment`, `void`, `rename` or `load` that alters the store is a change, even if no pairing changes. It takes the next number, and its report is kept for good. A command that's refused, or that alters nothing, takes no number. If a command is killed or exits with 4, `changes` shows whether it was saved, and `report` prints what it did.
 
 `pairings`, `trace`, `balance` and `stock` are as of the latest date in the store, unless `--on` gives another. With no `--on`, they first name that day on standard error. **The program never reads the clock, so it can't tell that a date is wrong.** One row that's dated 2072 by mistake is accepted, and shows every variety's stock as expired until it's corrected or voided. The sign is a line such as `as of 2072-01-05`, and `dump` shows which row has that date.

@@ -16,11 +16,10 @@ Line is csv.Csv
 
 pub data BadSheet { problem: Text }
 
-// Columns are found by name, and any others are ignored.
+// Columns are found by name, and any others are ignored, unless they look meant for days_left.
 pub fn parse(contents: [u8]) -> List<Draft> {
   text = contents.utf8() else fail BadSheet { problem: "it isn't UTF-8" }
-  repeated = repeated_column(text) catch e { fail BadSheet { problem: "{e}" } }
-  if repeated is some(name) { fail BadSheet { problem: "two columns are called {name}" } }
+  check_header(text)
 
   options = csv.Options {
     header_rules: csv.HeaderRules { duplicate_names: :first },
@@ -41,9 +40,32 @@ pub fn parse(contents: [u8]) -> List<Draft> {
   )
 }
 
-// Returns a column that's read, and that the header has more than once.
-fn repeated_column(text: Str) -> Text? {
+fn check_header(text: Str) {
   var header = csv.reader(text, ',')
-  if not header.next() { return none }
-  csv.column_names<Line>().first_where(name => header.row.count(cell => cell == name) > 1)
+  has_header = header.next() catch e { fail BadSheet { problem: "{e}" } }
+  if not has_header { return }
+
+  for name in csv.column_names<Line>() {
+    if header.row.count(cell => cell == name) > 1 {
+      fail BadSheet { problem: "two columns are called {name}" }
+    }
+  }
+
+  // A file needn't have this column, so nothing else would notice that it's misspelled.
+  for heading in header.row {
+    if heading != "days_left" and squeezed(heading) == "daysleft" {
+      fail BadSheet { problem: "the heading \"{heading}\" has to be spelled days_left" }
+    }
+  }
+}
+
+// Lowers capitals, and drops underscores and any kind of space or hyphen.
+fn squeezed(heading: Str) -> Text {
+  var kept = ""
+  for c in heading.chars {
+    is_gap = c.is_space() or c is '_' | '-' | '\u{2010}' | '\u{2011}'
+    if not is_gap { kept.push_char(c.lower_ascii()) }
+  }
+
+  kept
 }
