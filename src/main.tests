@@ -348,6 +348,18 @@ test "corrections go by a row's new id, and its old one is free" with scenarios 
   })
 }
 
+test "a correction of an id that no row of its kind has is refused" with scenarios {
+  with_roses(() => {
+    _ = succeed("rename shipment S2 AWB-4471")
+    before = state_commands.map(command => run_command(command))
+    for row in ["shipment S2", "shipment H1", "harvest S1", "harvest h1"] {
+      expect run_command("db {row} Freedom 2027-01-04 55 --correct") == refusal("there's no {row}")
+    }
+
+    expect state_commands.map(command => run_command(command)) == before
+  })
+}
+
 test "a rename that's refused, or that gives the same id, changes nothing" with scenarios {
   with_roses(() => {
     for command in ["variety White 7", "harvest W1 White 2027-01-01 10"] { _ = succeed(command) }
