@@ -167,6 +167,9 @@ fn run(folder: Path, command: Command) {
 }
 
 fn record_one(folder: Path, only: Draft, is_correction: Bool) {
+  // A correction puts in as many rows as it takes out.
+  claim before ledger.apply(_, removed, added) { not is_correction or added.size == removed.size }
+
   record(folder, Cause { command: only.kind.name, subject: only.key.id }, [only], is_correction)
 }
 

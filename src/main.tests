@@ -1382,6 +1382,35 @@ test "each command that alters the store takes the next number, and its report i
   })
 }
 
+// The kind and id of each row, in order.
+fn dumped_ids() -> List<Text> {
+  succeed("dump").lines()[1..].map(line => line.split(',').list()[..2].join(",")).sorted()
+}
+
+test "after any history, a correction succeeds just if its row is there, and adds no row" (
+  steps: Steps,
+  corrections: DrawnRows,
+) with scenarios {
+  set_time_limit(120s)
+  scenarios.run(main, autostart: false, () => {
+    for command in ["init", "variety red 2", "variety white 2"] { _ = succeed(command) }
+    for (step, _) in steps { _ = run_command("db {step.prepare()}") }
+
+    ids = dumped_ids()
+    for row in corrections {
+      before = (succeed("dump"), succeed("changes"))
+      ran = run_command("db {Step.record(row, true).prepare()}")
+      expect dumped_ids() == ids
+      if ids.has("{row.kind},R{row.id}") {
+        expect ran.exit_code == 0 and succeed("dump").contains("\n{row.cells().join(",")},")
+      } else {
+        expect ran == refusal("there's no {row.kind} R{row.id}")
+        expect (succeed("dump"), succeed("changes")) == before
+      }
+    }
+  })
+}
+
 test "of two commands that make one store at once, just one does" with scenarios {
   scenarios.run(main, autostart: false, () => check_concurrent("db init", "db init", reads: [
     "db check",
