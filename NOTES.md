@@ -16,8 +16,9 @@
 10. `stock --on DATE --days-left N` lists exactly the stems that one more shipment, last on that day and asking for N, could take.
 11. A rename leaves the same stems with the same shipments. Afterwards there are as many rows as before, only that row's id is different in `dump`, and the pairings are still what starting over would give.
 12. No two harvests, and no two shipments, ever share an id.
-13. A refused rename changes nothing, and takes no number.
+13. A refused command changes nothing, and takes no number.
 14. A backup that's made as README.md says is an independent copy of the store as it is then, and restoring it gives that store back.
+15. A `harvest` or `shipment` with `--correct` never changes how many rows there are.
 
 ## Other rules
 - Each variety has a shelf life in days. With 7, a stem cut on the 1st can ship through the 8th, and expires on the 9th.
@@ -28,7 +29,7 @@
 - The days left that a shipment asks for are part of its row. A different number needs `--correct`, and is a change even if no pairing changes. A refusal names the row's number, unless that and the new one are both 0.
 - Where no days left are given, a new shipment asks for 0, and an existing one keeps its own, even if it moves to another date or variety. Voiding a shipment forgets them. In a store from before they could be given, every shipment asks for 0.
 - A harvest's id is unique among all harvests, whatever their variety, and likewise a shipment's. So a correction can move a row to another variety or date.
-- Recording a row that's already there changes nothing, so a `harvest`, `shipment` or `load` can be repeated. Voiding a row that isn't there is refused, and so is a file that lists an id twice.
+- Recording a row that's already there changes nothing, so a `harvest`, `shipment` or `load` can be repeated, unless one of its rows has since been voided or renamed. Voiding a row that isn't there is refused, and so is a file that lists an id twice.
 - A renamed row takes its new id's place among its day's rows, in listings and for later changes. The rename is refused if that would change any pairing, be it shipped, short, expired or in stock. Passing another row isn't by itself a reason to refuse it.
 - Earlier reports, and their lines in `changes`, keep the id that a row had then. Renaming a row that isn't there is refused, even to the same id, so a rename can't be repeated.
 - A variety has to be added before its rows, so that a misspelled one is refused. It can't be renamed or removed.

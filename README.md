@@ -69,15 +69,17 @@ variety,date,outcome,shipment,harvest,harvested_on,before,after
 saved as change 6
 ```
 
+**Loading an old file after a rename brings the old id back** as a new row, with or without `--correct`, so its stems count twice. Change the id in the file first.
+
 | `fifm STORE …` | What it does |
 |-|-|
 | `init` | Makes an empty store |
 | `variety NAME SHELF-DAYS [--marker-every ROWS]` | Adds a variety, or changes its terms |
-| `harvest ID VARIETY DATE STEMS [--correct]` | Records a harvest. Only `--correct` replaces a different row with that id |
+| `harvest ID VARIETY DATE STEMS [--correct]` | Records a harvest. Only `--correct` replaces a different row with that id, and it's refused if no harvest has the id |
 | `shipment ID VARIETY DATE STEMS [--days-left N] [--correct]` | The same for a shipment, which takes only stems with at least N days left. With no N, a new one has 0 and an existing one keeps its own |
 | `void harvest\|shipment ID` | Removes a row |
 | `rename harvest\|shipment OLD NEW` | Gives a row a new id, unless another row of that kind has it or any stems would move |
-| `load FILE [--correct]` | Records all the rows of a CSV file, or none. `-` is standard input. An optional column, `days_left`, gives a shipment's N |
+| `load FILE [--correct]` | Records all the rows of a CSV file, or none. `-` is standard input. An optional column, `days_left`, gives a shipment's N. `--correct` replaces the rows that differ, and still adds the new ones |
 | `pairings [--variety NAME] [--from DATE] [--on DATE]` | Lists what was shipped, short, expired and left in stock |
 | `trace harvest\|shipment ID` | Lists one row's pairings |
 | `balance [--variety NAME] [--on DATE]` | Prints each variety's totals |
@@ -163,6 +165,7 @@ The proofs are about the steps inside a command. **Finding the right rows for ea
 That every command leaves the saved stretches sound is only tested. `check` tells you whether yours are.
 
 **Proved of corrections** (src/repair.stet and src/changes.stet):
+- A `harvest` or `shipment` with `--correct` hands over as many rows to be saved as to be removed (src/main.stet). That it's refused just when its id is unknown, and that the store then has the same ids, are only tested.
 - A replay starts from the stock of the marker that it looked up, and carries on from the stock that it rebuilds. Each stretch that it rebuilds gets the join's pairings, wherever the new markers fall.
 - It stops before the end only where the stock that it has rebuilt equals the saved marker, lot by lot.
 - Comparing old and new pairings finds each one that differs, once and with its real stems, and no other.

@@ -79,6 +79,14 @@ pub fn record(edit db: Tree, take drafts: List<Draft>, is_correction: Bool) -> L
   apply(edit db, removed, added)
 }
 
+// Replaces the row that has this id. Unlike `record`, it refuses an id that no row has.
+pub fn correct(edit db: Tree, take draft: Draft) -> List<Repaired> {
+  existing = known_record(edit db, draft.kind, draft.key.id)
+  wanted = draft.into_record(existing)
+  if wanted == existing { return [] }
+  apply(edit db, [existing], [wanted])
+}
+
 pub fn void(edit db: Tree, kind: Kind, id: Str) -> List<Repaired> {
   existing = known_record(edit db, kind, id)
   apply(edit db, [existing], [])

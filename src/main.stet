@@ -46,13 +46,13 @@ type Command =
   | variety(name: NewName, shelf_days: ShelfLife, Markers)
   | varieties  // list the varieties
   // record a harvest
-  | harvest(id: NewName, variety: Name, date: time.Date, stems: Stems, Recording)
+  | harvest(id: NewName, variety: Name, date: time.Date, stems: Stems, Harvesting)
   // record a shipment
   | shipment(id: NewName, variety: Name, date: time.Date, stems: Stems, Shipping)
   | void(kind: Kind, id: Name)  // remove a harvest or a shipment
   // give a harvest or a shipment a new id, unless that would move any stems
   | rename(kind: Kind, old: Name, new: NewName)
-  | load(file: cli.FileOrDash, Recording)  // record all the rows of a CSV file, or none of them
+  | load(file: cli.FileOrDash, Loading)  // record all the rows of a CSV file, or none of them
   | dump  // print every row, in the form that `load` reads
   | pairings(Listing)  // list what was shipped, short, expired and left in stock
   | trace(kind: Kind, id: Name)  // list the pairings of one harvest or shipment
@@ -66,13 +66,17 @@ data Markers {
   marker_every: Spacing?,  // save a marker of the stock about every N rows (64 at first)
 }
 
-data Recording {
-  correct: Bool,  // replace the row that has the same id, if there is one
+data Harvesting {
+  correct: Bool,  // replace the harvest that has this id, which has to be there
 }
 
 data Shipping {
   days_left: DaysLeft?,  // take only stems with at least N days left (0 at first)
-  correct: Bool,         // replace the row that has the same id, if there is one
+  correct: Bool,         // replace the shipment that has this id, which has to be there
+}
+
+data Loading {
+  correct: Bool,  // replace each row that has the same id, and add the others
 }
 
 data Scope {
@@ -131,8 +135,8 @@ fn run(folder: Path, command: Command) {
       (edit db) => ledger.set_variety(edit db, name, shelf_days, markers.marker_every),
     )
     :varieties => reports.print_varieties(folder)
-    :harvest(id, variety, date, stems, recording) =>
-      record_one(folder, Draft.new(:harvest, id, variety, date, stems), recording.correct)
+    :harvest(id, variety, date, stems, harvesting) =>
+      record_one(folder, Draft.new(:harvest, id, variety, date, stems), harvesting.correct)
     :shipment(id, variety, date, stems, shipping) => record_one(
       folder,
       Draft.new(:shipment, id, variety, date, stems, shipping.days_left),
@@ -151,9 +155,9 @@ fn run(folder: Path, command: Command) {
         []  // No stems have moved, so there's nothing to report.
       },
     )
-    :load(file, recording) => {
+    :load(file, loading) => {
       drafts = sheet.parse(io.reader_or_stdin(file.path()).read_all())
-      record(folder, Cause { command: "load", subject: file.text() }, drafts, recording.correct)
+      record(folder, Cause { command: "load", subject: file.text() }, drafts, loading.correct)
     }
     :dump => reports.print_rows(folder)
     :pairings(listing) => reports.print_pairings(folder, listing.variety, listing.from, listing.on)
@@ -170,7 +174,12 @@ fn record_one(folder: Path, only: Draft, is_correction: Bool) {
   // A correction puts in as many rows as it takes out.
   claim before ledger.apply(_, removed, added) { not is_correction or added.size == removed.size }
 
-  record(folder, Cause { command: only.kind.name, subject: only.key.id }, [only], is_correction)
+  cause = Cause { command: only.kind.name, subject: only.key.id }
+  if is_correction {
+    change(folder, cause, (edit db) => ledger.correct(edit db, only))
+  } else {
+    record(folder, cause, [only], false)
+  }
 }
 
 fn record(folder: Path, cause: Cause, take drafts: List<Draft>, is_correction: Bool) {
