@@ -213,6 +213,24 @@ test "stock is listed through its last day, and only of a variety that's there" 
   })
 }
 
+test "stock says how many of its stems a later shipment has booked" with scenarios {
+  scenarios.run(main, autostart: false, () => {
+    for command in [
+      "init",
+      "variety Freedom 7",
+      "harvest H1 Freedom 2027-01-01 100",
+      "shipment S1 Freedom 2027-01-04 100",
+    ] {
+      _ = succeed(command)
+    }
+
+    expect run_command("db stock --on 2027-01-02") == CommandResult {
+      stdout: stock_header + "Freedom,H1,2027-01-01,6,100\n",
+      stderr: "Freedom: later shipments take 100 of these stems\n",
+    }
+  })
+}
+
 test "days left go through a load, a correction, a new shelf life, the stock and a dump"
     with scenarios {
   scenarios.run(main, autostart: false, () => {
