@@ -547,6 +547,18 @@ fn Trade.stock_lines(self, variety: Str, on: Int, min_days_left: Int) -> Text {
   text
 }
 
+// What `stock` says of the listed stems that ship after `on`. No row is later than day 12.
+fn Trade.booked_line(self, variety: Str, on: Int, min_days_left: Int) -> Text {
+  var booked = 0
+  for pairing in @pairings(variety, 12) {
+    :shipped(shipment, harvest) = pairing.link else continue
+    is_listed = harvest.day <= on and harvest.day + @shelf_life - on >= min_days_left
+    if is_listed and shipment.day > on { booked += pairing.stems }
+  }
+
+  if booked == 0 { "" } else { "{variety}: later shipments take {booked} of these stems\n" }
+}
+
 fn mentions(pairing: Pairing, kind: Kind, key: RowKey) -> Bool {
   match kind {
     :harvest => pairing.link is :shipped(_, harvest) | :expired(harvest, _) | :in_stock(harvest)
@@ -555,27 +567,32 @@ fn mentions(pairing: Pairing, kind: Kind, key: RowKey) -> Bool {
   }
 }
 
+// Makes a store with a variety for each, and returns the day of its latest row.
+fn load_trades(trades: [(Text, Trade)]) -> Int {
+  _ = succeed("init")
+  var file = copy dump_header, latest = 0
+  for (name, trade) in trades {
+    _ = succeed("variety {name} {trade.shelf_life} --marker-every 2")
+    for kind in Kind.all {
+      for row in trade.table(kind, name) {
+        days_left = if kind == :shipment { "{row.min_days_left}" } else { "" }
+        file.add("{kind},{row.key.id},{name},{january(row.key.day)},{row.stems},{days_left}\n")
+        latest = max(latest, row.key.day)
+      }
+    }
+  }
+
+  expect run_command("db load -", input: file).exit_code == 0
+  expect succeed("dump") == file
+  latest
+}
+
 test "the reports print what the model says" (red: Trade, white: Trade, on: Small, asked: Small)
     with scenarios {
   set_time_limit(120s)
   trades: List<(Text, Trade)> = [("Red", red), ("White", white)]
   scenarios.run(main, autostart: false, () => {
-    _ = succeed("init")
-    var file = copy dump_header, latest = 0
-    for (name, trade) in trades {
-      _ = succeed("variety {name} {trade.shelf_life} --marker-every 2")
-      for kind in Kind.all {
-        for row in trade.table(kind, name) {
-          days_left = if kind == :shipment { "{row.min_days_left}" } else { "" }
-          file.add("{kind},{row.key.id},{name},{january(row.key.day)},{row.stems},{days_left}\n")
-          latest = max(latest, row.key.day)
-        }
-      }
-    }
-
-    expect run_command("db load -", input: file).exit_code == 0
-    expect succeed("dump") == file
-
+    latest = load_trades(trades)
     for (option, day) in [("", latest), ("--on {january(on)}", on)] {
       (of_red, of_white) = (red.pairings("Red", day), white.pairings("White", day))
       expect succeed("pairings {option}")
@@ -596,6 +613,50 @@ test "the reports print what the model says" (red: Trade, white: Trade, on: Smal
         expect succeed("trace {kind} {row.key.id}")
           == pairings_header + lines("Red", of_red.filter(each => mentions(each, kind, row.key)))
       }
+    }
+  })
+}
+
+test "on any day, stock counts the listed stems that the model ships later" (
+  red: Trade,
+  white: Trade,
+  asked: Small,
+) with scenarios {
+  set_time_limit(120s)
+  scenarios.run(main, autostart: false, () => {
+    _ = load_trades([("Red", red), ("White", white)])
+    for on in 0..=12 {
+      expect run_command("db stock --on {january(on)}").stderr
+        == red.booked_line("Red", on, 0) + white.booked_line("White", on, 0)
+      expect run_command("db stock --on {january(on)} --variety White --days-left {asked}").stderr
+        == white.booked_line("White", on, asked)
+    }
+  })
+}
+
+fn last_number(line: Str) -> Int {
+  line.cut_last(',').1?.to_int() else panic("it ends with one")
+}
+
+test "a seller can ship what's listed and isn't said to be booked, and leave nobody short" (
+  red: Trade,
+  asked: Small,
+) with scenarios {
+  set_time_limit(120s)
+  scenarios.run(main, autostart: false, () => {
+    _ = load_trades([("Red", red)])
+    short = last_number(succeed("balance").lines()[1])
+    for on in 0..=12 {
+      options = "--days-left {asked % 4}"
+      listed = run_command("db stock --on {january(on)} {options}")
+      booked = listed.stderr.words().filter_map(word => word.to_int()).sum()
+      free = listed.stdout.lines()[1..].sum(line => last_number(line)) - booked
+      if free == 0 { continue }
+
+      // Its id comes after those of the day's other shipments.
+      _ = succeed("shipment last Red {january(on)} {free} {options}")
+      expect last_number(succeed("balance").lines()[1]) == short
+      _ = succeed("void shipment last")
     }
   })
 }
