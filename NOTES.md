@@ -13,7 +13,7 @@
 7. A change is saved whole or not at all, and isn't lost once it's acknowledged. Damaged data is refused, never shown.
 8. A change and its report are saved together or not at all. Changes are numbered from 1 with no gaps and no repeats, even when commands run at once.
 9. `report N` prints, byte for byte, the report that change N printed or would have printed, whatever has changed since.
-10. `stock --on DATE --days-left N` lists exactly the stems that one more shipment, last on that day and asking for N, could take.
+10. `stock --on DATE --days-left N` lists exactly the stems that one more shipment, last on that day and asking for N, could take. It then says how many of them are paired with shipments after that day.
 11. A rename leaves the same stems with the same shipments. Afterwards there are as many rows as before, only that row's id is different in `dump`, and the pairings are still what starting over would give.
 12. No two harvests, and no two shipments, ever share an id.
 13. A refused command changes nothing, and takes no number.
@@ -44,7 +44,7 @@
 - In `changes`, the command is `variety`, `harvest`, `shipment`, `void harvest`, `void shipment`, `rename harvest`, `rename shipment` or `load`. The subject is the variety's name, the row's id, `OLD to NEW`, or the file as it was given. A new spacing of markers is a change too.
 - A store from before reports were kept lists no changes, and its next change is number 1.
 - `report` refuses a number that no change has, however large, and refuses to print the latest before the first change. Anything but a whole number from 1 up is a bad command line.
-- `stock` lists by variety, then oldest first, then by id.
+- `stock` lists by variety, then oldest first, then by id. Its count of the stems that later shipments take includes those that other harvests could replace. It isn't printed if the table's reader has closed the pipe.
 - Small corrections have to stay fast on average, and not every time. The occasional one that compacts the store copies the reports too.
 - Markers fall at the ends of days, at first about every 64 rows of a variety. They're further apart where more lots than that are in stock. A correction replays at least the whole of its day.
 - Changing a variety's shelf life or spacing replays all of its rows.

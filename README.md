@@ -45,7 +45,7 @@ variety,harvested,shipped,expired,in_stock,ordered,short
 Freedom,320,160,90,70,175,15
 ```
 
-A stem's **days left** on a date are its harvest date plus its shelf life, minus that date. A shipment for a long journey can ask for some with `--days-left`, and then passes over the stems that have fewer. `stock` says what one more shipment could be promised.
+A stem's **days left** on a date are its harvest date plus its shelf life, minus that date. A shipment for a long journey can ask for some with `--days-left`, and then passes over the stems that have fewer. `stock` says what one more shipment, last on that day, could take.
 
 ```console
 $ fifm roses harvest H5 Freedom 2027-01-17 30 > /dev/null 2>&1
@@ -59,6 +59,15 @@ variety,date,outcome,shipment,harvest,harvested_on,before,after
 Freedom,2027-01-17,shipped,S5,H5,2027-01-17,0,30
 Freedom,2027-01-17,short,S5,,,0,10
 Freedom,,in_stock,,H5,2027-01-17,30,0
+```
+
+**With `--on`, later shipments may already have some of those stems,** and taking them could leave those shipments short. So after the table, `stock` says on standard error how many they take, for each variety that has any. The rest can be promised.
+
+```console
+$ fifm roses stock --on 2027-01-14
+variety,harvest,harvested_on,days_left,stems
+Freedom,H4,2027-01-14,7,90
+Freedom: later shipments take 20 of these stems
 ```
 
 `rename` gives a row a new id. It's only a new label, so its report is just the header. **A day's rows go in order of id, though, so a rename is refused if the row's new turn would move any stems.** Then choose an id that keeps its turn, or void the row and enter it again, which reports what moved.
@@ -83,7 +92,7 @@ saved as change 6
 | `pairings [--variety NAME] [--from DATE] [--on DATE]` | Lists what was shipped, short, expired and left in stock |
 | `trace harvest\|shipment ID` | Lists one row's pairings |
 | `balance [--variety NAME] [--on DATE]` | Prints each variety's totals |
-| `stock [--variety NAME] [--on DATE] [--days-left N]` | Lists what remains of each harvest that has at least N days left |
+| `stock [--variety NAME] [--on DATE] [--days-left N]` | Lists what remains of each harvest that has at least N days left, and says how many of those stems later shipments take |
 | `varieties`, `dump` | List the varieties, and the rows |
 | `changes` | Lists the changes, oldest first: number, command, subject, and how many pairings changed |
 | `report [NUMBER]` | Prints a change's report again, or the latest change's |
@@ -155,7 +164,7 @@ The proofs are about the steps inside a command. **Finding the right rows for ea
 - No shipment gets a stem with fewer days left than it asked for.
 - No shipment passes over stems of an earlier date that have enough days left for it, or goes short while any such stems remain.
 
-**Proved of `stock`** (src/promise.stet): given a day's lots (what remains of each harvest), it picks just those with enough days left. One more shipment that asked for those days left could take all of their stems, and no others. The `days_left` column that it prints is only tested.
+**Proved of `stock`** (src/promise.stet): given a day's lots (what remains of each harvest), it picks just those with enough days left. One more shipment that asked for those days left could take all of their stems, and no others. The `days_left` column that it prints is only tested. So is the count of stems that later shipments take, and that shipping the rest leaves nobody short.
 
 **Proved of markers** (src/stretches.stet and src/soundness.stet). A stretch is the days from one marker to the next, and it's sound if its pairings and marker are what the join makes of its rows and the marker before.
 - Putting a marker at the end of any day changes neither the pairings nor the stock.

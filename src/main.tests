@@ -297,6 +297,59 @@ test "days left go through a load, a correction, a new shelf life, the stock and
   })
 }
 
+test "a file goes from a misspelled heading to corrections and booked stock" with scenarios {
+  scenarios.run(main, autostart: false, () => {
+    for command in ["init", "variety Freedom 7"] { _ = succeed(command) }
+    file = """
+      kind,id,variety,date,stems,Days-Left,note
+      harvest,H1,Freedom,2027-01-01,100,,north house
+      harvest,H2,Freedom,2027-01-05,80,,
+      harvest,H3,Freedom,2027-01-06,90,,
+      shipment,S1,Freedom,2027-01-06,15,,
+      shipment,S2,Freedom,2027-01-07,60,4,by sea
+      shipment,S3,Freedom,2027-01-09,50,,
+
+      """
+    expect run_command("db load -", input: file)
+      == refusal(`the file can't be loaded: the heading "Days-Left" has to be spelled days_left`)
+
+    loaded = run_command("db load -", input: file.replace("Days-Left", "days_left"))
+    expect loaded.exit_code == 0 and loaded.stderr.ends_with("saved as change 2\n")
+    expect loaded.stdout == changes_header + """
+      Freedom,2027-01-06,shipped,S1,H1,2027-01-01,0,15
+      Freedom,2027-01-07,shipped,S2,H2,2027-01-05,0,60
+      Freedom,2027-01-09,expired,,H1,2027-01-01,0,85
+      Freedom,2027-01-09,shipped,S3,H2,2027-01-05,0,20
+      Freedom,2027-01-09,shipped,S3,H3,2027-01-06,0,30
+      Freedom,,in_stock,,H3,2027-01-06,0,60
+
+      """
+    expect run_command("db shipment TMP Freedom 2027-01-07 55 --correct")
+      == refusal("there's no shipment TMP")
+    expect run_command("db stock --on 2027-01-05") == CommandResult {
+      stdout: stock_header + "Freedom,H1,2027-01-01,3,100\nFreedom,H2,2027-01-05,7,80\n",
+      stderr: "Freedom: later shipments take 95 of these stems\n",
+    }
+
+    late = "shipment,S2,Freedom,2027-01-07,55,\nshipment,S4,Freedom,2027-01-08,10,\n"
+    corrected = run_command("db load - --correct", input: dump_header + late)
+    expect corrected.exit_code == 0 and corrected.stderr.ends_with("saved as change 3\n")
+    expect corrected.stdout == changes_header + """
+      Freedom,2027-01-07,shipped,S2,H2,2027-01-05,60,55
+      Freedom,2027-01-08,shipped,S4,H1,2027-01-01,0,10
+      Freedom,2027-01-09,expired,,H1,2027-01-01,85,75
+      Freedom,2027-01-09,shipped,S3,H2,2027-01-05,20,25
+      Freedom,2027-01-09,shipped,S3,H3,2027-01-06,30,25
+      Freedom,,in_stock,,H3,2027-01-06,60,65
+
+      """
+    expect run_command("db stock --on 2027-01-07 --days-left 6") == CommandResult {
+      stdout: stock_header + "Freedom,H3,2027-01-06,6,90\n",
+      stderr: "Freedom: later shipments take 25 of these stems\n",
+    }
+  })
+}
+
 test "a renamed row keeps its stems and its days left, and the change reports nothing"
     with scenarios {
   scenarios.run(main, autostart: false, () => {
@@ -743,6 +796,21 @@ test "the first and last dates and the largest numbers are exact" with scenarios
         shipment,C,Dried,9999-12-31,1,0
         """
     )
+  })
+}
+
+test "more stems can be booked than one row can hold" with scenarios {
+  most = Int.max_value()
+  with_roses(() => {
+    _ = succeed("variety Dried {most}")
+    for id in ["A", "B"] {
+      _ = succeed("harvest {id} Dried 0000-01-01 {most}")
+      _ = succeed("shipment {id} Dried 9999-12-31 {most}")
+    }
+
+    expect run_command("db stock --on {each("0000-01-01", "9999-12-30")}").stderr
+      == "Dried: later shipments take 18446744073709551614 of these stems\n"
+    expect run_command("db stock --on 9999-12-31") == CommandResult { stdout: stock_header }
   })
 }
 

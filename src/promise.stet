@@ -1,5 +1,5 @@
-// Proves that the stock that's listed as usable can be promised, and that no more can. None of this
-// is built.
+// Proves that one more shipment could take the stock that's listed as usable, and no more. None of
+// this is built.
 import ./fifo { can_fill, filled }
 import ./join { Pairing }
 import ./rows { Row, ShelfLife }

@@ -58,14 +58,21 @@ pub fn print_stock(folder: Path, only: Name?, on: time.Date?, min_days_left: Day
   var db = store.snapshot(folder)
   varieties = chosen_varieties(edit db, only)
   day = choose_day(edit db, on)
+  var warnings = List<Text>()
   io.with_stdout(add => {
     add(output.stock_header)
     for variety in varieties {
-      for lot in view.usable_stock(edit db, variety, day, min_days_left) {
-        add(output.stock_line(variety, lot, day))
+      lots = view.usable_stock(edit db, variety, day, min_days_left)
+      for lot in lots { add(output.stock_line(variety, lot, day)) }
+
+      booked = view.shipped_later(edit db, variety, lots, day)
+      if booked > 0 {
+        warnings.push("{variety.name}: later shipments take {booked} of these stems")
       }
     }
   })
+
+  for warning in warnings { io.print_error(warning) }
 }
 
 pub fn print_varieties(folder: Path) {

@@ -68,6 +68,24 @@ pub fn usable_stock(
   join.usable(stock, variety.shelf_life, on, min_days_left)
 }
 
+// Counts the stems that shipments after the day `on` take from `lots`, which are oldest first.
+pub fn shipped_later(edit db: Tree, variety: Variety, lots: [Row], on: Day) -> i128 {
+  newest = lots.last() else return 0
+  last_row_day = variety.last_day else return 0
+
+  // None of them ships once the newest has aged out.
+  last_day: Day = newest.key.day + min(variety.shelf_life, last_row_day - newest.key.day)
+  if last_day <= on { return 0 }
+
+  keys = Set.of(lots.map(lot => lot.key))
+  var stems: i128 = 0
+  each_pairing(edit db, variety, on + 1, last_day, pairing => {
+    if pairing.link is :shipped(_, harvest) and keys.has(harvest) { stems += pairing.stems }
+  })
+
+  stems
+}
+
 // Returns where a shipment's stems came from, or where a harvest's had gone by `today`.
 pub fn trace_row(edit db: Tree, variety: Variety, record: Record, today: Day) -> List<Pairing> {
   key = record.row.key

@@ -30,6 +30,10 @@ test "$("$PROGRAM" roses balance | tail -n 1)" = "Dried,1200000,800000,0,400000,
 test "$(grep -c '^Dried,H[0-9]*,2020-..-..,[0-9]*,2$' stock.csv)" -eq 200000
 test "$("$PROGRAM" roses stock --days-left 8000 | wc -l)" -eq 1
 
+# Before the shipments, all 600,000 harvests are in stock, and two thirds of their stems are booked.
+timeout 60 "$PROGRAM" roses stock --on 2025-12-31 2>&1 > /dev/null |
+  grep -qx 'Dried: later shipments take 800000 of these stems'
+
 # One shipment that no longer asks takes the oldest of them.
 oldest=$(sed -n 2p stock.csv | cut -d, -f2,3)
 "$PROGRAM" roses shipment S0 Dried 2026-01-01 2 --days-left 0 --correct > changes

@@ -14,6 +14,14 @@ Freedom,2027-01-02,short,S1,,,0,10
 Freedom,,in_stock,,H1,2027-01-01,40,0
 END
 
+# Where both go to one place, what's booked comes after the table.
+"$PROGRAM" roses stock --on 2027-01-01 > stock 2>&1
+diff - stock <<'END'
+variety,harvest,harvested_on,days_left,stems
+Freedom,H1,2027-01-01,7,50
+Freedom: later shipments take 50 of these stems
+END
+
 # The report of a change whose output is on a full disk can be printed later.
 if [ -w /dev/full ]; then
   "$PROGRAM" roses harvest H1 Freedom 2027-01-01 70 --correct > /dev/full 2> messages || code=$?
