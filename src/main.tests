@@ -1127,6 +1127,32 @@ test "damage to an old report is found by check, and stops nothing that doesn't 
   })
 }
 
+test "damage to an old report stops no change, even once the store is due to be compacted"
+    with scenarios {
+  set_time_limit(120s)
+  with_roses(() => {
+    file =
+      rows_header + List.filled_by(1000, at => "shipment,L{at},Freedom,2026-01-01,1\n").join("")
+    expect run_command("db load -", input: file).exit_code == 0
+    var saved = scenarios.read_file_bytes("db/pages.1") else panic("the store has pages")
+    saved[saved.find_bytes(",L500,") else panic("the report is saved")] ^= 1
+    scenarios.write_file("db/pages.1", saved)
+
+    for at in 0..60 {
+      expect succeed("harvest N{at} Freedom 2027-01-04 1")
+        == changes_header + "Freedom,,in_stock,,N{at},2027-01-04,0,1\n"
+    }
+
+    voided = run_command("db void harvest N0")
+    expect voided.exit_code == 0 and voided.stdout == succeed("report 67")
+    expect voided.stderr.contains("the store couldn't be compacted, since it's damaged: the page")
+    expect voided.stderr.ends_with("saved as change 67\n")
+    expect not has_been_compacted()
+    expect succeed("balance") == balance_header + "Freedom,239,130,0,109,1130,1000\n"
+    expect ["check", "report 6"].all(command => run_command("db {command}").exit_code == 3)
+  })
+}
+
 // `with_roses` makes five changes, and a test makes up to three more.
 const state_commands: List<Text> = [
   "db check",
