@@ -53,6 +53,11 @@ pub fn snapshot(path: Path) -> Tree {
 pub fn change<T: Owned, E>(path: Path, work: fn(edit Tree) -> T fails E) -> T {
   claim if succeeds { commit returned _ }
 
+  // Compacting can't cost a change: that's committed first, and from then on it can't fail.
+  claim before empty_pages(_, _) { commit returned _ }
+  claim before Tree.compacted(_, _) { commit returned _ }
+  claim if fails { commit never returned _ }
+
   // Until the commit, all that's removed is what an interrupted compaction left.
   claim before io.Folder.remove(_, name, _) {
     commit returned _ or (last read_head returned head and name == pages_name(head.generation + 1))

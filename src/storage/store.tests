@@ -219,3 +219,80 @@ test "damage to any byte of a tree of three levels is noticed, and is never copi
   var sound = snapshot("db")
   expect entries.all(entry => sound.get(entry.key) == entry.value)
 }
+
+// These fill several leaves, none of which a change to "key" has to read.
+const bystanders =
+  List.filled_by(6, at => tree.Write { key: [u8(at)], value: List.filled(4096, u8(at)) })
+
+// The next change to "key" leaves so much garbage that it compacts the store.
+fn make_compaction_due() {
+  create("db")
+  change("db", (edit target) => target.write(bystanders))
+  put("x".repeat(2 * tolerated_garbage_bytes))
+}
+
+fn file_size(name: Str) -> Int {
+  io.stat("db/{name}")?.size else panic("the store has that file")
+}
+
+// Returns the room that `put("two")` takes in the old file, and the size of the compacted one.
+fn room_for_change_and_copy() -> (Int, Int) {
+  make_compaction_due()
+  var grown = 0
+  change("db", (edit target) => {
+    size_before = target.file_bytes()
+    write_value(edit target, "two")
+    grown = target.file_bytes() - size_before
+  })
+
+  copied = file_size("pages.2")
+  io.remove_tree("db")
+  (grown, copied)
+}
+
+test "a change that there's room for is saved, whether or not there's room to compact"
+    with Log = system.FakeLog.new() {
+  (grown, copied) = room_for_change_and_copy()
+  make_compaction_due()
+
+  // The last few leave room for all of the copy, but not for a head that names it.
+  for_head = file_size("head") + 8
+  spare =
+    each(List.filled_by(8, at => at * copied / 8) + List.filled_by(12, at => copied - 88 + 8 * at))
+  Fs.free_bytes = grown + for_head + spare
+
+  // A compaction that was killed may have taken that room.
+  if each(true, false) { io.save("db/pages.2", List.filled(Fs.free_bytes, u8(0))) }
+
+  put("two")
+  expect saved_value() == "two".bytes
+  is_compacted = io.exists("db/pages.2")
+  expect io.list_names("db") == ["head", if is_compacted { "pages.2" } else { "pages.1" }]
+  expect Log.line.calls.size == if is_compacted { 0 } else { 1 }
+
+  Fs.free_bytes = 1_000_000
+  put("three")
+  expect saved_value() == "three".bytes and io.list_names("db") == ["head", "pages.2"]
+}
+
+test "damage to any page that a change doesn't need neither stops it nor gets hidden" {
+  make_compaction_due()
+  harmed = bystanders[each(0..bystanders.size)]
+  at = io.read("db/pages.1").find_bytes(harmed.value else []) else panic("it's saved")
+  flip(io.open_to_write("db/pages.1"), at + 100)
+
+  for value in ["two", "three"] {
+    put(value)
+    expect saved_value() == value.bytes
+    expect io.list_names("db") == ["head", "pages.1"]
+
+    var current = snapshot("db")
+    for other in bystanders {
+      if other == harmed {
+        expect current.get(other.key) fails Damaged { .. }
+      } else {
+        expect current.get(other.key) == other.value
+      }
+    }
+  }
+}
