@@ -19,6 +19,7 @@
 13. A refused command changes nothing, and takes no number.
 14. A backup that's made as README.md says is an independent copy of the store as it is then, and restoring it gives that store back.
 15. A `harvest` or `shipment` with `--correct` never changes how many rows there are.
+16. A failed compaction never loses a saved change or blocks a sound one.
 
 ## Other rules
 - Each variety has a shelf life in days. With 7, a stem cut on the 1st can ship through the 8th, and expires on the 9th.
@@ -46,6 +47,7 @@
 - `report` refuses a number that no change has, however large, and refuses to print the latest before the first change. Anything but a whole number from 1 up is a bad command line.
 - `stock` lists by variety, then oldest first, then by id. Its count of the stems that later shipments take includes those that other harvests could replace. It isn't printed if the table's reader has closed the pipe.
 - Small corrections have to stay fast on average, and not every time. The occasional one that compacts the store copies the reports too.
+- A command that alters nothing, such as a repeated `harvest`, also compacts the store if that's due. If a compaction is killed, the change before it is saved, and the next one removes the half-made copy.
 - Markers fall at the ends of days, at first about every 64 rows of a variety. They're further apart where more lots than that are in stock. A correction replays at least the whole of its day.
 - Changing a variety's shelf life or spacing replays all of its rows.
 - Damage is found as pages are read, so a listing may print sound lines before it fails.

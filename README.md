@@ -107,7 +107,9 @@ A `variety`, `harvest`, `shipment`, `void`, `rename` or `load` that alters the s
 Tables go to standard output as CSV, and messages to standard error. The exit code is 1 if a command is refused, 2 for a bad command line, 3 for a file error or a damaged store, and 4 if a change may have been saved but couldn't be confirmed or reported. A listing whose reader closes the pipe ends with 141, and no error message.
 
 ## How it's stored
-The tables, an index of ids, the view and the reports share one copy-on-write B+ tree, in an append-only file of checksummed pages (src/storage). A change commits by replacing a small `head` file, and compacts the pages once most are garbage. Writers take turns, and readers work from a snapshot. The operator is src/join.stet, its stock is src/queue.stet, and the replay is src/repair.stet.
+The tables, an index of ids, the view and the reports share one copy-on-write B+ tree, in an append-only file of checksummed pages (src/storage). A change commits by replacing a small `head` file, and then compacts the pages if most are garbage. Writers take turns, and readers work from a snapshot. The operator is src/join.stet, its stock is src/queue.stet, and the replay is src/repair.stet.
+
+If only compacting fails, as it does with a damaged old report or no room for the copy, the change is saved with its usual report and exit code. It says on standard error that the store couldn't be compacted, and why, and removes the half-made copy. **Such a store may grow and get slower,** since its garbage stays and every change tries again. Making room cures a full disk, but damage stays until you restore a sound backup, and `check` and the damaged change's `report` exit with 3. So does a change that needs a damaged page, and each needs the one where the latest report ends.
 
 A store from before `--days-left` opens as it is. But once this program has changed a store, the earlier program may call it damaged.
 
@@ -197,7 +199,9 @@ Finding the latest number, saving a report and reading it back are only tested.
 
 **Proved of the store** (src/storage, and the top of src/main.stet):
 - A change's pages are written and synced to disk before the head is replaced.
-- A change only succeeds once its head has been saved durably. Until then, it doesn't delete the file of pages that it started from.
+- A change only succeeds once its head has been saved durably.
+- Compacting starts only after that, and no error in it can make the change fail.
+- When it clears away a file of pages, that's either the next after the one that it last found in the head, or it has just committed another.
 - No page is read from the file without matching its checksum.
 
 **That saved data is never lost is only tested.** The proofs don't show that the new head names the right file, that clearing away old or unfinished pages spares the ones in use, that `init` refuses an existing store, or what a disk does in a crash.
@@ -213,6 +217,7 @@ Finding the latest number, saving a report and reading it back are only tested.
 - That just the commands that alter the store take a number, what `changes` lists, and that `report` prints the same bytes after later changes. Random histories lose some of their reports, and are compared with a second store that doesn't. Stores from before reports were kept, and from before days left, are tried too.
 - The tree, its depth and its cache, the saved formats, the CSV, the refusals and the exit codes.
 - That a change and its report are all or nothing under kills, power cuts and disk errors, that commands can run at once, that a command stays with one store if the folder is renamed, and that files keep their permissions. These run on a simulated disk.
+- That a compaction which meets damage, a full disk or a failed sync keeps the rows, says why, and leaves no half-made copy.
 - That damage is noticed: at every byte of the head and of a tree of three levels, and by eight commands at points throughout a store of several pages.
 - The commands to back up and restore, as they're printed above, in test/backup.sh.
 - A million rows through the built program, in test/large.sh, and a million whose shipments pass over older harvests, in test/passing_over.sh.

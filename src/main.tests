@@ -1608,19 +1608,40 @@ fn with_compaction_due(scene: fn(Str)) {
     expect not has_been_compacted()
     scene(command)
 
-    // A scene may have put the disk back as it was.
+    // A scene may have put the disk back as it was, or left the compacting to the next command.
     _ = run_command(command)
-    expect has_been_compacted()
+    expect run_command("db variety Freedom 7") == CommandResult { stdout: changes_header }
+    expect has_been_compacted() and scenarios.read_file_bytes("db/pages.1") is none
   })
 }
 
 test "whatever fails, compaction loses nothing" with scenarios {
   set_time_limit(120s)
 
-  // If removing the old pages fails, they stay until the next change.
+  // A compaction that fails is left to the next change, so these may be as it found or left them.
+  // The reads say whether they're sound.
+  ignored_files: List<Text> = ["db/head", "db/pages.1", "db/pages.2"]
   with_compaction_due(
-    command => check_all_or_nothing(command, reads: state_commands, ignored_files: ["db/pages.1"])
+    command => check_all_or_nothing(command, reads: state_commands, ignored_files: ignored_files)
   )
+}
+
+test "whichever sync of a compaction fails, the change is saved and reported as usual"
+    with scenarios {
+  // The change makes three. The rest are of the copy, of the head that names it, and of the folder.
+  good_syncs = each(3..=7)
+  with_compaction_due(command => {
+    scenarios.main_host().set_disk_fault(:error_after(good_syncs))
+    ran = run_command(command)
+    scenarios.main_host().set_disk_fault(:ok)
+    expect ran.exit_code == 0 and ran.stdout == succeed("report 7")
+    expect ran.stderr.starts_with("the store couldn't be compacted: ")
+    expect ran.stderr.ends_with("saved as change 7\n")
+    expect succeed("check").starts_with("ok: 4 rows")
+
+    // After the last, the head already names the copy, so that has to stay.
+    expect has_been_compacted() == (good_syncs == 7)
+  })
 }
 
 test "compaction disturbs no other command" with scenarios {

@@ -1,12 +1,13 @@
 // A store is a folder that holds one tree. `pages.N` has its pages, and `head` says which root is
 // current. A change appends pages, syncs them and then replaces `head`, which is what commits it.
-// Once most of the file is garbage, a change moves the tree to pages.N+1 as it commits.
+// Once most of the file is garbage, a change then copies the tree to pages.N+1, and commits again.
 //
 // Each call opens the folder once, and reaches its files only through that handle. So it stays with
 // one store, even if the path comes to name another.
 import bytes { Bytes }
 import crc
 import io
+import system
 import ./pages { Damaged, PageFile }
 import ./tree { Root, Tree }
 
@@ -35,7 +36,8 @@ pub fn create(path: Path) {
   // Pages that have lost their head may be the only copy of someone's data.
   if has_pages(folder) or folder.exists("head") { fail Unusable.occupied }
 
-  commit(folder, 1, Tree(empty_pages(folder, 1), Root {}))
+  var empty = Tree(empty_pages(folder, 1), Root {})
+  commit(folder, 1, edit empty)
 }
 
 // Returns the tree as it's committed now. Later changes neither show in it nor wait for it.
@@ -58,9 +60,12 @@ pub fn change<T: Owned, E>(path: Path, work: fn(edit Tree) -> T fails E) -> T {
   claim before Tree.compacted(_, _) { commit returned _ }
   claim if fails { commit never returned _ }
 
-  // Until the commit, all that's removed is what an interrupted compaction left.
+  // All that's removed is a copy that the head doesn't name yet, or what a commit has left behind.
   claim before io.Folder.remove(_, name, _) {
-    commit returned _ or (last read_head returned head and name == pages_name(head.generation + 1))
+    (last read_head returned head and name == pages_name(head.generation + 1))
+      or (last commit(generation: kept) returned _
+        and generation_of(name) is some(other)
+        and other != kept)
   }
 
   claim before remove_other_generations(_, kept) { last commit(generation: kept) returned _ }
@@ -69,27 +74,45 @@ pub fn change<T: Owned, E>(path: Path, work: fn(edit Tree) -> T fails E) -> T {
     fail Unusable.no_store
   }
 
-  _lock = folder.lock()
+  lock = folder.lock()
   head = read_head(folder)
   file = folder.open_to_write(pages_name(head.generation), create: false)
   var changed = Tree(PageFile.for_writing(file, head.file_bytes), head.root)
+
+  // A compaction that was killed may have taken the room that this change needs.
+  discard_copy(folder)
   outcome = work(edit changed)
 
-  var generation = head.generation
-  if changed.file_bytes() > 2 * changed.root.live_bytes + tolerated_garbage_bytes {
-    generation += 1
-    changed = changed.compacted(empty_pages(folder, generation))
-  }
-
   // This is needed even if nothing was written, since a killed run may not have synced its head.
-  commit(folder, generation, changed)
+  commit(folder, head.generation, edit changed)
 
-  // The change is saved, so it mustn't be reported as failed. The next one tries this again.
-  remove_other_generations(folder, generation) catch e {
-    Log.line("couldn't remove pages that are no longer needed: {e}")
+  // The change is saved, so it mustn't be reported as failed. The next one tries the rest again.
+  remove_other_generations(folder, head.generation)
+  if changed.file_bytes() > 2 * changed.root.live_bytes + tolerated_garbage_bytes {
+    compact(folder, head.generation + 1, edit changed) catch e {
+      discard_copy(folder)
+      drop(lock)  // Standard error may block, and other commands shouldn't wait for it.
+      Log.line(match e {
+        Damaged(damage) => "the store couldn't be compacted, since it's damaged: {system.unquoted_line(damage.detail)}"
+        io.Error(cause) | Unconfirmed { cause } => "the store couldn't be compacted: {cause}"
+      })
+    }
   }
 
   outcome
+}
+
+fn compact(folder: io.Folder, generation: Size, edit current: Tree) {
+  var compacted = current.compacted(empty_pages(folder, generation))
+  commit(folder, generation, edit compacted)
+  remove_other_generations(folder, generation)
+}
+
+// Removes what an unfinished compaction left. It reads the head afresh, since a commit that failed
+// may still have replaced it, and then the copy is the store.
+fn discard_copy(folder: io.Folder) {
+  // If this fails, `remove_other_generations` tries again after the next commit, and reports that.
+  folder.remove(pages_name(read_head(folder).generation + 1), durable: false) catch _ {}
 }
 
 // A snapshot that has one of them open can still read it.
@@ -98,8 +121,12 @@ fn remove_other_generations(folder: io.Folder, current: Size) {
     generation_of(name) is some(other) and other != current
   }
 
-  for name in folder.list_names() {
-    if generation_of(name) is some(other) and other != current { folder.remove(name) }
+  {
+    for name in folder.list_names() {
+      if generation_of(name) is some(other) and other != current { folder.remove(name) }
+    }
+  } catch e {
+    Log.line("couldn't remove pages that are no longer needed: {e}")
   }
 }
 
@@ -118,7 +145,7 @@ fn empty_pages(folder: io.Folder, generation: Size) -> PageFile {
   PageFile(file, 0)
 }
 
-fn commit(folder: io.Folder, generation: Size, take changed: Tree) {
+fn commit(folder: io.Folder, generation: Size, edit changed: Tree) {
   // The head is only replaced after this tree's own pages have all been written and synced.
   claim before io.Folder.save(_, _, _, _, _) {
     io.File.sync returned _

@@ -40,7 +40,7 @@ test "garbage is reclaimed, even under a snapshot" {
 }
 
 // Replacing the long value leaves so much garbage that the change compacts the store.
-fn compact() {
+fn cause_compaction() {
   put("x".repeat(2 * tolerated_garbage_bytes))
   put("short")
 }
@@ -48,7 +48,7 @@ fn compact() {
 test "a private store is still private after compaction" {
   create("db")
   file_details.chmod("db/pages.1", 0o600)
-  compact()
+  cause_compaction()
   expect file_details.metadata("db/pages.2", follow: false)?.mode == 0o600
 }
 
@@ -224,11 +224,15 @@ test "damage to any byte of a tree of three levels is noticed, and is never copi
 const bystanders =
   List.filled_by(6, at => tree.Write { key: [u8(at)], value: List.filled(4096, u8(at)) })
 
+const long_value = tree.Write {
+  key: copy "key".bytes,
+  value: List.filled(2 * tolerated_garbage_bytes, u8('x')),
+}
+
 // The next change to "key" leaves so much garbage that it compacts the store.
 fn make_compaction_due() {
   create("db")
-  change("db", (edit target) => target.write(bystanders))
-  put("x".repeat(2 * tolerated_garbage_bytes))
+  change("db", (edit target) => target.write(bystanders + [long_value]))
 }
 
 fn file_size(name: Str) -> Int {
