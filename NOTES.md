@@ -1,7 +1,7 @@
 # Notes
 
 ## Open questions
-- **Should a rename that would move stems be allowed?** A day's rows go in order of id, so a new id can change a row's turn. If `S2` and `TMP` ship on one day, `AWB-4471` goes before `S2`, and may get the older stems that `S2` had. A rename is only a new label, so today that one is refused. That will be common: in made-up books with 2 to 8 shipments of a variety each day, it was a third to a half of the renames to a waybill number. To allow it, either a rename moves those stems and reports them, or a row keeps its turn under its new id. Then ties would no longer go by id, and `dump` would need another column to give the same pairings when it's loaded.
+None.
 
 ## Rules that must always hold
 1. Every harvested stem is exactly one of shipped, expired or still in stock.
@@ -31,7 +31,7 @@
 - Where no days left are given, a new shipment asks for 0, and an existing one keeps its own, even if it moves to another date or variety. Voiding a shipment forgets them. In a store from before they could be given, every shipment asks for 0.
 - A harvest's id is unique among all harvests, whatever their variety, and likewise a shipment's. So a correction can move a row to another variety or date.
 - Recording a row that's already there changes nothing, so a `harvest`, `shipment` or `load` can be repeated, unless one of its rows has since been voided or renamed. Voiding a row that isn't there is refused, and so is a file that lists an id twice.
-- A renamed row takes its new id's place among its day's rows, in listings and for later changes. The rename is refused if that would change any pairing, be it shipped, short, expired or in stock. Passing another row isn't by itself a reason to refuse it.
+- A renamed row takes its new id's place among its day's rows, in listings and for later changes. The rename is refused if that would change any pairing, be it shipped, short, expired or in stock, since a new label must never change what a buyer was told. Passing another row isn't by itself a reason to refuse it.
 - Earlier reports, and their lines in `changes`, keep the id that a row had then. Renaming a row that isn't there is refused, even to the same id, so a rename can't be repeated.
 - A variety has to be added before its rows, so that a misspelled one is refused. It can't be renamed or removed.
 - Names and ids are compared exactly, so `H1`, `h1` and `H1` with a zero-width character are three harvests. They can't be empty, have a space of any kind at either end or hold a control character. If a store already has one that ends in a no-break space, say, it can be listed, traced, voided and renamed, but not entered again or given as a new id. They're printed unchanged, even if a spreadsheet would take one for a formula.

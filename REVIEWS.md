@@ -1,5 +1,7 @@
 # Reviews
 
+The owner has decided all 17 cases below. Cases 3, 4, 10, 11 and 13 are mended, and so is the `--correct` of case 12. The rest stay as they are.
+
 ## 2027-01-09, after `rename`
 **No bug found.**
 
