@@ -45,7 +45,7 @@ variety,harvested,shipped,expired,in_stock,ordered,short
 Freedom,320,160,90,70,175,15
 ```
 
-A stem's **days left** on a date are its harvest date plus its shelf life, minus that date. A shipment for a long journey can ask for some with `--days-left`, and then passes over the stems that have fewer. `stock` says what one more shipment, last on that day, could take.
+A stem's **days left** on a date are its harvest date plus its shelf life, minus that date. A shipment for a long journey can ask for some with `--days-left`, and then passes over the stems that have fewer. `stock` says what one more shipment could take, if it went last on the day of the listing.
 
 ```console
 $ fifm roses harvest H5 Freedom 2027-01-17 30 > /dev/null 2>&1
