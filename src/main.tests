@@ -507,6 +507,50 @@ test "pairings can be listed for a run of days, or traced from one row" with sce
   })
 }
 
+test "ties go by id, byte by byte, in a load, a rename and each listing" with scenarios {
+  scenarios.run(main, autostart: false, () => {
+    expect run_command("db init") == CommandResult {}
+    expect run_command("db variety Freedom 7 --marker-every 2")
+      == CommandResult { stdout: changes_header, stderr: "saved as change 1\n" }
+
+    file = rows_header + """
+      harvest,H1,Freedom,2027-01-01,100
+      harvest,H2,Freedom,2027-01-06,50
+      harvest,H3,Freedom,2027-01-12,40
+      shipment,S9,Freedom,2027-01-07,40
+      shipment,S10,Freedom,2027-01-07,70
+      shipment,S11,Freedom,2027-01-15,55
+
+      """
+    loaded = run_command("db load -", input: file)
+    expect loaded.exit_code == 0 and loaded.stderr.ends_with("saved as change 2\n")
+    expect loaded.stdout == changes_header + """
+      Freedom,2027-01-07,shipped,S10,H1,2027-01-01,0,70
+      Freedom,2027-01-07,shipped,S9,H1,2027-01-01,0,30
+      Freedom,2027-01-07,shipped,S9,H2,2027-01-06,0,10
+      Freedom,2027-01-14,expired,,H2,2027-01-06,0,40
+      Freedom,2027-01-15,shipped,S11,H3,2027-01-12,0,40
+      Freedom,2027-01-15,short,S11,,,0,15
+
+      """
+    expect run_command("db rename shipment S9 S09") == refusal(
+      "renaming shipment S9 to S09 would move stems, since the shipments of 2027-01-07 go in "
+        + "order of id: to move them, void it and enter it again"
+    )
+
+    expired = "Freedom,2027-01-14,expired,,H2,2027-01-06,40\n"
+    expect run_command("db trace harvest H2") == CommandResult {
+      stdout: pairings_header + "Freedom,2027-01-07,shipped,S9,H2,2027-01-06,10\n" + expired,
+      stderr: "as of 2027-01-15\n",
+    }
+
+    expect succeed("pairings --from 2027-01-08 --on 2027-01-14")
+      == pairings_header + expired + "Freedom,,in_stock,,H3,2027-01-12,40\n"
+    expect succeed("varieties") == "variety,shelf_days,marker_every\nFreedom,7,2\n"
+    expect succeed("check") == "ok: 6 rows, 3 markers\n"
+  })
+}
+
 test "a balance shows shortages, and one variety never fills another's shipment" with scenarios {
   with_roses(() => {
     _ = succeed("variety 'Vendela, 50 cm' 5")
