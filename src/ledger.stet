@@ -111,7 +111,7 @@ pub fn rename(edit db: Tree, kind: Kind, id: Str, new_id: NewName) {
   claim if succeeds and new_id != id {
     last apply(_, removed, added) returned repairs and every repaired in repairs {
       Renaming { kind, from: removed[0].row.key, to: added[0].row.key }.moves_no_stems(
-        repaired.changes
+        repaired.differences
       )
     }
   }
@@ -126,7 +126,7 @@ pub fn rename(edit db: Tree, kind: Kind, id: Str, new_id: NewName) {
   renamed.row.key.id = new_id
   wanted = Renaming { kind, from: existing.row.key, to: renamed.row.key }
   repairs = apply(edit db, [existing], [renamed])
-  if not repairs.all(repaired => wanted.moves_no_stems(repaired.changes)) {
+  if not repairs.all(repaired => wanted.moves_no_stems(repaired.differences)) {
     fail Refusal.moves_stems(existing, new_id)
   }
 }

@@ -162,7 +162,7 @@ test "after any corrections, the view and the report match starting over" (
       expect stored_pairings(edit db, name, today) == expected
 
       differences = model.differences(earlier.pairings(name, today), expected)
-      reported = repairs.filter(each => each.variety == name).flat_map(each => each.changes)
+      reported = repairs.filter(each => each.variety == name).flat_map(each => each.differences)
       expect Set.of(reported) == differences and reported.size == differences.size
     }
   }

@@ -5,7 +5,7 @@ import server/scenarios { CommandResult, check_all_or_nothing, check_concurrent,
 import ./join { Pairing }
 import ./model { Small, asking, drafts, table_of }
 
-const changes_header = "variety,date,outcome,shipment,harvest,harvested_on,before,after\n"
+const report_header = "variety,date,outcome,shipment,harvest,harvested_on,before,after\n"
 const pairings_header = "variety,date,outcome,shipment,harvest,harvested_on,stems\n"
 const balance_header = "variety,harvested,shipped,expired,in_stock,ordered,short\n"
 const stock_header = "variety,harvest,harvested_on,days_left,stems\n"
@@ -37,7 +37,7 @@ fn with_roses(scene: fn()) {
 test "a backdated correction reports the pairings that changed" with scenarios {
   with_roses(() => {
     expect run_command("db shipment S1 Freedom 2027-01-02 110 --correct") == CommandResult {
-      stdout: changes_header + """
+      stdout: report_header + """
         Freedom,2027-01-02,shipped,S1,H1,2027-01-01,60,100
         Freedom,2027-01-02,short,S1,,,0,10
         Freedom,2027-01-04,shipped,S2,H1,2027-01-01,40,0
@@ -50,7 +50,7 @@ test "a backdated correction reports the pairings that changed" with scenarios {
     }
 
     expect run_command("db shipment S1 Freedom 2027-01-02 100 --correct") == CommandResult {
-      stdout: changes_header + "Freedom,2027-01-02,short,S1,,,10,0\n",
+      stdout: report_header + "Freedom,2027-01-02,short,S1,,,10,0\n",
       stderr: "Freedom: replayed 1 row from the marker of 2027-01-01 to the marker of 2027-01-02, "
         + "which matched; 1 pairing changed\nsaved as change 7\n",
     }
@@ -59,14 +59,14 @@ test "a backdated correction reports the pairings that changed" with scenarios {
 
 test "voiding a row and changing a shelf life are corrections too" with scenarios {
   with_roses(() => {
-    expect succeed("variety Freedom 2") == changes_header + """
+    expect succeed("variety Freedom 2") == report_header + """
       Freedom,2027-01-04,expired,,H1,2027-01-01,0,40
       Freedom,2027-01-04,shipped,S2,H1,2027-01-01,40,0
       Freedom,2027-01-04,shipped,S2,H2,2027-01-03,30,70
       Freedom,,in_stock,,H2,2027-01-03,50,10
 
       """
-    expect succeed("void shipment S1") == changes_header + """
+    expect succeed("void shipment S1") == report_header + """
       Freedom,2027-01-02,shipped,S1,H1,2027-01-01,60,0
       Freedom,2027-01-04,expired,,H1,2027-01-01,40,100
 
@@ -77,11 +77,11 @@ test "voiding a row and changing a shelf life are corrections too" with scenario
 test "a mistyped year and its correction don't report stems that merely aged" with scenarios {
   with_roses(() => {
     expect succeed("shipment S3 Freedom 2072-01-04 5")
-      == changes_header + "Freedom,2072-01-04,short,S3,,,0,5\n"
+      == report_header + "Freedom,2072-01-04,short,S3,,,0,5\n"
     if each(true, false) {
-      expect succeed("void shipment S3") == changes_header + "Freedom,2072-01-04,short,S3,,,5,0\n"
+      expect succeed("void shipment S3") == report_header + "Freedom,2072-01-04,short,S3,,,5,0\n"
     } else {
-      expect succeed("shipment S3 Freedom 2027-01-04 5 --correct") == changes_header + """
+      expect succeed("shipment S3 Freedom 2027-01-04 5 --correct") == report_header + """
         Freedom,2027-01-04,shipped,S3,H2,2027-01-03,0,5
         Freedom,2072-01-04,short,S3,,,5,0
         Freedom,,in_stock,,H2,2027-01-03,50,45
@@ -97,7 +97,7 @@ test "a variety keeps its spacing of markers until it's given another" with scen
     _ = succeed("variety Avalanche 5")
     expect succeed("varieties") == "variety,shelf_days,marker_every\nAvalanche,5,64\nFreedom,9,1\n"
 
-    expect succeed("variety Freedom 9 --marker-every 100") == changes_header
+    expect succeed("variety Freedom 9 --marker-every 100") == report_header
     expect succeed("check") == "ok: 4 rows, 2 markers\n"
   })
 }
@@ -105,7 +105,7 @@ test "a variety keeps its spacing of markers until it's given another" with scen
 test "mistakes are refused, and repeats are harmless" with scenarios {
   with_roses(() => {
     expect run_command("db harvest H1 Freedom 2027-01-01 100")
-      == CommandResult { stdout: changes_header }
+      == CommandResult { stdout: report_header }
     expect run_command("db harvest H1 Freedom 2027-01-05 9")
       == refusal("harvest H1 is already 100 of Freedom on 2027-01-01: --correct replaces it")
     expect run_command("db harvest H3 Fredom 2027-01-05 9")
@@ -131,7 +131,7 @@ test "mistakes are refused, and repeats are harmless" with scenarios {
 test "a shipment that asks for days left passes over older stems, and may be short" with scenarios {
   with_roses(() => {
     expect succeed("shipment S2 Freedom 2027-01-04 90 --days-left 5 --correct")
-      == changes_header + """
+      == report_header + """
         Freedom,2027-01-04,shipped,S2,H1,2027-01-01,40,0
         Freedom,2027-01-04,shipped,S2,H2,2027-01-03,30,80
         Freedom,2027-01-04,short,S2,,,0,10
@@ -140,7 +140,7 @@ test "a shipment that asks for days left passes over older stems, and may be sho
 
         """
     expect succeed("shipment S3 Freedom 2027-01-04 5 --days-left {each(8, Int.max_value())}")
-      == changes_header + "Freedom,2027-01-04,short,S3,,,0,5\n"
+      == report_header + "Freedom,2027-01-04,short,S3,,,0,5\n"
   })
 }
 
@@ -159,17 +159,17 @@ test "other days left need --correct, and are a change even if no pairing change
   with_roses(() => {
     row = "db shipment S1 Freedom 2027-01-02 60"
     already = "shipment S1 is already 60 of Freedom on 2027-01-02"
-    expect run_command("{row} --days-left 0") == CommandResult { stdout: changes_header }
+    expect run_command("{row} --days-left 0") == CommandResult { stdout: report_header }
     expect run_command("{row}0") == refusal("{already}: --correct replaces it")
     expect run_command("{row} --days-left 3")
       == refusal("{already} with --days-left 0: --correct replaces it")
 
     corrected = run_command("{row} --days-left 3 --correct")
-    expect corrected.stdout == changes_header and corrected.stderr.ends_with("saved as change 6\n")
+    expect corrected.stdout == report_header and corrected.stderr.ends_with("saved as change 6\n")
     expect succeed("changes").ends_with("\n6,shipment,S1,0\n")
 
     for same in [row, "{row} --correct", "{row} --days-left 3"] {
-      expect run_command(same) == CommandResult { stdout: changes_header }
+      expect run_command(same) == CommandResult { stdout: report_header }
     }
 
     for other in ["{row} --days-left 0", "{row} --days-left 4", "{row}0"] {
@@ -249,7 +249,7 @@ test "days left go through a load, a correction, a new shelf life, the stock and
       """
     loaded = run_command("db load -", input: file)
     expect loaded.exit_code == 0
-    expect loaded.stdout == changes_header + """
+    expect loaded.stdout == report_header + """
       Freedom,2027-01-06,shipped,S1,H2,2027-01-03,0,40
       Freedom,2027-01-06,shipped,S1,H3,2027-01-05,0,20
       Freedom,2027-01-06,shipped,S2,H1,2027-01-01,0,30
@@ -260,13 +260,13 @@ test "days left go through a load, a correction, a new shelf life, the stock and
       """
     expect succeed("stock --on 2027-01-06")
       == stock_header + "Freedom,H1,2027-01-01,2,70\nFreedom,H3,2027-01-05,6,30\n"
-    expect succeed("shipment S1 Freedom 2027-01-06 45 --correct") == changes_header + """
+    expect succeed("shipment S1 Freedom 2027-01-06 45 --correct") == report_header + """
       Freedom,2027-01-06,shipped,S1,H3,2027-01-05,20,5
       Freedom,2027-01-07,shipped,S3,H3,2027-01-05,30,45
       Freedom,2027-01-07,short,S3,,,20,5
 
       """
-    expect succeed("variety Freedom 9") == changes_header + """
+    expect succeed("variety Freedom 9") == report_header + """
       Freedom,2027-01-06,shipped,S1,H1,2027-01-01,0,45
       Freedom,2027-01-06,shipped,S1,H2,2027-01-03,40,0
       Freedom,2027-01-06,shipped,S1,H3,2027-01-05,5,0
@@ -315,7 +315,7 @@ test "a file goes from a misspelled heading to corrections and booked stock" wit
 
     loaded = run_command("db load -", input: file.replace("Days-Left", "days_left"))
     expect loaded.exit_code == 0 and loaded.stderr.ends_with("saved as change 2\n")
-    expect loaded.stdout == changes_header + """
+    expect loaded.stdout == report_header + """
       Freedom,2027-01-06,shipped,S1,H1,2027-01-01,0,15
       Freedom,2027-01-07,shipped,S2,H2,2027-01-05,0,60
       Freedom,2027-01-09,expired,,H1,2027-01-01,0,85
@@ -334,7 +334,7 @@ test "a file goes from a misspelled heading to corrections and booked stock" wit
     late = "shipment,S2,Freedom,2027-01-07,55,\nshipment,S4,Freedom,2027-01-08,10,\n"
     corrected = run_command("db load - --correct", input: dump_header + late)
     expect corrected.exit_code == 0 and corrected.stderr.ends_with("saved as change 3\n")
-    expect corrected.stdout == changes_header + """
+    expect corrected.stdout == report_header + """
       Freedom,2027-01-07,shipped,S2,H2,2027-01-05,60,55
       Freedom,2027-01-08,shipped,S4,H1,2027-01-01,0,10
       Freedom,2027-01-09,expired,,H1,2027-01-01,85,75
@@ -363,7 +363,7 @@ test "a renamed row keeps its stems and its days left, and the change reports no
       """
     loaded = run_command("db load -", input: file)
     expect loaded.exit_code == 0
-    expect loaded.stdout == changes_header + """
+    expect loaded.stdout == report_header + """
       Freedom,2027-01-05,shipped,TMP,H22,2027-01-03,0,60
       Freedom,2027-01-06,shipped,S2,H1,2027-01-01,0,70
       Freedom,,in_stock,,H1,2027-01-01,0,30
@@ -373,11 +373,11 @@ test "a renamed row keeps its stems and its days left, and the change reports no
     dumped = succeed("dump")
 
     expect run_command("db rename shipment TMP AWB-4471")
-      == CommandResult { stdout: changes_header, stderr: "saved as change 3\n" }
+      == CommandResult { stdout: report_header, stderr: "saved as change 3\n" }
     expect run_command("db rename shipment S2 AWB-4471")
       == refusal("there's already a shipment AWB-4471, of Freedom on 2027-01-05")
     expect run_command("db rename harvest H22 H2")
-      == CommandResult { stdout: changes_header, stderr: "saved as change 4\n" }
+      == CommandResult { stdout: report_header, stderr: "saved as change 4\n" }
 
     shipped = "Freedom,2027-01-05,shipped,AWB-4471,H2,2027-01-03,60\n"
     expect succeed("pairings") == pairings_header + shipped + """
@@ -397,7 +397,7 @@ test "a renamed row keeps its stems and its days left, and the change reports no
       4,rename harvest,H22 to H2,0
 
       """
-    expect succeed("report 2") == loaded.stdout and succeed("report 3") == changes_header
+    expect succeed("report 2") == loaded.stdout and succeed("report 3") == report_header
   })
 }
 
@@ -436,7 +436,7 @@ test "a rename that's refused, or that gives the same id, changes nothing" with 
     for command in ["variety White 7", "harvest W1 White 2027-01-01 10"] { _ = succeed(command) }
     before = state_commands.map(command => run_command(command))
 
-    expect run_command("db rename harvest H1 H1") == CommandResult { stdout: changes_header }
+    expect run_command("db rename harvest H1 H1") == CommandResult { stdout: report_header }
     expect run_command("db rename harvest H1 W1")
       == refusal("there's already a harvest W1, of White on 2027-01-01")
     for new_id in ["H3", "H1", "S1"] {
@@ -472,7 +472,7 @@ test "a rename is refused if the row's new turn in its day would move stems" wit
 test "a renamed row may pass another of its day, if no stems move" with scenarios {
   with_roses(() => {
     _ = succeed("shipment TMP Freedom 2027-01-02 10")
-    expect succeed("rename shipment TMP 'AWB, 1'") == changes_header
+    expect succeed("rename shipment TMP 'AWB, 1'") == report_header
     expect succeed("pairings --on 2027-01-02") == pairings_header + """
       Freedom,2027-01-02,shipped,"AWB, 1",H1,2027-01-01,10
       Freedom,2027-01-02,shipped,S1,H1,2027-01-01,60
@@ -511,7 +511,7 @@ test "ties go by id, byte by byte, in a load, a rename and each listing" with sc
   scenarios.run(main, autostart: false, () => {
     expect run_command("db init") == CommandResult {}
     expect run_command("db variety Freedom 7 --marker-every 2")
-      == CommandResult { stdout: changes_header, stderr: "saved as change 1\n" }
+      == CommandResult { stdout: report_header, stderr: "saved as change 1\n" }
 
     file = rows_header + """
       harvest,H1,Freedom,2027-01-01,100
@@ -524,7 +524,7 @@ test "ties go by id, byte by byte, in a load, a rename and each listing" with sc
       """
     loaded = run_command("db load -", input: file)
     expect loaded.exit_code == 0 and loaded.stderr.ends_with("saved as change 2\n")
-    expect loaded.stdout == changes_header + """
+    expect loaded.stdout == report_header + """
       Freedom,2027-01-07,shipped,S10,H1,2027-01-01,0,70
       Freedom,2027-01-07,shipped,S9,H1,2027-01-01,0,30
       Freedom,2027-01-07,shipped,S9,H2,2027-01-06,0,10
@@ -877,7 +877,7 @@ test "a file is loaded in any order, and dumped as it can be loaded" with scenar
       shipment,S2,Freedom,2027-01-04,70,0
 
       """
-    expect run_command("db load -", input: dumped) == CommandResult { stdout: changes_header }
+    expect run_command("db load -", input: dumped) == CommandResult { stdout: report_header }
   })
 }
 
@@ -886,7 +886,7 @@ test "a file that doesn't give a shipment's days left leaves them as they are" w
     _ = succeed("shipment S2 Freedom 2027-01-04 70 --days-left 5 --correct")
     (header, end) = each((rows_header, "\n"), (dump_header, ",\n"))
     expect run_command("db load -", input: "{header}shipment,S2,Freedom,2027-01-04,70{end}")
-      == CommandResult { stdout: changes_header }
+      == CommandResult { stdout: report_header }
 
     file = "{header}shipment,S2,Freedom,2027-01-05,75{end}shipment,S3,Freedom,2027-01-05,1{end}"
     expect run_command("db load - --correct", input: file).exit_code == 0
@@ -965,7 +965,7 @@ test "a change to several varieties is reported in order of name" with scenarios
     late = "harvest,=A,White,2027-01-04,5\n"
       + "shipment,S0,Freedom,2026-12-01,1\nshipment,S3,Freedom,2027-01-04,2\n"
     expect run_command("db load -", input: rows_header + late) == CommandResult {
-      stdout: changes_header + """
+      stdout: report_header + """
         Freedom,2026-12-01,short,S0,,,0,1
         Freedom,2027-01-04,shipped,S3,H2,2027-01-03,0,2
         Freedom,,in_stock,,H2,2027-01-03,50,48
@@ -1029,10 +1029,10 @@ test "a saved name with a no-break space at one end can still be read and cleare
     expect succeed("pairings --variety '{variety}'") == succeed("trace harvest '{id}'")
     if each(true, false) {
       expect succeed("void harvest '{id}'")
-        == changes_header + "{variety},1970-01-09,expired,,{id},1970-01-01,5,0\n"
+        == report_header + "{variety},1970-01-09,expired,,{id},1970-01-01,5,0\n"
     } else {
       expect run_command("db rename harvest '{id}' '{id}'").exit_code == 2
-      expect succeed("rename harvest '{id}' W1") == changes_header
+      expect succeed("rename harvest '{id}' W1") == report_header
       expect succeed("trace harvest W1")
         == pairings_header + "{variety},1970-01-09,expired,,W1,1970-01-01,5\n"
     }
@@ -1184,7 +1184,7 @@ test "damage to an old report stops no change, even once the store is due to be 
 
     for at in 0..60 {
       expect succeed("harvest N{at} Freedom 2027-01-04 1")
-        == changes_header + "Freedom,,in_stock,,N{at},2027-01-04,0,1\n"
+        == report_header + "Freedom,,in_stock,,N{at},2027-01-04,0,1\n"
     }
 
     voided = run_command("db void harvest N0")
@@ -1258,7 +1258,7 @@ test "wherever a change is killed, it's saved with its report or not at all" wit
     expect run_command("db report 6").exit_code == if is_saved { 0 } else { 1 }
 
     _ = run_command("db void shipment S2")
-    expect succeed("report 6") == changes_header + """
+    expect succeed("report 6") == report_header + """
       Freedom,2027-01-04,shipped,S2,H1,2027-01-01,40,0
       Freedom,2027-01-04,shipped,S2,H2,2027-01-03,30,0
       Freedom,,in_stock,,H1,2027-01-01,0,40
@@ -1310,8 +1310,8 @@ fn load_and_lose_report(lines_of_file: Str) -> Text {
 test "a lost report can be printed again, as its message says" with scenarios {
   with_roses(() => {
     message = load_and_lose_report("harvest,H1,Freedom,2027-01-01,50\n")
-    expect succeed("harvest H1 Freedom 2027-01-01 50 --correct") == changes_header
-    expect succeed("report 6") == changes_header + """
+    expect succeed("harvest H1 Freedom 2027-01-01 50 --correct") == report_header
+    expect succeed("report 6") == report_header + """
       Freedom,2027-01-02,shipped,S1,H1,2027-01-01,60,50
       Freedom,2027-01-02,short,S1,,,0,10
       Freedom,2027-01-04,shipped,S2,H1,2027-01-01,40,0
@@ -1350,7 +1350,7 @@ test "a report of many pages is kept whole, and apart from the ones beside it" w
   with_roses(() => {
     ids = List.filled_by(300, at => "{at.zero_pad(3)}{"é".repeat(if at == 7 { 5000 } else { 50 })}")
     file = rows_header + ids.map(id => "shipment,{id},Freedom,2026-01-01,1\n").join("")
-    expected = changes_header + ids.map(id => "Freedom,2026-01-01,short,{id},,,0,1\n").join("")
+    expected = report_header + ids.map(id => "Freedom,2026-01-01,short,{id},,,0,1\n").join("")
     earlier = succeed("report")
     expect run_command("db load -", input: file).stdout == expected
     later = succeed("void shipment {ids[0]}")
@@ -1362,7 +1362,7 @@ test "changes are listed, and an earlier one's report is as it was" with scenari
   scenarios.run(main, autostart: false, () => {
     expect run_command("db init") == CommandResult {}
     expect run_command("db variety Freedom 7")
-      == CommandResult { stdout: changes_header, stderr: "saved as change 1\n" }
+      == CommandResult { stdout: report_header, stderr: "saved as change 1\n" }
 
     file = rows_header + """
       harvest,H1,Freedom,2027-01-01,100
@@ -1373,7 +1373,7 @@ test "changes are listed, and an earlier one's report is as it was" with scenari
       """
     loaded = run_command("db load -", input: file)
     expect loaded.exit_code == 0
-    expect loaded.stdout == changes_header + """
+    expect loaded.stdout == report_header + """
       Freedom,2027-01-04,shipped,S1,H1,2027-01-01,0,60
       Freedom,2027-01-05,shipped,S2,H1,2027-01-01,0,40
       Freedom,2027-01-05,shipped,S2,H2,2027-01-03,0,30
@@ -1381,7 +1381,7 @@ test "changes are listed, and an earlier one's report is as it was" with scenari
 
       """
 
-    corrected = changes_header + """
+    corrected = report_header + """
       Freedom,2027-01-04,shipped,S1,H1,2027-01-01,60,50
       Freedom,2027-01-04,shipped,S1,H2,2027-01-03,0,10
       Freedom,2027-01-05,shipped,S2,H1,2027-01-01,40,0
@@ -1390,7 +1390,7 @@ test "changes are listed, and an earlier one's report is as it was" with scenari
 
       """
     expect succeed("harvest H1 Freedom 2027-01-01 50 --correct") == corrected
-    expect succeed("void shipment S2") == changes_header + """
+    expect succeed("void shipment S2") == report_header + """
       Freedom,2027-01-05,shipped,S2,H2,2027-01-03,70,0
       Freedom,,in_stock,,H2,2027-01-03,0,70
 
@@ -1427,11 +1427,11 @@ test "a store from before reports were kept lists no changes, and its next is nu
   scenarios.run(main, autostart: false, () => {
     for (name, contents) in store_without_changes { scenarios.write_file("db/{name}", contents) }
     expect succeed("check") == "ok: 2 rows, 1 marker\n"
-    expect succeed("harvest H1 Freedom 2027-01-01 100") == changes_header
+    expect succeed("harvest H1 Freedom 2027-01-01 100") == report_header
     expect succeed("changes") == history_header
     expect run_command("db report") == refusal("there are no changes yet")
 
-    voided = changes_header + """
+    voided = report_header + """
       Freedom,2027-01-02,shipped,S1,H1,2027-01-01,60,0
       Freedom,,in_stock,,H1,2027-01-01,40,100
 
@@ -1457,7 +1457,7 @@ test "a store from before days left has the same pairings and reports" with scen
       Freedom,,in_stock,,H2,2027-01-03,50
 
       """
-    expect succeed("report 2") == changes_header + """
+    expect succeed("report 2") == report_header + """
       Freedom,2027-01-02,shipped,S1,H1,2027-01-01,0,60
       Freedom,2027-01-04,shipped,S2,H1,2027-01-01,0,40
       Freedom,2027-01-04,shipped,S2,H2,2027-01-03,0,30
@@ -1467,13 +1467,13 @@ test "a store from before days left has the same pairings and reports" with scen
 
     dumped = succeed("dump")
     expect dumped.ends_with("S1,Freedom,2027-01-02,60,0\nshipment,S2,Freedom,2027-01-04,70,0\n")
-    expect run_command("db load -", input: dumped) == CommandResult { stdout: changes_header }
+    expect run_command("db load -", input: dumped) == CommandResult { stdout: report_header }
 
     // The replay stops at a marker that the old program wrote, or carries on from one.
     asked = run_command("db shipment S1 Freedom 2027-01-02 60 --days-left 6 --correct")
     expect asked.stderr.contains("which matched; 0 pairings changed")
     expect succeed("shipment S2 Freedom 2027-01-04 70 --days-left 5 --correct")
-      == changes_header + """
+      == report_header + """
         Freedom,2027-01-04,shipped,S2,H1,2027-01-01,40,0
         Freedom,2027-01-04,shipped,S2,H2,2027-01-03,30,70
         Freedom,,in_stock,,H1,2027-01-01,0,40
@@ -1492,7 +1492,7 @@ test "a row of an older store can be renamed" with scenarios {
     listings = ["dump", "pairings", "stock", "check"]
     expected = listings.map(command => succeed(command).replace(id, "X"))
     expect run_command("db rename {kind} {id} X")
-      == CommandResult { stdout: changes_header, stderr: "saved as change {number}\n" }
+      == CommandResult { stdout: report_header, stderr: "saved as change {number}\n" }
     expect listings.map(command => succeed(command)) == expected
   })
 }
@@ -1565,7 +1565,7 @@ test "each command that alters the store takes the next number, and its report i
       }
     }
 
-    var printed: List<Text> = [changes_header], listed = history_header + "1,variety,red,0\n"
+    var printed: List<Text> = [report_header], listed = history_header + "1,variety,red,0\n"
     for (step, is_report_lost) in steps {
       command = step.prepare()
       before = (succeed("varieties"), succeed("dump"))
@@ -1584,7 +1584,7 @@ test "each command that alters the store takes the next number, and its report i
         listed.add("{printed.size},{step.cause()},{twin.stdout.count("\n") - 1}\n")
         expect twin.stderr.ends_with("saved as change {printed.size}\n")
       } else if twin.exit_code == 0 {
-        expect twin == CommandResult { stdout: changes_header }
+        expect twin == CommandResult { stdout: report_header }
       }
 
       expect succeed("report") == printed.last()
@@ -1654,7 +1654,7 @@ fn with_compaction_due(scene: fn(Str)) {
 
     // A scene may have put the disk back as it was, or left the compacting to the next command.
     _ = run_command(command)
-    expect run_command("db variety Freedom 7") == CommandResult { stdout: changes_header }
+    expect run_command("db variety Freedom 7") == CommandResult { stdout: report_header }
     expect has_been_compacted() and scenarios.read_file_bytes("db/pages.1") is none
   })
 }

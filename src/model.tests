@@ -1,6 +1,6 @@
 // A slow model of the rules, which moves one stem at a time, a day at a time. It shares only its
 // types with the program.
-import ./changes { Change }
+import ./differences { Difference }
 import ./join { Link, Pairing }
 import ./rows { Day, Draft, Record, Row, RowKey }
 
@@ -35,13 +35,13 @@ fn rows_of_day(rows: [Row], day: Int) -> List<Row> {
 }
 
 // Returns the pairings that differ, in no particular order.
-pub fn differences(before: [Pairing], after: [Pairing]) -> Set<Change> {
-  var found = Set<Change>()
+pub fn differences(before: [Pairing], after: [Pairing]) -> Set<Difference> {
+  var found = Set<Difference>()
   for pairing in before + after {
     stems_in_before = before.filter(each => each.link == pairing.link).sum(each => each.stems)
     stems_in_after = after.filter(each => each.link == pairing.link).sum(each => each.stems)
     if stems_in_before != stems_in_after {
-      found.add(Change { link: pairing.link, before: stems_in_before, after: stems_in_after })
+      found.add(Difference { link: pairing.link, before: stems_in_before, after: stems_in_after })
     }
   }
 

@@ -2,7 +2,7 @@
 import csv
 import system
 import time
-import ./changes { Change }
+import ./differences { Difference }
 import ./join { Link, Pairing }
 import ./repair { Repaired }
 import ./rows { Day, Kind, Name, Row }
@@ -10,7 +10,7 @@ import ./tables { SavedChange, Variety }
 import ./view { Balance }
 
 const link_columns = "variety,date,outcome,shipment,harvest,harvested_on"
-const changes_header = "{link_columns},before,after\n"
+const report_header = "{link_columns},before,after\n"
 pub const pairings_header = "{link_columns},stems\n"
 pub const balance_header = "variety,harvested,shipped,expired,in_stock,ordered,short\n"
 pub const stock_header = "variety,harvest,harvested_on,days_left,stems\n"
@@ -25,20 +25,20 @@ pub data Report { pieces: List<Text>, pairings: Size }
 const piece_bytes = 4096
 
 pub fn report(repairs: [Repaired]) -> Report {
-  var pieces = List<Text>(), piece = copy changes_header
+  var pieces = List<Text>(), piece = copy report_header
   for repaired in repairs {
-    for each in repaired.changes {
+    for each in repaired.differences {
       if piece.size >= piece_bytes { pieces.push(replace(edit piece, "")) }
-      piece.add(change_line(repaired.variety, each))
+      piece.add(difference_line(repaired.variety, each))
     }
   }
 
   pieces.push(piece)
-  Report { pieces, pairings: repairs.sum(repaired => repaired.changes.size) }
+  Report { pieces, pairings: repairs.sum(repaired => repaired.differences.size) }
 }
 
-fn change_line(variety: Name, change: Change) -> Text {
-  line(link_cells(variety, change.link) + ["{change.before}", "{change.after}"])
+fn difference_line(variety: Name, difference: Difference) -> Text {
+  line(link_cells(variety, difference.link) + ["{difference.before}", "{difference.after}"])
 }
 
 pub fn pairing_line(variety: Name, pairing: Pairing) -> Text {
@@ -88,7 +88,7 @@ fn link_cells(variety: Name, link: Link) -> List<Text> {
 
 pub fn summary(repaired: Repaired) -> Text {
   rows_replayed = repaired.replays.sum(replay => replay.rows).with_noun("row", "rows")
-  changed = repaired.changes.size.with_noun("pairing", "pairings")
+  changed = repaired.differences.size.with_noun("pairing", "pairings")
   span = match repaired.replays[..] {
     [only] => {
       start = only.after.map(day => "the marker of {date(day)}") else "the start"

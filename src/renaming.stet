@@ -1,15 +1,15 @@
 // Tells whether a row's new id is only a new label. A day's rows go in order of id, so it may also
 // give the row another turn, and with it other stems.
-import ./changes { Change, stems_in }
+import ./differences { Difference, stems_in }
 import ./join { Link, Pairing }
 import ./rows { Kind, RowKey }
 
 pub data Renaming { kind: Kind, from: RowKey, to: RowKey }
 
 // `found` is what a replay changed. It moved no stems if all that one id lost, the other gained.
-pub fn Renaming.moves_no_stems(self, found: [Change]) -> Bool {
+pub fn Renaming.moves_no_stems(self, found: [Difference]) -> Bool {
   listed = Set.of(found)
-  found.all(each => listed.has(Change {
+  found.all(each => listed.has(Difference {
     link: @swap_ids(each.link),
     before: each.after,
     after: each.before,
@@ -34,11 +34,11 @@ fn Renaming.swap_id(self, kind: Kind, key: RowKey) -> RowKey {
 // The pairings that differ are enough to judge by: a rename passes just when every pairing has the
 // stems that it had before, under the row's new id.
 pub proof fn passes_just_a_new_label(wanted: Renaming, before: [Pairing], after: [Pairing]) {
-  require changes.is_ascending(before), changes.is_ascending(after)
+  require differences.is_ascending(before), differences.is_ascending(after)
   require every pairing in before { not names(pairing.link, wanted.kind, wanted.to) }
   require every pairing in after { not names(pairing.link, wanted.kind, wanted.from) }
 
-  claim if changes.between(before, after) returns found {
+  claim if differences.between(before, after) returns found {
     wanted.moves_no_stems(found) == keeps_every_pairing(wanted, before, after)
   }
 
@@ -46,7 +46,7 @@ pub proof fn passes_just_a_new_label(wanted: Renaming, before: [Pairing], after:
     prove every link: Link { is_mirrored(link, wanted, before, after) } by {
       new_label_mirrors(link, wanted, before, after)
     }
-  } else if changes.between(before, after) returns found and wanted.moves_no_stems(found) {
+  } else if differences.between(before, after) returns found and wanted.moves_no_stems(found) {
     prove every link: Link { is_kept(link, wanted, before, after) } by {
       passing_keeps(link, wanted, before, after)
     }
@@ -54,14 +54,14 @@ pub proof fn passes_just_a_new_label(wanted: Renaming, before: [Pairing], after:
 }
 
 proof fn passing_keeps(link: Link, wanted: Renaming, before: [Pairing], after: [Pairing]) {
-  require changes.is_ascending(before), changes.is_ascending(after)
+  require differences.is_ascending(before), differences.is_ascending(after)
   require every pairing in before { not names(pairing.link, wanted.kind, wanted.to) }
   require every pairing in after { not names(pairing.link, wanted.kind, wanted.from) }
-  claim if changes.between(before, after) returns found and wanted.moves_no_stems(found) {
+  claim if differences.between(before, after) returns found and wanted.moves_no_stems(found) {
     is_kept(link, wanted, before, after)
   }
 
-  if changes.between(before, after) returns found
+  if differences.between(before, after) returns found
       and wanted.moves_no_stems(found)
       and not names(link, wanted.kind, wanted.to) {
     other = wanted.swap_ids(link)

@@ -1,6 +1,6 @@
 // Brings a variety's view up to date after its rows have changed, by replaying the join from the
 // nearest marker until the stock is what it was before.
-import ./changes { Change }
+import ./differences { Difference }
 import ./fifo { Run }
 import ./join { Pairing }
 import ./rows {
@@ -14,7 +14,7 @@ import ./tables { Stretch, Variety }
 // stopped at the marker of the day `stopped_at`, or after the last row.
 pub data Replay { after: Day?, rows: Int, stopped_at: Day? }
 
-pub data Repaired { variety: Name, replays: List<Replay>, changes: List<Change> }
+pub data Repaired { variety: Name, replays: List<Replay>, differences: List<Difference> }
 
 // Every stretch that has one of the `disturbed` days is replayed. The view was made with
 // `old_shelf_life`. Stock is reported as it stands on `today`, so that time passing isn't a change.
@@ -36,7 +36,7 @@ pub fn repair(
 
   db.write(take work.writes)
   before = without_expiries_after(today, take work.before)
-  Repaired { variety: variety.name, replays, changes: changes.between(before, work.after) }
+  Repaired { variety: variety.name, replays, differences: differences.between(before, work.after) }
 }
 
 // If the latest row has just been voided or moved back, the old view had aged past `today`. The

@@ -44,7 +44,7 @@ test "a correction replays from the nearest marker, and stops at the first that 
   expect put(edit db, [record(:shipment, "S51", 51, 12)]) == Repaired {
     variety: "Red",
     replays: [Replay { after: 50, rows: 4, stopped_at: 52 }],
-    changes: [Change { link: :short(RowKey { day: 51, id: "S51" }), before: 0, after: 2 }],
+    differences: [Difference { link: :short(RowKey { day: 51, id: "S51" }), before: 0, after: 2 }],
   }
 }
 
@@ -61,8 +61,8 @@ test "a surplus that never clears is replayed to the end" {
   var db = steady_trade()
   repaired = put(edit db, [record(:harvest, "H91", 91, 11)])
   expect repaired.replays == [Replay { after: 90, rows: 20, stopped_at: none }]
-  expect repaired.changes.last()
-    == Change { link: :in_stock(RowKey { day: 100, id: "H100" }), before: 0, after: 1 }
+  expect repaired.differences.last()
+    == Difference { link: :in_stock(RowKey { day: 100, id: "H100" }), before: 0, after: 1 }
 }
 
 test "the rows between two distant corrections aren't replayed" {

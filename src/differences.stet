@@ -2,37 +2,37 @@
 import ./join { Link, Pairing }
 
 // A pairing that's new has 0 `before`, and one that's gone has 0 `after`.
-pub data Change { link: Link, before: Int, after: Int }
+pub data Difference { link: Link, before: Int, after: Int }
 
 // Both lists are in the order that the join makes them, with any stock last.
-pub fn between(before: [Pairing], after: [Pairing]) -> List<Change> {
+pub fn between(before: [Pairing], after: [Pairing]) -> List<Difference> {
   require is_in_order(before), is_in_order(after)
 
-  // Applying the changes to the old pairings gives the new ones.
+  // Applying the differences to the old pairings gives the new ones.
   claim every link: Link {
-    stems_in(before, link) + net_change(result, link) == stems_in(after, link)
+    stems_in(before, link) + net_difference(result, link) == stems_in(after, link)
   }
 
-  claim every change in result { change.before != change.after }
+  claim every difference in result { difference.before != difference.after }
 
-  // A change has its pairing's real stems on both sides, so one that's unchanged isn't reported.
-  claim every change in result { is_exact(change, before, after) }
+  // Each has its pairing's real stems on both sides, so one that's unchanged isn't reported.
+  claim every difference in result { is_exact(difference, before, after) }
 
   // No pairing is reported twice.
   claim every later in 0..result.size {
     every earlier in 0..later { result[earlier].link != result[later].link }
   }
 
-  var changes = List<Change>(), i = 0, j = 0
+  var found = List<Difference>(), i = 0, j = 0
   while i < before.size or j < after.size {
     invariant 0 <= i <= before.size and 0 <= j <= after.size
     invariant every link: Link {
-      stems_in(before[..i], link) + net_change(changes, link) == stems_in(after[..j], link)
+      stems_in(before[..i], link) + net_difference(found, link) == stems_in(after[..j], link)
     }
 
-    invariant every change in changes { is_exact(change, before, after) }
-    invariant every later in 0..changes.size {
-      every earlier in 0..later { changes[earlier].link != changes[later].link }
+    invariant every difference in found { is_exact(difference, before, after) }
+    invariant every later in 0..found.size {
+      every earlier in 0..later { found[earlier].link != found[later].link }
     }
 
     // What's been passed in one list isn't still to come in the other, and nor is what's reported.
@@ -44,9 +44,9 @@ pub fn between(before: [Pairing], after: [Pairing]) -> List<Change> {
       every ahead in i..before.size { after[passed].link != before[ahead].link }
     }
 
-    invariant every change in changes {
-      (every ahead in i..before.size { change.link != before[ahead].link })
-        and every ahead in j..after.size { change.link != after[ahead].link }
+    invariant every difference in found {
+      (every ahead in i..before.size { difference.link != before[ahead].link })
+        and every ahead in j..after.size { difference.link != after[ahead].link }
     }
 
     prove if i < before.size { stems_in(before, before[i].link) == before[i].stems } by {
@@ -59,7 +59,7 @@ pub fn between(before: [Pairing], after: [Pairing]) -> List<Change> {
 
     if i < before.size and j < after.size and before[i].link == after[j].link {
       if before[i].stems != after[j].stems {
-        changes.push(Change {
+        found.push(Difference {
           link: before[i].link,
           before: before[i].stems,
           after: after[j].stems,
@@ -70,15 +70,15 @@ pub fn between(before: [Pairing], after: [Pairing]) -> List<Change> {
       j += 1
     } else if j == after.size
         or (i < before.size and place(before[i].link) < place(after[j].link)) {
-      changes.push(Change { link: before[i].link, before: before[i].stems, after: 0 })
+      found.push(Difference { link: before[i].link, before: before[i].stems, after: 0 })
       i += 1
     } else {
-      changes.push(Change { link: after[j].link, before: 0, after: after[j].stems })
+      found.push(Difference { link: after[j].link, before: 0, after: after[j].stems })
       j += 1
     }
   }
 
-  changes
+  found
 }
 
 // A link's place in the join's output: by day, then by shipment, then by harvest. A day's expiries
@@ -107,8 +107,9 @@ pub spec fn is_ascending(pairings: [Pairing]) -> Bool {
   }
 }
 
-spec fn is_exact(change: Change, before: [Pairing], after: [Pairing]) -> Bool {
-  change.before == stems_in(before, change.link) and change.after == stems_in(after, change.link)
+spec fn is_exact(difference: Difference, before: [Pairing], after: [Pairing]) -> Bool {
+  difference.before == stems_in(before, difference.link)
+    and difference.after == stems_in(after, difference.link)
 }
 
 proof fn listed_once(pairings: [Pairing], at: Int) {
@@ -120,6 +121,6 @@ pub spec fn stems_in(pairings: [Pairing], link: Link) -> Int {
   pairings.sum(pairing => if pairing.link == link { pairing.stems } else { 0 })
 }
 
-spec fn net_change(changes: [Change], link: Link) -> Int {
-  changes.sum(change => if change.link == link { change.after - change.before } else { 0 })
+spec fn net_difference(found: [Difference], link: Link) -> Int {
+  found.sum(each => if each.link == link { each.after - each.before } else { 0 })
 }
