@@ -7,7 +7,7 @@ import ./history { Numeral }
 import ./ledger
 import ./output
 import ./repair { Repaired }
-import ./reports
+import ./listings as reports
 import ./rows { DaysLeft, Draft, Kind, Name, NewName, Record, Row, RowKey, ShelfLife, Stems }
 import ./sheet
 import ./storage/pages
@@ -159,7 +159,7 @@ fn run(folder: Path, command: Command) {
       drafts = sheet.parse(io.reader_or_stdin(file.path()).read_all())
       record(folder, Cause { command: "load", subject: file.text() }, drafts, loading.correct)
     }
-    :dump => reports.print_rows(folder)
+    :dump => reports.print_dump(folder)
     :pairings(listing) => reports.print_pairings(folder, listing.variety, listing.from, listing.on)
     :trace(kind, id) => reports.print_trace(folder, kind, id)
     :balance(scope) => reports.print_balance(folder, scope.variety, scope.on)

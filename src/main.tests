@@ -513,7 +513,7 @@ test "ties go by id, byte by byte, in a load, a rename and each listing" with sc
     expect run_command("db variety Freedom 7 --marker-every 2")
       == CommandResult { stdout: report_header, stderr: "saved as change 1\n" }
 
-    file = rows_header + """
+    file = five_column_header + """
       harvest,H1,Freedom,2027-01-01,100
       harvest,H2,Freedom,2027-01-06,50
       harvest,H3,Freedom,2027-01-12,40
@@ -562,7 +562,7 @@ test "a balance shows shortages, and one variety never fills another's shipment"
   })
 }
 
-test "every report is as of the store's latest row, whatever its variety" with scenarios {
+test "every listing is as of the store's latest row, whatever its variety" with scenarios {
   with_roses(() => {
     _ = succeed("variety Avalanche 5")
     _ = succeed("harvest A1 Avalanche 2027-01-11 25")
@@ -684,7 +684,7 @@ fn load_trades(trades: [(Text, Trade)]) -> Int {
   latest
 }
 
-test "the reports print what the model says" (red: Trade, white: Trade, on: Small, asked: Small)
+test "the listings print what the model says" (red: Trade, white: Trade, on: Small, asked: Small)
     with scenarios {
   set_time_limit(120s)
   trades: List<(Text, Trade)> = [("Red", red), ("White", white)]
@@ -858,7 +858,7 @@ test "more stems can be booked than one row can hold" with scenarios {
   })
 }
 
-const rows_header = "kind,id,variety,date,stems\n"
+const five_column_header = "kind,id,variety,date,stems\n"
 const dump_header = "kind,id,variety,date,stems,days_left\n"
 
 test "a file is loaded in any order, and dumped as it can be loaded" with scenarios {
@@ -884,7 +884,7 @@ test "a file is loaded in any order, and dumped as it can be loaded" with scenar
 test "a file that doesn't give a shipment's days left leaves them as they are" with scenarios {
   with_roses(() => {
     _ = succeed("shipment S2 Freedom 2027-01-04 70 --days-left 5 --correct")
-    (header, end) = each((rows_header, "\n"), (dump_header, ",\n"))
+    (header, end) = each((five_column_header, "\n"), (dump_header, ",\n"))
     expect run_command("db load -", input: "{header}shipment,S2,Freedom,2027-01-04,70{end}")
       == CommandResult { stdout: report_header }
 
@@ -964,7 +964,7 @@ test "a change to several varieties is reported in order of name" with scenarios
     _ = succeed("variety White 5")
     late = "harvest,=A,White,2027-01-04,5\n"
       + "shipment,S0,Freedom,2026-12-01,1\nshipment,S3,Freedom,2027-01-04,2\n"
-    expect run_command("db load -", input: rows_header + late) == CommandResult {
+    expect run_command("db load -", input: five_column_header + late) == CommandResult {
       stdout: report_header + """
         Freedom,2026-12-01,short,S0,,,0,1
         Freedom,2027-01-04,shipped,S3,H2,2027-01-03,0,2
@@ -982,7 +982,7 @@ test "a row whose id has gained a no-break space isn't counted twice" with scena
   with_roses(() => {
     expect run_command(
       "db load -",
-      input: "{rows_header}harvest,H1\u{a0},Freedom,2027-01-01,100\n",
+      input: "{five_column_header}harvest,H1\u{a0},Freedom,2027-01-01,100\n",
     ).exit_code == 1
     expect succeed("balance") == balance_header + "Freedom,180,130,0,50,130,0\n"
   })
@@ -1006,7 +1006,7 @@ test "no command adds a name with any kind of space at either end" with scenario
           expect run_command("db {command}").exit_code == 2
         }
 
-        file = "{rows_header}harvest,\"{name}\",Freedom,2027-01-05,1\n"
+        file = "{five_column_header}harvest,\"{name}\",Freedom,2027-01-05,1\n"
         expect run_command("db load -", input: file).exit_code == 1
       }
     }
@@ -1054,12 +1054,12 @@ test "one bad row refuses the whole file" with scenarios {
     ] {
       ran = run_command(
         "db load -",
-        input: "{rows_header}harvest,H3,Freedom,2027-01-05,1\n{bad_row}\n",
+        input: "{five_column_header}harvest,H3,Freedom,2027-01-05,1\n{bad_row}\n",
       )
       expect ran.exit_code == 1 and ran.stderr.contains(message)
     }
 
-    latin_1 = concat([rows_header, "harvest,Ros", [0xe9], ",Freedom,2027-01-05,1\n"])
+    latin_1 = concat([five_column_header, "harvest,Ros", [0xe9], ",Freedom,2027-01-05,1\n"])
     expect run_command("db load -", input: latin_1)
       == refusal("the file can't be loaded: it isn't UTF-8")
     expect succeed("dump") == before
@@ -1095,7 +1095,7 @@ test "wherever a store of many pages is damaged, a command is either right or re
     with scenarios {
   set_time_limit(120s)
   with_roses(() => {
-    var file = copy rows_header
+    var file = copy five_column_header
     for day in 0..30 {
       file.add("harvest,{"h".repeat(40)}{day},Freedom,{january(day)},10\n")
       file.add("shipment,{"s".repeat(40)}{day},Freedom,{january(day)},7\n")
@@ -1148,7 +1148,7 @@ test "damage to an old report is found by check, and stops nothing that doesn't 
   set_time_limit(120s)
   with_roses(() => {
     ids = List.filled_by(200, at => "{at.zero_pad(3)}{"x".repeat(100)}")
-    file = rows_header + ids.map(id => "shipment,{id},Freedom,2026-01-01,1\n").join("")
+    file = five_column_header + ids.map(id => "shipment,{id},Freedom,2026-01-01,1\n").join("")
     report = run_command("db load -", input: file).stdout
     _ = succeed("harvest H3 Freedom 2027-01-05 1")
     commands = ["changes", "report 7", "pairings", "dump"]
@@ -1175,8 +1175,8 @@ test "damage to an old report stops no change, even once the store is due to be 
     with scenarios {
   set_time_limit(120s)
   with_roses(() => {
-    file =
-      rows_header + List.filled_by(1000, at => "shipment,L{at},Freedom,2026-01-01,1\n").join("")
+    file = five_column_header
+      + List.filled_by(1000, at => "shipment,L{at},Freedom,2026-01-01,1\n").join("")
     expect run_command("db load -", input: file).exit_code == 0
     var saved = scenarios.read_file_bytes("db/pages.1") else panic("the store has pages")
     saved[saved.find_bytes(",L500,") else panic("the report is saved")] ^= 1
@@ -1236,7 +1236,7 @@ test "whatever fails, a change is made whole or not at all" with scenarios {
   )
   with_roses(() => {
     late = "harvest,H1,Freedom,2027-01-02,50\nshipment,S3,Freedom,2027-01-03,30\n"
-    scenarios.write_file("late.csv", rows_header + late)
+    scenarios.write_file("late.csv", five_column_header + late)
     check_all_or_nothing(command, reads: state_commands)
   })
 }
@@ -1289,7 +1289,7 @@ test "a change whose report is lost is saved, and says so" with scenarios {
   with_roses(() => {
     process = scenarios.start_command("db load -")
     process.close_output()
-    process.type_text("{rows_header}harvest,H3,Freedom,2027-01-05,1\n")
+    process.type_text("{five_column_header}harvest,H3,Freedom,2027-01-05,1\n")
     process.close_input()
     expect process.wait_for_exit(10s) == 4
     expect process.stderr().starts_with("fifm: the change is saved, but its report was lost")
@@ -1301,7 +1301,7 @@ test "a change whose report is lost is saved, and says so" with scenarios {
 fn load_and_lose_report(lines_of_file: Str) -> Text {
   process = scenarios.start_command("db load - --correct")
   process.close_output()
-  process.type_text(rows_header + lines_of_file)
+  process.type_text(five_column_header + lines_of_file)
   process.close_input()
   expect process.wait_for_exit(10s) == 4
   process.stderr()
@@ -1349,7 +1349,7 @@ test "a number that no change has is refused, and anything else is a bad command
 test "a report of many pages is kept whole, and apart from the ones beside it" with scenarios {
   with_roses(() => {
     ids = List.filled_by(300, at => "{at.zero_pad(3)}{"é".repeat(if at == 7 { 5000 } else { 50 })}")
-    file = rows_header + ids.map(id => "shipment,{id},Freedom,2026-01-01,1\n").join("")
+    file = five_column_header + ids.map(id => "shipment,{id},Freedom,2026-01-01,1\n").join("")
     expected = report_header + ids.map(id => "Freedom,2026-01-01,short,{id},,,0,1\n").join("")
     earlier = succeed("report")
     expect run_command("db load -", input: file).stdout == expected
@@ -1364,7 +1364,7 @@ test "changes are listed, and an earlier one's report is as it was" with scenari
     expect run_command("db variety Freedom 7")
       == CommandResult { stdout: report_header, stderr: "saved as change 1\n" }
 
-    file = rows_header + """
+    file = five_column_header + """
       harvest,H1,Freedom,2027-01-01,100
       harvest,H2,Freedom,2027-01-03,80
       shipment,S1,Freedom,2027-01-04,60
@@ -1413,7 +1413,7 @@ test "changes are listed, and an earlier one's report is as it was" with scenari
 test "a file is listed as it was given, even if its name couldn't be an id" with scenarios {
   (name, cell) = each(("a, \"b\"", "\"a, \"\"b\"\"\""), ("a\nb", "\"a\nb\""), (" a ", " a "))
   with_roses(() => {
-    scenarios.write_file(name, rows_header + "harvest,H3,Freedom,2027-01-04,1\n")
+    scenarios.write_file(name, five_column_header + "harvest,H3,Freedom,2027-01-04,1\n")
     _ = succeed(shlex.join(["load", name]))
     expect succeed("changes").ends_with("\n6,load,{cell},1\n")
   })
@@ -1525,7 +1525,7 @@ fn Step.prepare(self) -> Text {
     :rename(kind, id, new_id) => "rename {kind} R{id} R{new_id}"
     :load(drawn, is_correction) => {
       lines_of_file = drawn.map(row => row.cells().join(",") + "\n")
-      scenarios.write_file("rows.csv", rows_header + lines_of_file.join(""))
+      scenarios.write_file("rows.csv", five_column_header + lines_of_file.join(""))
       "load rows.csv" + correcting(is_correction)
     }
   }

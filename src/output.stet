@@ -15,7 +15,7 @@ pub const pairings_header = "{link_columns},stems\n"
 pub const balance_header = "variety,harvested,shipped,expired,in_stock,ordered,short\n"
 pub const stock_header = "variety,harvest,harvested_on,days_left,stems\n"
 pub const varieties_header = "variety,shelf_days,marker_every\n"
-pub const rows_header = "kind,id,variety,date,stems,days_left\n"
+pub const dump_header = "kind,id,variety,date,stems,days_left\n"
 pub const history_header = "change,command,subject,pairings\n"
 
 // What a change prints, in pieces of whole lines. `pairings` counts the lines below the header.

@@ -84,11 +84,11 @@ pub fn print_varieties(folder: Path) {
   })
 }
 
-pub fn print_rows(folder: Path) {
+pub fn print_dump(folder: Path) {
   var db = store.snapshot(folder)
   varieties = tables.varieties(edit db)
   io.with_stdout(add => {
-    add(output.rows_header)
+    add(output.dump_header)
     for variety in varieties {
       for kind in Kind.all {
         tables.each_row(
