@@ -1,7 +1,7 @@
 // Defines what a run of the join gives, for claims to use. None of this is built.
 import ./join { Pairing }
 import ./queue { after_taking }
-import ./rows { Day, Row, ShelfLife, days_left, latest_day }
+import ./rows { Day, Row, ShelfLife, days_left, last_day_of }
 
 // What has happened, in order, and the lots that remain.
 pub spec data Run { pairings: List<Pairing>, stock: List<Row> }
@@ -61,5 +61,5 @@ pub spec fn advanced(
   shipments: [Row],
   shelf_life: ShelfLife,
 ) -> Run {
-  joined(stock + harvests, shipments, shelf_life, latest_day(harvests, shipments))
+  joined(stock + harvests, shipments, shelf_life, last_day_of(harvests, shipments))
 }

@@ -2,7 +2,7 @@
 import ./fifo { Run }
 import ./queue { Queue }
 import ./rows {
-  Day, DaysLeft, Row, RowKey, Rows, ShelfLife, Stems, days_left, latest_day, start_of_time,
+  Day, DaysLeft, Row, RowKey, Rows, ShelfLife, Stems, days_left, last_day_of, start_of_time,
   stems_of,
 }
 
@@ -91,11 +91,11 @@ pub fn advance(take stock: List<Row>, next: Rows, shelf_life: ShelfLife) -> Join
   }
 
   claim every pairing in result.pairings {
-    is_timely(pairing.link, shelf_life, latest_day(next.harvests, next.shipments))
+    is_timely(pairing.link, shelf_life, last_day_of(next.harvests, next.shipments))
   }
 
   claim every lot in result.stock {
-    latest_day(next.harvests, next.shipments) <= lot.key.day + shelf_life
+    last_day_of(next.harvests, next.shipments) <= lot.key.day + shelf_life
   }
 
   claim are_fresh_enough(result.pairings, next.shipments, shelf_life)

@@ -12,8 +12,8 @@ pub type Refusal =
   | unknown_variety(Text)
   | unknown_id(Kind, Text)
   | repeated_id(Kind, Text)
-  | id_in_use(existing: Record, wanted: Record)
-  | id_taken(by: Record)
+  | row_differs(existing: Record, wanted: Record)
+  | new_id_taken(by: Record)
   | moves_stems(existing: Record, new_id: Text)
   | unknown_change(Text)
   | no_changes
@@ -48,7 +48,7 @@ pub fn set_variety(
     end_of_time,
     each => disturbed.push(each.through),
   )
-  today = latest_day(edit db)
+  today = report_day(edit db)
   [repair.repair(edit db, variety, disturbed, was.shelf_life, today)]
 }
 
@@ -69,7 +69,7 @@ pub fn record(edit db: Tree, take drafts: List<Draft>, is_correction: Bool) -> L
     wanted = draft.into_record(found)
     if found is some(existing) {
       if existing == wanted { continue }
-      if not is_correction { fail Refusal.id_in_use(existing, wanted) }
+      if not is_correction { fail Refusal.row_differs(existing, wanted) }
       removed.push(existing)
     }
 
@@ -120,7 +120,7 @@ pub fn rename(edit db: Tree, kind: Kind, id: Str, new_id: NewName) {
 
   existing = known_record(edit db, kind, id)
   if new_id == id { return }
-  if tables.find_record(edit db, kind, new_id) is some(other) { fail Refusal.id_taken(other) }
+  if tables.find_record(edit db, kind, new_id) is some(other) { fail Refusal.new_id_taken(other) }
 
   var renamed = copy existing
   renamed.row.key.id = new_id
@@ -139,11 +139,11 @@ pub fn known_record(edit db: Tree, kind: Kind, id: Str) -> Record {
   tables.find_record(edit db, kind, id) else fail Refusal.unknown_id(kind, id)
 }
 
-// The date of the latest row of any variety, which stands in for today.
-pub fn latest_day(edit db: Tree) -> Day { latest_row_day(edit db) else start_of_time }
+// The day that a change's report is as of. The store's latest row stands in for today.
+pub fn report_day(edit db: Tree) -> Day { latest_day_in_store(edit db) else start_of_time }
 
-// Returns none if the store has no rows.
-pub fn latest_row_day(edit db: Tree) -> Day? {
+// The date of the latest row of any variety, or none if the store has no rows.
+pub fn latest_day_in_store(edit db: Tree) -> Day? {
   tables.varieties(edit db).filter_map(variety => variety.last_day).max()
 }
 
@@ -168,7 +168,7 @@ fn apply(edit db: Tree, removed: [Record], added: [Record]) -> List<Repaired> {
 
   db.write(varieties.map(tables.put_variety))
 
-  today = latest_day(edit db)
+  today = report_day(edit db)
   varieties.map(
     variety => repair.repair(edit db, variety, disturbed[variety.name], variety.shelf_life, today)
   )

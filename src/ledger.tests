@@ -26,7 +26,7 @@ test "what would lose or misfile a row is refused" {
   _ = record(edit db, drafts([first]), false)
 
   expect record(edit db, drafts([first]), false) == []
-  expect record(edit db, drafts([harvest("White", "H1", 1, 10)]), false) fails Refusal.id_in_use(
+  expect record(edit db, drafts([harvest("White", "H1", 1, 10)]), false) fails Refusal.row_differs(
     _, _,
   )
   expect record(
@@ -49,7 +49,7 @@ test "a row that differs in any one way only replaces the old one as a correctio
 
   other =
     each(harvest("White", "H1", 1, 10), harvest("Red", "H1", 2, 10), harvest("Red", "H1", 1, 11))
-  expect record(edit db, drafts([other]), false) fails Refusal.id_in_use(_, _)
+  expect record(edit db, drafts([other]), false) fails Refusal.row_differs(_, _)
   _ = record(edit db, drafts([other]), true)
   expect known_record(edit db, :harvest, "H1") == other
 }
@@ -151,7 +151,7 @@ test "after any corrections, the view and the report match starting over" (
     earlier = copy books
     repairs = random_change(edit rng, edit db, edit books)
     today = books.records.map(each => each.row.key.day).max() else start_of_time
-    expect latest_day(edit db) == today
+    expect report_day(edit db) == today
     expect audit.audit(edit db).rows == books.records.size
     for each in books.records {
       expect known_record(edit db, each.kind, each.row.key.id) == each
@@ -227,7 +227,7 @@ test "a rename is refused just when its id is taken or the model's stems would m
     renamed.records[at].row.key.id = new_id
 
     if renamed.records.count(each => each.kind == kind and each.row.key.id == new_id) > 1 {
-      expect rename_in_store(kind, id, new_id) fails Refusal.id_taken(_)
+      expect rename_in_store(kind, id, new_id) fails Refusal.new_id_taken(_)
     } else if renamed.pairings_hiding(renamed.records[at], today)
         != books.pairings_hiding(chosen, today) {
       expect rename_in_store(kind, id, new_id) fails Refusal.moves_stems(_, _)

@@ -135,7 +135,7 @@ fn chosen_varieties(edit db: Tree, only: Name?) -> List<Variety> {
 fn choose_day(edit db: Tree, on: time.Date?, from: Day = start_of_time) -> Day {
   if on is some(given) { return given.day_number() }
 
-  latest = ledger.latest_row_day(edit db) else return from
+  latest = ledger.latest_day_in_store(edit db) else return from
   day = max(latest, from)
   io.print_error("as of {output.date(day)}")
   day

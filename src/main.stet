@@ -215,13 +215,13 @@ fn explain(refusal: ledger.Refusal) -> Text {
     :unknown_variety(name) => "there's no variety {name}: `variety` adds one"
     :unknown_id(kind, id) => "there's no {kind} {id}"
     :repeated_id(kind, id) => "{kind} {id} is listed twice"
-    :id_in_use(Record { kind, variety, row }, wanted) => {
+    :row_differs(Record { kind, variety, row }, wanted) => {
       is_asking = row.min_days_left > 0 or wanted.row.min_days_left > 0
       asked = if is_asking { " with --days-left {row.min_days_left}" } else { "" }
       "{kind} {row.key.id} is already {row.stems} of {variety} on {output.date(row.key.day)}"
         + "{asked}: --correct replaces it"
     }
-    :id_taken(Record { kind, variety, row }) =>
+    :new_id_taken(Record { kind, variety, row }) =>
       "there's already a {kind} {row.key.id}, of {variety} on {output.date(row.key.day)}"
     :moves_stems(Record { kind, row, .. }, new_id) => {
       asked = if row.min_days_left > 0 { " with --days-left {row.min_days_left}" } else { "" }

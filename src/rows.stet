@@ -69,7 +69,7 @@ pub fn Rows.append(edit self, take later: Rows) {
 
 pub fn Rows.last_day(self) -> Day? {
   claim (result is none) == (@harvests.is_empty() and @shipments.is_empty())
-  claim (result else start_of_time) == latest_day(@harvests, @shipments)
+  claim (result else start_of_time) == last_day_of(@harvests, @shipments)
 
   [@harvests.last(), @shipments.last()].filter_map(row => row?.key.day).max()
 }
@@ -125,7 +125,7 @@ pub spec fn days_left(harvest: RowKey, shelf_life: Int, day: Int) -> Int {
 }
 
 // The date of the last row of two tables. Nothing has aged by the start of time.
-pub spec fn latest_day(harvests: [Row], shipments: [Row]) -> Day {
+pub spec fn last_day_of(harvests: [Row], shipments: [Row]) -> Day {
   max(harvests.last()?.key.day else start_of_time, shipments.last()?.key.day else start_of_time)
 }
 

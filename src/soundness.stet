@@ -2,7 +2,7 @@
 // give, and that it stays so when a replay stops at a matching marker. None of this is built.
 import ./fifo { Run, advanced }
 import ./join { are_fresh_enough, is_first_in_first_out, is_timely }
-import ./rows { Day, Row, Rows, ShelfLife, is_by_date, is_within, latest_day, start_of_time }
+import ./rows { Day, Row, Rows, ShelfLife, is_by_date, is_within, last_day_of, start_of_time }
 import ./stretches
 
 // A stretch of a view, with the rows of its days. `saved` has its pairings and its marker.
@@ -49,7 +49,7 @@ pub proof fn sound_view_keeps_the_rules(view: [Piece], all: Rows, shelf_life: Sh
       and is_first_in_first_out(whole.pairings, whole.stock, all.shipments, shelf_life)
       and are_fresh_enough(whole.pairings, all.shipments, shelf_life)
       and every pairing in whole.pairings {
-        is_timely(pairing.link, shelf_life, latest_day(all.harvests, all.shipments))
+        is_timely(pairing.link, shelf_life, last_day_of(all.harvests, all.shipments))
       }
   }
 

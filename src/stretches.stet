@@ -2,7 +2,7 @@
 // None of this is built.
 import ./fifo { Run, advanced, aged, filled, joined }
 import ./queue { after_taking }
-import ./rows { Day, Row, Rows, ShelfLife, is_by_date, latest_day, within }
+import ./rows { Day, Row, Rows, ShelfLife, is_by_date, last_day_of, within }
 
 // Joining the rows through `marker_day`, and then the later ones from the stock that's left, gives
 // the same pairings in the same order, and the same stock, as joining them all at once.
@@ -25,8 +25,8 @@ pub proof fn two_make_one(
   claim first.then(advanced(first.stock, later_harvests, later_shipments, shelf_life))
     == advanced(stock, harvests + later_harvests, shipments + later_shipments, shelf_life)
 
-  pause = latest_day(harvests, shipments)
-  today = latest_day(later_harvests, later_shipments)
+  pause = last_day_of(harvests, shipments)
+  today = last_day_of(later_harvests, later_shipments)
   if later_harvests.size + later_shipments.size > 0 {
     pausing_changes_nothing(
       stock + harvests,
