@@ -176,7 +176,7 @@ The proofs are about the steps inside a command. **Finding the right rows for ea
 That every command leaves the saved stretches sound is only tested. `check` tells you whether yours are.
 
 **Proved of corrections** (src/repair.stet and src/differences.stet):
-- A `harvest` or `shipment` with `--correct` hands over as many rows to be saved as to be removed (src/main.stet). That it's refused just when its id is unknown, and that the store then has the same ids, are only tested.
+- A `harvest` or `shipment` with `--correct` hands over as many rows to be saved as to be removed (src/ledger.stet and src/main.stet). That it's refused just when its id is unknown, and that the store then has the same ids, are only tested.
 - A replay starts from the stock of the marker that it looked up, and carries on from the stock that it rebuilds. Each stretch that it rebuilds gets the join's pairings, wherever the new markers fall.
 - It stops before the end only where the stock that it has rebuilt equals the saved marker, lot by lot.
 - Comparing old and new pairings finds each one that differs, once and with its real stems, and no other.

@@ -15,7 +15,7 @@ fn harvest(variety: Name, stems: Stems) -> Record {
 test "a write that skips the ledger is found" {
   var db = Tree(PageFile(io.open_to_write("pages"), 0), tree.Root {})
   _ = ledger.set_variety(edit db, "Red", 7, none)
-  _ = ledger.record(edit db, drafts([harvest("Red", 10)]), false)
+  _ = ledger.record(edit db, drafts([harvest("Red", 10)]), :add)
   expect audit(edit db) == Audited { rows: 1, markers: 1 }
 
   red = ledger.known_variety(edit db, "Red")
@@ -67,7 +67,7 @@ test "wrong pairings are found beside a right marker, and a wrong marker beside 
     }
   }
 
-  _ = ledger.record(edit db, drafts(records), false)
+  _ = ledger.record(edit db, drafts(records), :add)
   expect audit(edit db) == Audited { rows: 6, markers: 3 }
 
   // Day 3 is in the last stretch, so no later one can give its marker away.

@@ -52,9 +52,20 @@ pub fn set_variety(
   [repair.repair(edit db, variety, disturbed, was.shelf_life, today)]
 }
 
-// Adds rows. One that's already there is left alone, so it's safe to repeat this. One that differs
-// from the row with its id replaces that row if `is_correction`, and is otherwise refused.
-pub fn record(edit db: Tree, take drafts: List<Draft>, is_correction: Bool) -> List<Repaired> {
+// The three ways to enter a row: whether it may have a new id, and whether it may differ from the
+// row that has its id.
+pub table Way    | may_add: Bool | may_replace: Bool {
+  add            | true          | false  // `harvest`, `shipment` and `load`
+  replace        | false         | true   // `harvest` and `shipment` with --correct
+  add_or_replace | true          | true   // `load` with --correct
+}
+
+// Enters all the rows, or refuses them all. In every way, one that's already there is left alone,
+// so it's safe to repeat this.
+pub fn record(edit db: Tree, take drafts: List<Draft>, way: Way) -> List<Repaired> {
+  // Replacing puts in as many rows as it takes out.
+  claim before apply(_, removed, added) { way != :replace or added.size == removed.size }
+
   drafts.sort_by(each => (Int(each.kind), each.key.id[..]))
   for at in 1..drafts.size {
     (kind, id) = (drafts[at].kind, drafts[at].key.id)
@@ -65,26 +76,24 @@ pub fn record(edit db: Tree, take drafts: List<Draft>, is_correction: Bool) -> L
 
   var removed = List<Record>(), added = List<Record>()
   for draft in take drafts {
+    invariant way != :replace or added.size == removed.size
+
     found = tables.find_record(edit db, draft.kind, draft.key.id)
     wanted = draft.into_record(found)
     if found is some(existing) {
       if existing == wanted { continue }
-      if not is_correction { fail Refusal.row_differs(existing, wanted) }
+      if not way.may_replace { fail Refusal.row_differs(existing, wanted) }
       removed.push(existing)
+    } else if not way.may_add {
+      fail Refusal.unknown_id(wanted.kind, wanted.row.key.id)
     }
 
     added.push(wanted)
   }
 
+  // A correction that finds its row already right reads no more, so other damage can't fail it.
+  if way == :replace and added.is_empty() { return [] }
   apply(edit db, removed, added)
-}
-
-// Replaces the row that has this id. Unlike `record`, it refuses an id that no row has.
-pub fn correct(edit db: Tree, take draft: Draft) -> List<Repaired> {
-  existing = known_record(edit db, draft.kind, draft.key.id)
-  wanted = draft.into_record(existing)
-  if wanted == existing { return [] }
-  apply(edit db, [existing], [wanted])
 }
 
 pub fn void(edit db: Tree, kind: Kind, id: Str) -> List<Repaired> {

@@ -23,21 +23,21 @@ fn harvest(variety: Name, id: Str, day: Day, stems: Stems) -> Record {
 test "what would lose or misfile a row is refused" {
   var db = two_varieties(1)
   first = harvest("Red", "H1", 1, 10)
-  _ = record(edit db, drafts([first]), false)
+  _ = record(edit db, drafts([first]), :add)
 
-  expect record(edit db, drafts([first]), false) == []
-  expect record(edit db, drafts([harvest("White", "H1", 1, 10)]), false) fails Refusal.row_differs(
+  expect record(edit db, drafts([first]), :add) == []
+  expect record(edit db, drafts([harvest("White", "H1", 1, 10)]), :add) fails Refusal.row_differs(
     _, _,
   )
   expect record(
     edit db,
     drafts([first, harvest("Red", "H1", 2, 5)]),
-    true,
+    :add_or_replace,
   ) fails Refusal.repeated_id(_, _)
   expect record(
     edit db,
     drafts([harvest("Blue", "H1", 1, 10)]),
-    true,
+    :add_or_replace,
   ) fails Refusal.unknown_variety(_)
   expect void(edit db, :shipment, "H1") fails Refusal.unknown_id(_, _)
   expect known_record(edit db, :harvest, "H1") == first
@@ -45,13 +45,23 @@ test "what would lose or misfile a row is refused" {
 
 test "a row that differs in any one way only replaces the old one as a correction" {
   var db = two_varieties(1)
-  _ = record(edit db, drafts([harvest("Red", "H1", 1, 10)]), false)
+  _ = record(edit db, drafts([harvest("Red", "H1", 1, 10)]), :add)
 
   other =
     each(harvest("White", "H1", 1, 10), harvest("Red", "H1", 2, 10), harvest("Red", "H1", 1, 11))
-  expect record(edit db, drafts([other]), false) fails Refusal.row_differs(_, _)
-  _ = record(edit db, drafts([other]), true)
+  expect record(edit db, drafts([other]), :add) fails Refusal.row_differs(_, _)
+  _ = record(edit db, drafts([other]), each(Way.replace, Way.add_or_replace))
   expect known_record(edit db, :harvest, "H1") == other
+}
+
+test "a new id is refused only when replacing, and a repeated row never is" {
+  var db = two_varieties(1)
+  first = harvest("Red", "H1", 1, 10)
+  expect record(edit db, drafts([first]), :replace) fails Refusal.unknown_id(:harvest, "H1")
+
+  _ = record(edit db, drafts([first]), each(Way.add, Way.add_or_replace))
+  expect known_record(edit db, :harvest, "H1") == first
+  for way in Way.all { expect record(edit db, drafts([first]), way) == [] }
 }
 
 test "a repeated id is refused, whatever lies between the two rows" {
@@ -59,7 +69,7 @@ test "a repeated id is refused, whatever lies between the two rows" {
   between =
     each(harvest("Red", "H2", 1, 5), Record { ..harvest("Red", "H1", 1, 5), kind: :shipment })
   batch: List<Record> = [harvest("Red", "H1", 1, 10), between, harvest("White", "H1", 2, 5)]
-  expect record(edit db, drafts(batch), each(true, false)) fails Refusal.repeated_id(:harvest, "H1")
+  expect record(edit db, drafts(batch), each(Way.all)) fails Refusal.repeated_id(:harvest, "H1")
 }
 
 // What the store should hold, kept in the plainest way.
@@ -138,7 +148,7 @@ fn random_change(edit rng: random.Rng, edit db: Tree, edit books: Books) -> List
   }
 
   for _, draft in batch { books.enter(draft) }
-  record(edit db, batch.values(), true)
+  record(edit db, batch.values(), :add_or_replace)
 }
 
 test "after any corrections, the view and the report match starting over" (
@@ -216,7 +226,7 @@ test "a rename is refused just when its id is taken or the model's stems would m
       _ = set_variety(edit db, name, books.shelf_lives[name], 1 + extra)
     }
 
-    _ = record(edit db, drafts(books.records), false)
+    _ = record(edit db, drafts(books.records), :add)
   })
 
   for _ in 0..15 {

@@ -4,7 +4,7 @@ import io
 import system
 import time
 import ./history { Numeral }
-import ./ledger
+import ./ledger { Way }
 import ./output
 import ./repair { Repaired }
 import ./listings as reports
@@ -155,10 +155,7 @@ fn run(folder: Path, command: Command) {
         []  // No stems have moved, so there's nothing to report.
       },
     )
-    :load(file, loading) => {
-      drafts = sheet.parse(io.reader_or_stdin(file.path()).read_all())
-      record(folder, Cause { command: "load", subject: file.text() }, drafts, loading.correct)
-    }
+    :load(file, loading) => record_file(folder, file, loading.correct)
     :dump => reports.print_dump(folder)
     :pairings(listing) => reports.print_pairings(folder, listing.variety, listing.from, listing.on)
     :trace(kind, id) => reports.print_trace(folder, kind, id)
@@ -170,24 +167,23 @@ fn run(folder: Path, command: Command) {
   }
 }
 
-fn record_one(folder: Path, only: Draft, is_correction: Bool) {
-  // A correction puts in as many rows as it takes out.
-  claim before ledger.apply(_, removed, added) { not is_correction or added.size == removed.size }
+fn record_one(folder: Path, only: Draft, has_correct_option: Bool) {
+  // With --correct, it takes the one way that can't add a row.
+  claim before ledger.record(_, _, way) { not has_correct_option or way == :replace }
 
-  cause = Cause { command: only.kind.name, subject: only.key.id }
-  if is_correction {
-    change(folder, cause, (edit db) => ledger.correct(edit db, only))
-  } else {
-    record(folder, cause, [only], false)
-  }
+  way: Way = if has_correct_option { :replace } else { :add }
+  record(folder, Cause { command: only.kind.name, subject: only.key.id }, [only], way)
 }
 
-fn record(folder: Path, cause: Cause, take drafts: List<Draft>, is_correction: Bool) {
-  change(
-    folder,
-    cause,
-    (edit db) => ledger.record(edit db, replace(edit drafts, []), is_correction),
-  )
+fn record_file(folder: Path, file: cli.FileOrDash, has_correct_option: Bool) {
+  drafts = sheet.parse(io.reader_or_stdin(file.path()).read_all())
+  way: Way = if has_correct_option { :add_or_replace } else { :add }
+  record(folder, Cause { command: "load", subject: file.text() }, drafts, way)
+}
+
+fn record(folder: Path, cause: Cause, take drafts: List<Draft>, way: Way) {
+  // A closure can't give away what it captures, so without `replace` it would copy every row.
+  change(folder, cause, (edit db) => ledger.record(edit db, replace(edit drafts, []), way))
 }
 
 // Nothing is printed until the change is durable and the store is unlocked.

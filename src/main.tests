@@ -1023,7 +1023,7 @@ test "a saved name with a no-break space at one end can still be read and cleare
     row = Row { key: RowKey { day: 0, id }, stems: 5 }
     scenarios.main_host().run_function(() => store.change("db", (edit db) => {
       _ = ledger.set_variety(edit db, variety, 7, none)
-      _ = ledger.record(edit db, drafts([Record { kind: :harvest, variety, row }]), false)
+      _ = ledger.record(edit db, drafts([Record { kind: :harvest, variety, row }]), :add)
     }))
 
     expect succeed("pairings --variety '{variety}'") == succeed("trace harvest '{id}'")

@@ -23,7 +23,7 @@ fn Trade.records(self) -> List<Record> {
 fn Trade.stored(self) -> (Tree, Variety) {
   var db = Tree(PageFile(io.open_to_write("pages"), 0), tree.Root {})
   _ = ledger.set_variety(edit db, "Red", @shelf_life, 2)
-  _ = ledger.record(edit db, drafts(@records()), false)
+  _ = ledger.record(edit db, drafts(@records()), :add)
   variety = ledger.known_variety(edit db, "Red")
   (db, variety)
 }
@@ -63,7 +63,7 @@ test "the usable stock is just what one more shipment takes, if it wants everyth
   // Its id comes after any of digits.
   row = Row { key: rows.RowKey { day: on, id: "last" }, stems: Int.max_value(), min_days_left }
   extra = Record { kind: :shipment, variety: "Red", row }
-  _ = ledger.record(edit db, drafts([extra]), false)
+  _ = ledger.record(edit db, drafts([extra]), :add)
   variety = ledger.known_variety(edit db, "Red")
   taken = trace_row(edit db, variety, extra, on).filter(each => each.link is :shipped(_, _))
   expect taken == listed.map(lot => Pairing { link: :shipped(row.key, lot.key), stems: lot.stems })
