@@ -76,73 +76,21 @@ pub fn change<T: Owned, E>(path: Path, work: fn(edit Tree) -> T fails E) -> T {
 
   lock = folder.lock()
   head = read_head(folder)
-  file = folder.open_to_write(pages_name(head.generation), create: false)
-  var changed = Tree(PageFile.for_writing(file, head.file_bytes), head.root)
-
-  // A compaction that was killed may have taken the room that this change needs.
-  discard_copy(folder)
+  var changed = open_to_change(folder, head)
   outcome = work(edit changed)
 
   // This is needed even if nothing was written, since a killed run may not have synced its head.
   commit(folder, head.generation, edit changed)
-
-  // The change is saved, so it mustn't be reported as failed. The next one tries the rest again.
-  remove_other_generations(folder, head.generation)
-  if changed.file_bytes() > 2 * changed.root.live_bytes + tolerated_garbage_bytes {
-    compact(folder, head.generation + 1, edit changed) catch e {
-      discard_copy(folder)
-      drop(lock)  // Standard error may block, and other commands shouldn't wait for it.
-      Log.line(match e {
-        Damaged(damage) => "the store couldn't be compacted, since it's damaged: {system.unquoted_line(damage.detail)}"
-        io.Error(cause) | Unconfirmed { cause } => "the store couldn't be compacted: {cause}"
-      })
-    }
-  }
-
+  reclaim_space(folder, lock, head.generation, edit changed)
   outcome
 }
 
-fn compact(folder: io.Folder, generation: Size, edit current: Tree) {
-  var compacted = current.compacted(empty_pages(folder, generation))
-  commit(folder, generation, edit compacted)
-  remove_other_generations(folder, generation)
-}
-
-// Removes what an unfinished compaction left. It reads the head afresh, since a commit that failed
-// may still have replaced it, and then the copy is the store.
-fn discard_copy(folder: io.Folder) {
-  // If this fails, `remove_other_generations` tries again after the next commit, and reports that.
-  folder.remove(pages_name(read_head(folder).generation + 1), durable: false) catch _ {}
-}
-
-// A snapshot that has one of them open can still read it.
-fn remove_other_generations(folder: io.Folder, current: Size) {
-  claim before io.Folder.remove(_, name, _) {
-    generation_of(name) is some(other) and other != current
-  }
-
-  {
-    for name in folder.list_names() {
-      if generation_of(name) is some(other) and other != current { folder.remove(name) }
-    }
-  } catch e {
-    Log.line("couldn't remove pages that are no longer needed: {e}")
-  }
-}
-
-// The new file has the permissions of the generation before it, if there's one. An interrupted run
-// may have left a file of that name, with other permissions.
-fn empty_pages(folder: io.Folder, generation: Size) -> PageFile {
-  // A head may name the file next, so its name has to be durable by then.
-  claim if succeeds {
-    after io.Folder.create_new returned _ { io.Folder.sync returned _ }
-  }
-
-  name = pages_name(generation)
-  folder.remove(name)
-  file = folder.create_new(name, replacing: pages_name(generation - 1))
-  folder.sync()
-  PageFile(file, 0)
+// Returns the committed tree, without what an interrupted run may have left after it or beside it.
+fn open_to_change(folder: io.Folder, head: Head) -> Tree {
+  file = folder.open_to_write(pages_name(head.generation), create: false)
+  opened = Tree(PageFile.for_writing(file, head.file_bytes), head.root)
+  discard_copy(folder)
+  opened
 }
 
 fn commit(folder: io.Folder, generation: Size, edit changed: Tree) {
@@ -174,6 +122,83 @@ fn save_head(folder: io.Folder, head: Head) {
     fail Unconfirmed { cause }
   }
 }
+
+// Reclaiming space
+
+// The change is saved by now, so this can't fail. It only warns, and the next change tries again.
+fn reclaim_space(folder: io.Folder, take lock: io.Lock, generation: Size, edit current: Tree) {
+  remove_other_generations(folder, generation)
+  if not is_mostly_garbage(current) { return }
+
+  compact(folder, generation + 1, edit current) catch e {
+    discard_copy(folder)
+    drop(lock)  // Standard error may block, and other commands shouldn't wait for it.
+    Log.line(match e {
+      Damaged(damage) =>
+        "the store couldn't be compacted, since it's damaged: {system.unquoted_line(damage.detail)}"
+      io.Error(cause) | Unconfirmed { cause } => "the store couldn't be compacted: {cause}"
+    })
+  }
+}
+
+fn is_mostly_garbage(current: Tree) -> Bool {
+  current.file_bytes() > 2 * current.root.live_bytes + tolerated_garbage_bytes
+}
+
+fn compact(folder: io.Folder, generation: Size, edit current: Tree) {
+  var compacted = current.compacted(empty_pages(folder, generation))
+  commit(folder, generation, edit compacted)
+  remove_other_generations(folder, generation)
+}
+
+// Removing files of pages
+//
+// Three functions do this, at different times, and none can stand in for another.
+// - `discard_copy` frees the room that an unfinished compaction took, which the next change may
+//   need. It's safe without a commit, since it only removes the generation after the head's. It
+//   ignores a failure, which `remove_other_generations` would report after the next commit.
+// - `remove_other_generations` removes older files too, so it has to follow a commit. Until the
+//   head is durable, a power cut could bring back one that names such a file. It only warns of a
+//   failure, since the change is saved.
+// - `empty_pages` clears the name for a new file, since a leftover that the others missed could
+//   have other permissions, and `create` calls neither. It can't go on without that, so it fails.
+
+// It reads the head afresh, since a commit that failed may still have replaced it, and then the
+// copy is the store.
+fn discard_copy(folder: io.Folder) {
+  folder.remove(pages_name(read_head(folder).generation + 1), durable: false) catch _ {}
+}
+
+// A snapshot that has one of them open can still read it.
+fn remove_other_generations(folder: io.Folder, current: Size) {
+  claim before io.Folder.remove(_, name, _) {
+    generation_of(name) is some(other) and other != current
+  }
+
+  {
+    for name in folder.list_names() {
+      if generation_of(name) is some(other) and other != current { folder.remove(name) }
+    }
+  } catch e {
+    Log.line("couldn't remove pages that are no longer needed: {e}")
+  }
+}
+
+// The new file has the permissions of the generation before it, if there's one.
+fn empty_pages(folder: io.Folder, generation: Size) -> PageFile {
+  // A head may name the file next, so its name has to be durable by then.
+  claim if succeeds {
+    after io.Folder.create_new returned _ { io.Folder.sync returned _ }
+  }
+
+  name = pages_name(generation)
+  folder.remove(name)
+  file = folder.create_new(name, replacing: pages_name(generation - 1))
+  folder.sync()
+  PageFile(file, 0)
+}
+
+// What these share
 
 fn read_head(folder: io.Folder) -> Head {
   saved = folder.read("head") catch io.Error { reason: :missing, .. } {
