@@ -1,30 +1,25 @@
-import io
 import system { FakeDisk }
+import ./fixtures { drafts, harvest, shipment }
 import ./ledger
-import ./model { drafts }
-import ./rows { Record, RowKey, Stems }
-import ./storage/pages { PageFile }
+import ./rows { Record, RowKey }
+import ./storage/tree { empty_tree }
 import ./tables { Cause, ChangeNumber, Stretch }
 
 with Fs, Disk, FileInfo, FileControl = FakeDisk.new()
 
-fn harvest(variety: Name, stems: Stems) -> Record {
-  Record { kind: :harvest, variety, row: Row { key: RowKey { day: 1, id: "H1" }, stems } }
-}
-
 test "a write that skips the ledger is found" {
-  var db = Tree(PageFile(io.open_to_write("pages"), 0), tree.Root {})
+  var db = empty_tree()
   _ = ledger.set_variety(edit db, "Red", 7, none)
-  _ = ledger.record(edit db, drafts([harvest("Red", 10)]), :add)
+  _ = ledger.record(edit db, drafts([harvest("H1", 1, 10)]), :add)
   expect audit(edit db) == Audited { rows: 1, markers: 1 }
 
   red = ledger.known_variety(edit db, "Red")
-  [row_write, index_write] = tables.put_record(harvest("Red", 11))
+  [row_write, index_write] = tables.put_record(harvest("H1", 1, 11))
   stray_writes: List<List<tree.Write>> = [
     [row_write],
     [index_write],
     [row_write, index_write],
-    [tables.put_record(Record { ..harvest("Blue", 1), kind: :shipment })[1]],
+    [tables.put_record(shipment("H1", 1, 1, "Blue"))[1]],
     [tables.put_variety(Variety { ..red, last_day: 2 })],
     [tables.put_stretch("Red", Stretch { through: end_of_time })],
     [tables.remove_stretch("Red", end_of_time)],
@@ -40,7 +35,7 @@ fn saved_change(number: ChangeNumber) -> List<tree.Write> {
 }
 
 test "a gap in the changes is found, and so is a report that has lost a piece" {
-  var db = Tree(PageFile(io.open_to_write("pages"), 0), tree.Root {})
+  var db = empty_tree()
   db.write(saved_change(1) + saved_change(2))
   expect audit(edit db) == Audited {}
 
@@ -57,14 +52,11 @@ type Slip =
   | wrong_lot
 
 test "wrong pairings are found beside a right marker, and a wrong marker beside right pairings" {
-  var db = Tree(PageFile(io.open_to_write("pages"), 0), tree.Root {})
+  var db = empty_tree()
   _ = ledger.set_variety(edit db, "Red", 7, 2)
   var records = List<Record>()
   for day in 1..=3 {
-    for (kind, stems) in [(Kind.harvest, 10), (:shipment, 7)] {
-      row = Row { key: RowKey { day, id: "{day}" }, stems }
-      records.push(Record { kind, variety: "Red", row })
-    }
+    records += [harvest("{day}", day, 10), shipment("{day}", day, 7)]
   }
 
   _ = ledger.record(edit db, drafts(records), :add)

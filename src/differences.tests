@@ -1,4 +1,5 @@
-import ./model { Small, asking, table_of }
+import ./fixtures { Small, asking, table_of }
+import ./model
 
 test "just the pairings that differ are reported, each once" (
   cut: List<(Small, Small)>,

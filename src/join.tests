@@ -1,4 +1,5 @@
-import ./model { Small, asking, table_of }
+import ./fixtures { Small, asking, table_of }
+import ./model
 
 fn row(id: Str, day: Day, stems: Stems, min_days_left: rows.DaysLeft = 0) -> Row {
   Row { key: RowKey { day, id }, stems, min_days_left }

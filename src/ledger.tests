@@ -1,42 +1,38 @@
-import io
 import random
 import system { FakeDisk }
 import ./audit
+import ./fixtures { Small, drafts, harvest, shipment }
 import ./join { Pairing }
-import ./model { Small, drafts }
-import ./rows { Row, RowKey, Stems }
-import ./storage/pages { PageFile }
+import ./model
+import ./rows { Row, RowKey }
 import ./storage/store
+import ./storage/tree { empty_tree }
 
 with Fs, Disk, FileInfo, FileControl = FakeDisk.new()
 
 fn two_varieties(spacing: Spacing) -> Tree {
-  var db = Tree(PageFile(io.open_to_write("pages"), 0), tree.Root {})
+  var db = empty_tree()
   for name in ["Red", "White"] { _ = set_variety(edit db, name, 2, spacing) }
   db
 }
 
-fn harvest(variety: Name, id: Str, day: Day, stems: Stems) -> Record {
-  Record { kind: :harvest, variety, row: Row { key: RowKey { day, id }, stems } }
-}
-
 test "what would lose or misfile a row is refused" {
   var db = two_varieties(1)
-  first = harvest("Red", "H1", 1, 10)
+  first = harvest("H1", 1, 10)
   _ = record(edit db, drafts([first]), :add)
 
   expect record(edit db, drafts([first]), :add) == []
-  expect record(edit db, drafts([harvest("White", "H1", 1, 10)]), :add) fails Refusal.row_differs(
+  expect record(edit db, drafts([harvest("H1", 1, 10, "White")]), :add) fails Refusal.row_differs(
     _, _,
   )
   expect record(
     edit db,
-    drafts([first, harvest("Red", "H1", 2, 5)]),
+    drafts([first, harvest("H1", 2, 5)]),
     :add_or_replace,
   ) fails Refusal.repeated_id(_, _)
   expect record(
     edit db,
-    drafts([harvest("Blue", "H1", 1, 10)]),
+    drafts([harvest("H1", 1, 10, "Blue")]),
     :add_or_replace,
   ) fails Refusal.unknown_variety(_)
   expect void(edit db, :shipment, "H1") fails Refusal.unknown_id(_, _)
@@ -45,10 +41,9 @@ test "what would lose or misfile a row is refused" {
 
 test "a row that differs in any one way only replaces the old one as a correction" {
   var db = two_varieties(1)
-  _ = record(edit db, drafts([harvest("Red", "H1", 1, 10)]), :add)
+  _ = record(edit db, drafts([harvest("H1", 1, 10)]), :add)
 
-  other =
-    each(harvest("White", "H1", 1, 10), harvest("Red", "H1", 2, 10), harvest("Red", "H1", 1, 11))
+  other = each(harvest("H1", 1, 10, "White"), harvest("H1", 2, 10), harvest("H1", 1, 11))
   expect record(edit db, drafts([other]), :add) fails Refusal.row_differs(_, _)
   _ = record(edit db, drafts([other]), each(Way.replace, Way.add_or_replace))
   expect known_record(edit db, :harvest, "H1") == other
@@ -56,7 +51,7 @@ test "a row that differs in any one way only replaces the old one as a correctio
 
 test "a new id is refused only when replacing, and a repeated row never is" {
   var db = two_varieties(1)
-  first = harvest("Red", "H1", 1, 10)
+  first = harvest("H1", 1, 10)
   expect record(edit db, drafts([first]), :replace) fails Refusal.unknown_id(:harvest, "H1")
 
   _ = record(edit db, drafts([first]), each(Way.add, Way.add_or_replace))
@@ -66,9 +61,8 @@ test "a new id is refused only when replacing, and a repeated row never is" {
 
 test "a repeated id is refused, whatever lies between the two rows" {
   var db = two_varieties(1)
-  between =
-    each(harvest("Red", "H2", 1, 5), Record { ..harvest("Red", "H1", 1, 5), kind: :shipment })
-  batch: List<Record> = [harvest("Red", "H1", 1, 10), between, harvest("White", "H1", 2, 5)]
+  between = each(harvest("H2", 1, 5), shipment("H1", 1, 5))
+  batch: List<Record> = [harvest("H1", 1, 10), between, harvest("H1", 2, 5, "White")]
   expect record(edit db, drafts(batch), each(Way.all)) fails Refusal.repeated_id(:harvest, "H1")
 }
 

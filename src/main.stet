@@ -5,9 +5,9 @@ import system
 import time
 import ./history { Numeral }
 import ./ledger { Way }
+import ./listings as reports
 import ./output
 import ./repair { Repaired }
-import ./listings as reports
 import ./rows { DaysLeft, Draft, Kind, Name, NewName, Record, Row, RowKey, ShelfLife, Stems }
 import ./sheet
 import ./storage/pages

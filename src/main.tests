@@ -2,8 +2,9 @@
 import shlex
 import sim
 import server/scenarios { CommandResult, check_all_or_nothing, check_concurrent, run_command }
+import ./fixtures { Small, asking, drafts, table_of }
 import ./join { Pairing }
-import ./model { Small, asking, drafts, table_of }
+import ./model
 
 const report_header = "variety,date,outcome,shipment,harvest,harvested_on,before,after\n"
 const pairings_header = "variety,date,outcome,shipment,harvest,harvested_on,stems\n"

@@ -2,7 +2,7 @@
 // types with the program.
 import ./differences { Difference }
 import ./join { Link, Pairing }
-import ./rows { Day, Draft, Record, Row, RowKey }
+import ./rows { Day, Row, RowKey }
 
 // Returns all that has happened by the end of `today`, in order, and then what's still in stock.
 pub fn pairings(harvests: [Row], shipments: [Row], shelf_life: Int, today: Day) -> List<Pairing> {
@@ -46,33 +46,4 @@ pub fn differences(before: [Pairing], after: [Pairing]) -> Set<Difference> {
   }
 
   found
-}
-
-// Few values, so that generated rows often share a day or use up a lot exactly.
-pub type Small = Int where 0 <= it <= 12
-
-pub fn table_of(prefix: Str, drawn: [(Small, Small)]) -> List<Row> {
-  var rows = List<Row>()
-  for at, (day, extra) in drawn {
-    rows.push(Row { key: RowKey { day, id: "{prefix}{at}" }, stems: 1 + extra })
-  }
-
-  rows.sorted_by(row => (row.key.day, row.key.id[..]))
-}
-
-// Has the first shipments ask for these days left. The rest ask for none.
-pub fn asking(take shipments: List<Row>, asked: [Small]) -> List<Row> {
-  for at, edit shipment in shipments { shipment.min_days_left = asked.get(at) else 0 }
-  shipments
-}
-
-// Enters these rows in full, with each shipment's days left.
-pub fn drafts(records: [Record]) -> List<Draft> {
-  records.map(each => Draft {
-    kind: each.kind,
-    variety: each.variety,
-    key: each.row.key,
-    stems: each.row.stems,
-    min_days_left: if each.kind == :shipment { each.row.min_days_left } else { none },
-  })
 }

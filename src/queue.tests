@@ -1,4 +1,4 @@
-import ./model { Small, table_of }
+import ./fixtures { Small, table_of }
 
 test "taking stems agrees with searching a plain list" (
   cut: List<(Small, Small)>,

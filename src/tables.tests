@@ -1,4 +1,5 @@
 import system { FakeDisk }
+import ./fixtures { harvest }
 import ./rows { end_of_time, start_of_time }
 import ./storage/store
 
@@ -20,18 +21,14 @@ test "any row reads back, by its id and from its table" (record: Record) {
   expect found.harvests + found.shipments == [record.row]
 }
 
-fn harvest(variety: Name, id: Str, day: Day) -> Record {
-  Record { kind: :harvest, variety, row: Row { key: RowKey { day, id }, stems: 1 } }
-}
-
 test "rows are in order of date and id, apart from those of a variety with a longer name" {
   records = [
-    harvest("Red", "a", end_of_time),
-    harvest("Red", "c", 0),
-    harvest("Red", "b", 0),
-    harvest("Red Naomi", "d", 0),
-    harvest("Red", "e", -1),
-    harvest("Red", "f", start_of_time),
+    harvest("a", end_of_time, 1),
+    harvest("c", 0, 1),
+    harvest("b", 0, 1),
+    harvest("d", 0, 1, "Red Naomi"),
+    harvest("e", -1, 1),
+    harvest("f", start_of_time, 1),
   ]
 
   var db = saved(records.flat_map(record => copy put_record(record)[..]))

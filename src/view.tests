@@ -1,8 +1,8 @@
-import io
 import system { FakeDisk }
+import ./fixtures { Small, asking, drafts, table_of }
 import ./ledger
-import ./model { Small, asking, drafts, table_of }
-import ./storage/pages { PageFile }
+import ./model
+import ./storage/tree { empty_tree }
 
 with Fs, Disk, FileInfo, FileControl = FakeDisk.new()
 
@@ -21,7 +21,7 @@ fn Trade.records(self) -> List<Record> {
 }
 
 fn Trade.stored(self) -> (Tree, Variety) {
-  var db = Tree(PageFile(io.open_to_write("pages"), 0), tree.Root {})
+  var db = empty_tree()
   _ = ledger.set_variety(edit db, "Red", @shelf_life, 2)
   _ = ledger.record(edit db, drafts(@records()), :add)
   variety = ledger.known_variety(edit db, "Red")

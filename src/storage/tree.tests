@@ -3,7 +3,7 @@ import system { FakeDisk }
 
 with Fs, Disk, FileInfo, FileControl = FakeDisk.new()
 
-fn empty_tree() -> Tree { Tree(PageFile(io.open_to_write("pages"), 0), Root {}) }
+pub fn empty_tree() -> Tree { Tree(PageFile(io.open_to_write("pages"), 0), Root {}) }
 
 fn Tree.entries(edit self, from: [u8] = [], until: [u8] = [255]) -> List<Entry> {
   var found = List<Entry>()
