@@ -1,5 +1,7 @@
 // The rows that tests enter, written by hand or generated.
-import ./rows { Day, Draft, Name, Record, Row, RowKey, Stems }
+import ./join { Pairing }
+import ./model
+import ./rows { Day, Draft, Kind, Name, Record, Row, RowKey, Stems }
 
 pub fn harvest(id: Str, day: Day, stems: Stems, variety: Name = "Red") -> Record {
   Record { kind: :harvest, variety, row: Row { key: RowKey { day, id }, stems } }
@@ -36,4 +38,26 @@ pub fn table_of(prefix: Str, drawn: [(Small, Small)]) -> List<Row> {
 pub fn asking(take shipments: List<Row>, asked: [Small]) -> List<Row> {
   for at, edit shipment in shipments { shipment.min_days_left = asked.get(at) else 0 }
   shipments
+}
+
+// One variety's books. Each pair is a row's day and its stems less one.
+pub data Trade {
+  cut: List<(Small, Small)>,
+  sent: List<(Small, Small)>,
+  asked: List<Small>,
+  shelf_life: Small,
+}
+
+// Each id is the variety's name and a number.
+pub fn Trade.table(self, kind: Kind, variety: Name) -> List<Row> {
+  if kind == :harvest { table_of(variety, @cut) } else { asking(table_of(variety, @sent), @asked) }
+}
+
+pub fn Trade.records(self, variety: Name) -> List<Record> {
+  Kind.all.flat_map(kind => @table(kind, variety).map(row => Record { kind, variety, row }))
+}
+
+// What the model makes of it by the end of the day `on`.
+pub fn Trade.pairings(self, variety: Name, on: Day) -> List<Pairing> {
+  model.pairings(@table(:harvest, variety), @table(:shipment, variety), @shelf_life, on)
 }

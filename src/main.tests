@@ -2,9 +2,8 @@
 import shlex
 import sim
 import server/scenarios { CommandResult, check_all_or_nothing, check_concurrent, run_command }
-import ./fixtures { Small, asking, drafts, table_of }
+import ./fixtures { Small, Trade, drafts }
 import ./join { Pairing }
-import ./model
 
 const report_header = "variety,date,outcome,shipment,harvest,harvested_on,before,after\n"
 const pairings_header = "variety,date,outcome,shipment,harvest,harvested_on,stems\n"
@@ -587,19 +586,11 @@ test "when a mistyped year empties the stock, the balance names that date" with 
   })
 }
 
-data Trade { cut: FewRows, sent: FewRows, asked: List<Small>, shelf_life: Small }
-type FewRows = List<(Small, Small)> where it.size <= 6
+// Few enough rows to take through the whole program.
+type ShortTrade = Trade where it.cut.size <= 6 and it.sent.size <= 6
 
 // The model's day 0 is 1970-01-01.
 fn january(day: Int) -> Text { "1970-01-{(day + 1).zero_pad(2)}" }
-
-fn Trade.table(self, kind: Kind, variety: Str) -> List<Row> {
-  if kind == :harvest { table_of(variety, @cut) } else { asking(table_of(variety, @sent), @asked) }
-}
-
-fn Trade.pairings(self, variety: Str, on: Int) -> List<Pairing> {
-  model.pairings(@table(:harvest, variety), @table(:shipment, variety), @shelf_life, on)
-}
 
 fn lines(variety: Str, pairings: [Pairing]) -> Text {
   pairings
@@ -632,7 +623,7 @@ fn totals(variety: Str, pairings: [Pairing]) -> Text {
   "{variety},{harvested},{shipped},{expired},{in_stock},{ordered},{short}\n"
 }
 
-fn Trade.stock_lines(self, variety: Str, on: Int, min_days_left: Int) -> Text {
+fn Trade.stock_lines(self, variety: Name, on: Int, min_days_left: Int) -> Text {
   var text = ""
   for pairing in @pairings(variety, on) {
     :in_stock(harvest) = pairing.link else continue
@@ -646,7 +637,7 @@ fn Trade.stock_lines(self, variety: Str, on: Int, min_days_left: Int) -> Text {
 }
 
 // What `stock` says of the listed stems that ship after `on`. No row is later than day 12.
-fn Trade.booked_line(self, variety: Str, on: Int, min_days_left: Int) -> Text {
+fn Trade.booked_line(self, variety: Name, on: Int, min_days_left: Int) -> Text {
   var booked = 0
   for pairing in @pairings(variety, 12) {
     :shipped(shipment, harvest) = pairing.link else continue
@@ -685,8 +676,12 @@ fn load_trades(trades: [(Text, Trade)]) -> Int {
   latest
 }
 
-test "the listings print what the model says" (red: Trade, white: Trade, on: Small, asked: Small)
-    with scenarios {
+test "the listings print what the model says" (
+  red: ShortTrade,
+  white: ShortTrade,
+  on: Small,
+  asked: Small,
+) with scenarios {
   set_time_limit(120s)
   trades: List<(Text, Trade)> = [("Red", red), ("White", white)]
   scenarios.run(main, autostart: false, () => {
@@ -716,8 +711,8 @@ test "the listings print what the model says" (red: Trade, white: Trade, on: Sma
 }
 
 test "on any day, stock counts the listed stems that the model ships later" (
-  red: Trade,
-  white: Trade,
+  red: ShortTrade,
+  white: ShortTrade,
   asked: Small,
 ) with scenarios {
   set_time_limit(120s)
@@ -737,7 +732,7 @@ fn last_number(line: Str) -> Int {
 }
 
 test "a seller can ship what's listed and isn't said to be booked, and leave nobody short" (
-  red: Trade,
+  red: ShortTrade,
   asked: Small,
 ) with scenarios {
   set_time_limit(120s)

@@ -1,35 +1,16 @@
 import system { FakeDisk }
-import ./fixtures { Small, asking, drafts, table_of }
+import ./fixtures { Small, Trade, drafts }
 import ./ledger
-import ./model
 import ./storage/tree { empty_tree }
 
 with Fs, Disk, FileInfo, FileControl = FakeDisk.new()
 
-data Trade {
-  cut: List<(Small, Small)>,
-  sent: List<(Small, Small)>,
-  asked: List<Small>,
-  shelf_life: Small,
-}
-
-fn Trade.shipments(self) -> List<Row> { asking(table_of("", @sent), @asked) }
-
-fn Trade.records(self) -> List<Record> {
-  table_of("", @cut).map(row => Record { kind: :harvest, variety: "Red", row })
-    + @shipments().map(row => Record { kind: :shipment, variety: "Red", row })
-}
-
 fn Trade.stored(self) -> (Tree, Variety) {
   var db = empty_tree()
   _ = ledger.set_variety(edit db, "Red", @shelf_life, 2)
-  _ = ledger.record(edit db, drafts(@records()), :add)
+  _ = ledger.record(edit db, drafts(@records("Red")), :add)
   variety = ledger.known_variety(edit db, "Red")
   (db, variety)
-}
-
-fn Trade.expected(self, on: Day) -> List<Pairing> {
-  model.pairings(table_of("", @cut), @shipments(), @shelf_life, on)
 }
 
 test "any run of days reads as the model has it" (trade: Trade, from: Small, days: Small) {
@@ -37,8 +18,8 @@ test "any run of days reads as the model has it" (trade: Trade, from: Small, day
   var found = List<Pairing>()
   each_pairing(edit db, variety, from, from + days, pairing => found.push(pairing))
 
-  earlier = trade.expected(from - 1).count(pairing => pairing.link is not :in_stock(_))
-  expect found == trade.expected(from + days)[earlier..]
+  earlier = trade.pairings("Red", from - 1).count(pairing => pairing.link is not :in_stock(_))
+  expect found == trade.pairings("Red", from + days)[earlier..]
 }
 
 test "the books balance on every day" (trade: Trade) {
@@ -48,7 +29,7 @@ test "the books balance on every day" (trade: Trade) {
     expect totals.harvested == totals.shipped + totals.expired + totals.in_stock
     expect totals.ordered == totals.shipped + totals.short
     expect totals.in_stock
-      == trade.expected(on).filter(each => each.link is :in_stock(_)).sum(each => each.stems)
+      == trade.pairings("Red", on).filter(each => each.link is :in_stock(_)).sum(each => each.stems)
   }
 }
 
@@ -60,7 +41,7 @@ test "the usable stock is just what one more shipment takes, if it wants everyth
   var (db, variety) = trade.stored()
   listed = usable_stock(edit db, variety, on, min_days_left)
 
-  // Its id comes after any of digits.
+  // Its id comes after those of the day's other shipments.
   row = Row { key: rows.RowKey { day: on, id: "last" }, stems: Int.max_value(), min_days_left }
   extra = Record { kind: :shipment, variety: "Red", row }
   _ = ledger.record(edit db, drafts([extra]), :add)
@@ -71,8 +52,8 @@ test "the usable stock is just what one more shipment takes, if it wants everyth
 
 test "a trace accounts for every stem of its row" (trade: Trade, days_later: Small) {
   var (db, variety) = trade.stored()
-  expected = trade.expected(12 + days_later)
-  for record in trade.records() {
+  expected = trade.pairings("Red", 12 + days_later)
+  for record in trade.records("Red") {
     found = trace_row(edit db, variety, record, 12 + days_later)
     expect found.sum(pairing => pairing.stems) == record.row.stems
     expect found.all(pairing => expected.has(pairing))
