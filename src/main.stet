@@ -5,7 +5,7 @@ import system
 import time
 import ./history { Numeral }
 import ./ledger { Way }
-import ./listings as reports
+import ./listings
 import ./output
 import ./repair { Repaired }
 import ./rows { DaysLeft, Draft, Kind, Name, NewName, Record, Row, RowKey, ShelfLife, Stems }
@@ -134,7 +134,7 @@ fn run(folder: Path, command: Command) {
       Cause { command: "variety", subject: name },
       (edit db) => ledger.set_variety(edit db, name, shelf_days, markers.marker_every),
     )
-    :varieties => reports.print_varieties(folder)
+    :varieties => listings.print_varieties(folder)
     :harvest(id, variety, date, stems, harvesting) =>
       record_one(folder, Draft.new(:harvest, id, variety, date, stems), harvesting.correct)
     :shipment(id, variety, date, stems, shipping) => record_one(
@@ -156,14 +156,14 @@ fn run(folder: Path, command: Command) {
       },
     )
     :load(file, loading) => record_file(folder, file, loading.correct)
-    :dump => reports.print_dump(folder)
-    :pairings(listing) => reports.print_pairings(folder, listing.variety, listing.from, listing.on)
-    :trace(kind, id) => reports.print_trace(folder, kind, id)
-    :balance(scope) => reports.print_balance(folder, scope.variety, scope.on)
-    :stock(wanted) => reports.print_stock(folder, wanted.variety, wanted.on, wanted.days_left)
-    :changes => reports.print_history(folder)
-    :report(number) => reports.print_report(folder, number)
-    :check => reports.print_audit(folder)
+    :dump => listings.print_dump(folder)
+    :pairings(listing) => listings.print_pairings(folder, listing.variety, listing.from, listing.on)
+    :trace(kind, id) => listings.print_trace(folder, kind, id)
+    :balance(scope) => listings.print_balance(folder, scope.variety, scope.on)
+    :stock(wanted) => listings.print_stock(folder, wanted.variety, wanted.on, wanted.days_left)
+    :changes => listings.print_history(folder)
+    :report(number) => listings.print_report(folder, number)
+    :check => listings.print_audit(folder)
   }
 }
 
