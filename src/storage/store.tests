@@ -16,6 +16,15 @@ fn saved_value(path: Path = "db") -> List<u8>? {
   current.get("key")
 }
 
+const long_value = List.filled(2 * tolerated_garbage_bytes, u8('x'))
+
+// Saves `long_value` and any `others`. Replacing that value leaves so much garbage that the change
+// compacts the store.
+fn make_compaction_due(others: [tree.Write] = []) {
+  write = tree.Write { key: copy "key".bytes, value: long_value }
+  change("db", (edit target) => target.write(others + [write]))
+}
+
 test "a change is seen by later snapshots, and not by earlier ones" {
   create("db")
   expect saved_value() is none
@@ -39,16 +48,11 @@ test "garbage is reclaimed, even under a snapshot" {
   expect io.list("db").sum(file => file.stat.size) < 25_000 + tolerated_garbage_bytes
 }
 
-// Replacing the long value leaves so much garbage that the change compacts the store.
-fn cause_compaction() {
-  put("x".repeat(2 * tolerated_garbage_bytes))
-  put("short")
-}
-
 test "a private store is still private after compaction" {
   create("db")
   file_details.chmod("db/pages.1", 0o600)
-  cause_compaction()
+  make_compaction_due()
+  put("short")
   expect file_details.metadata("db/pages.2", follow: false)?.mode == 0o600
 }
 
@@ -66,7 +70,7 @@ test "no change, finished or not, alters who may read or write the rows" (
     file_details.set_metadata(folder, name, mode: mode, group: Int(group))
   }
 
-  put("x".repeat(2 * tolerated_garbage_bytes))
+  make_compaction_due()
   if has_leftover { io.save("db/pages.2", "") }
   Fs.failing_changes = [if each(true, false) { each(0..20) } else { Int.max_value() }]
   var has_failed = false
@@ -153,17 +157,16 @@ test "whatever is left of its files, a store is only called missing if one can b
 
 test "a power cut leaves the old value or the new, and the new once it's acknowledged" {
   create("db")
-
-  // Replacing the long value leaves so much garbage that the change compacts the store.
-  first = "one".repeat(each(1, tolerated_garbage_bytes))
-  put(first)
+  is_compacting = each(false, true)
+  if is_compacting { make_compaction_due() } else { put("one") }
+  first: [u8] = if is_compacting { long_value } else { "one" }
 
   Disk.power_loss_after = each(0..16)
   var is_acknowledged = true
   put("two") catch _ { is_acknowledged = false }
   Disk.restart(each(0..10))
 
-  expect saved_value() == "two".bytes or (not is_acknowledged and saved_value() == first.bytes)
+  expect saved_value() == "two".bytes or (not is_acknowledged and saved_value() == first)
   put("three")
   expect saved_value() == "three".bytes
 }
@@ -224,24 +227,14 @@ test "damage to any byte of a tree of three levels is noticed, and is never copi
 const bystanders =
   List.filled_by(6, at => tree.Write { key: [u8(at)], value: List.filled(4096, u8(at)) })
 
-const long_value = tree.Write {
-  key: copy "key".bytes,
-  value: List.filled(2 * tolerated_garbage_bytes, u8('x')),
-}
-
-// The next change to "key" leaves so much garbage that it compacts the store.
-fn make_compaction_due() {
-  create("db")
-  change("db", (edit target) => target.write(bystanders + [long_value]))
-}
-
 fn file_size(name: Str) -> Int {
   io.stat("db/{name}")?.size else panic("the store has that file")
 }
 
 // Returns the room that `put("two")` takes in the old file, and the size of the compacted one.
 fn room_for_change_and_copy() -> (Int, Int) {
-  make_compaction_due()
+  create("db")
+  make_compaction_due(bystanders)
   var grown = 0
   change("db", (edit target) => {
     size_before = target.file_bytes()
@@ -257,7 +250,8 @@ fn room_for_change_and_copy() -> (Int, Int) {
 test "a change that there's room for is saved, whether or not there's room to compact"
     with Log = system.FakeLog.new() {
   (grown, copied) = room_for_change_and_copy()
-  make_compaction_due()
+  create("db")
+  make_compaction_due(bystanders)
 
   // The last few leave room for all of the copy, but not for a head that names it.
   for_head = file_size("head") + 8
@@ -280,7 +274,8 @@ test "a change that there's room for is saved, whether or not there's room to co
 }
 
 test "damage to any page that a change doesn't need neither stops it nor gets hidden" {
-  make_compaction_due()
+  create("db")
+  make_compaction_due(bystanders)
   harmed = bystanders[each(0..bystanders.size)]
   at = io.read("db/pages.1").find_bytes(harmed.value else []) else panic("it's saved")
   flip(io.open_to_write("db/pages.1"), at + 100)
