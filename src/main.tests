@@ -10,28 +10,89 @@ const pairings_header = "variety,date,outcome,shipment,harvest,harvested_on,stem
 const balance_header = "variety,harvested,shipped,expired,in_stock,ordered,short\n"
 const stock_header = "variety,harvest,harvested_on,days_left,stems\n"
 const history_header = "change,command,subject,pairings\n"
+const dump_header = "kind,id,variety,date,stems,days_left\n"
+const five_column_header = "kind,id,variety,date,stems\n"
 
-fn succeed(command: Str) -> Text {
-  ran = run_command("db {command}")
+// Running commands
+
+// Runs a command on the store `db`, and returns what it printed.
+fn succeed(command: Str, input: Str = "") -> Text {
+  ran = run_command("db {command}", input: input)
   expect ran.exit_code == 0
   ran.stdout
+}
+
+// Runs a command that has nowhere to print.
+fn run_with_no_output(command: Str, input: Str = "") -> CommandResult {
+  process = scenarios.start_command(command)
+  process.close_output()
+  process.type_text(input)
+  process.close_input()
+  exit_code = process.wait_for_exit(10s) else panic("a command ends")
+  CommandResult { exit_code, stderr: process.stderr() }
 }
 
 fn refusal(message: Str) -> CommandResult {
   CommandResult { exit_code: 1, stderr: "fifm: {message}\n" }
 }
 
+// The model's day 0 is 1970-01-01.
+fn january(day: Int) -> Text { "1970-01-{(day + 1).zero_pad(2)}" }
+
+// Setting a scene
+
+fn with_machine(scene: fn()) { scenarios.run(main, autostart: false, scene) }
+
+// Each of `varieties` is what follows `variety` on a command line.
+fn make_store(folder: Str, varieties: [Text]) {
+  expect run_command("{folder} init").exit_code == 0
+  for variety in varieties {
+    expect run_command("{folder} variety {variety}").exit_code == 0
+  }
+}
+
+fn with_store(varieties: [Text], scene: fn()) {
+  with_machine(() => {
+    make_store("db", varieties)
+    scene()
+  })
+}
+
 // H1 fills S1 and part of S2, and H2 fills the rest of S2. There's a marker after almost every row.
 fn with_roses(scene: fn()) {
-  scenarios.run(main, autostart: false, () => {
-    _ = succeed("init")
-    _ = succeed("variety Freedom 7 --marker-every 1")
+  with_store(["Freedom 7 --marker-every 1"], () => {
     _ = succeed("harvest H1 Freedom 2027-01-01 100")
     _ = succeed("shipment S1 Freedom 2027-01-02 60")
     _ = succeed("harvest H2 Freedom 2027-01-03 80")
     _ = succeed("shipment S2 Freedom 2027-01-04 70")
     scene()
   })
+}
+
+// Looking at the store
+
+// `with_roses` makes five changes, and a test makes up to three more.
+const state_commands: List<Text> = [
+  "db check",
+  "db dump",
+  "db pairings --on 2027-01-09",
+  "db changes",
+  "db report",
+  "db report 6",
+  "db report 7",
+]
+
+fn varieties_and_rows() -> (Text, Text) { (succeed("varieties"), succeed("dump")) }
+
+fn expect_no_change(action: fn()) {
+  before = (varieties_and_rows(), state_commands.map(command => run_command(command)))
+  action()
+  expect (varieties_and_rows(), state_commands.map(command => run_command(command))) == before
+}
+
+// Two changes may each compact it.
+fn has_been_compacted() -> Bool {
+  [2, 3].any(generation => scenarios.read_file_bytes("db/pages.{generation}") is not none)
 }
 
 test "a backdated correction reports the pairings that changed" with scenarios {
@@ -214,15 +275,9 @@ test "stock is listed through its last day, and only of a variety that's there" 
 }
 
 test "stock says how many of its stems a later shipment has booked" with scenarios {
-  scenarios.run(main, autostart: false, () => {
-    for command in [
-      "init",
-      "variety Freedom 7",
-      "harvest H1 Freedom 2027-01-01 100",
-      "shipment S1 Freedom 2027-01-04 100",
-    ] {
-      _ = succeed(command)
-    }
+  with_store(["Freedom 7"], () => {
+    _ = succeed("harvest H1 Freedom 2027-01-01 100")
+    _ = succeed("shipment S1 Freedom 2027-01-04 100")
 
     expect run_command("db stock --on 2027-01-02") == CommandResult {
       stdout: stock_header + "Freedom,H1,2027-01-01,6,100\n",
@@ -233,8 +288,7 @@ test "stock says how many of its stems a later shipment has booked" with scenari
 
 test "days left go through a load, a correction, a new shelf life, the stock and a dump"
     with scenarios {
-  scenarios.run(main, autostart: false, () => {
-    for command in ["init", "variety Freedom 7"] { _ = succeed(command) }
+  with_store(["Freedom 7"], () => {
     harvests = dump_header + """
       harvest,H1,Freedom,2027-01-01,100,
       harvest,H2,Freedom,2027-01-03,40,
@@ -289,17 +343,14 @@ test "days left go through a load, a correction, a new shelf life, the stock and
       shipment,S3,Freedom,2027-01-07,50,5
 
       """
-    for command in ["init", "variety Freedom 9", "load -"] {
-      expect run_command("new {command}", input: dumped).exit_code == 0
-    }
-
+    make_store("new", ["Freedom 9"])
+    expect run_command("new load -", input: dumped).exit_code == 0
     expect run_command("new pairings").stdout == succeed("pairings")
   })
 }
 
 test "a file goes from a misspelled heading to corrections and booked stock" with scenarios {
-  scenarios.run(main, autostart: false, () => {
-    for command in ["init", "variety Freedom 7"] { _ = succeed(command) }
+  with_store(["Freedom 7"], () => {
     file = """
       kind,id,variety,date,stems,Days-Left,note
       harvest,H1,Freedom,2027-01-01,100,,north house
@@ -352,8 +403,7 @@ test "a file goes from a misspelled heading to corrections and booked stock" wit
 
 test "a renamed row keeps its stems and its days left, and the change reports nothing"
     with scenarios {
-  scenarios.run(main, autostart: false, () => {
-    for command in ["init", "variety Freedom 7"] { _ = succeed(command) }
+  with_store(["Freedom 7"], () => {
     file = dump_header + """
       harvest,H1,Freedom,2027-01-01,100,
       harvest,H22,Freedom,2027-01-03,80,
@@ -422,32 +472,30 @@ test "corrections go by a row's new id, and its old one is free" with scenarios 
 test "a correction of an id that no row of its kind has is refused" with scenarios {
   with_roses(() => {
     _ = succeed("rename shipment S2 AWB-4471")
-    before = state_commands.map(command => run_command(command))
-    for row in ["shipment S2", "shipment H1", "harvest S1", "harvest h1"] {
-      expect run_command("db {row} Freedom 2027-01-04 55 --correct") == refusal("there's no {row}")
-    }
-
-    expect state_commands.map(command => run_command(command)) == before
+    expect_no_change(() => {
+      for row in ["shipment S2", "shipment H1", "harvest S1", "harvest h1"] {
+        expect run_command("db {row} Freedom 2027-01-04 55 --correct")
+          == refusal("there's no {row}")
+      }
+    })
   })
 }
 
 test "a rename that's refused, or that gives the same id, changes nothing" with scenarios {
   with_roses(() => {
     for command in ["variety White 7", "harvest W1 White 2027-01-01 10"] { _ = succeed(command) }
-    before = state_commands.map(command => run_command(command))
+    expect_no_change(() => {
+      expect run_command("db rename harvest H1 H1") == CommandResult { stdout: report_header }
+      expect run_command("db rename harvest H1 W1")
+        == refusal("there's already a harvest W1, of White on 2027-01-01")
+      for new_id in ["H3", "H1", "S1"] {
+        expect run_command("db rename harvest S1 {new_id}") == refusal("there's no harvest S1")
+      }
 
-    expect run_command("db rename harvest H1 H1") == CommandResult { stdout: report_header }
-    expect run_command("db rename harvest H1 W1")
-      == refusal("there's already a harvest W1, of White on 2027-01-01")
-    for new_id in ["H3", "H1", "S1"] {
-      expect run_command("db rename harvest S1 {new_id}") == refusal("there's no harvest S1")
-    }
-
-    for operands in ["harvest H1 ''", "harvest H1 'H\t3'", "harvest H1", "variety White Ivory"] {
-      expect run_command("db rename {operands}").exit_code == 2
-    }
-
-    expect state_commands.map(command => run_command(command)) == before
+      for operands in ["harvest H1 ''", "harvest H1 'H\t3'", "harvest H1", "variety White Ivory"] {
+        expect run_command("db rename {operands}").exit_code == 2
+      }
+    })
   })
 }
 
@@ -455,17 +503,16 @@ test "a rename is refused if the row's new turn in its day would move stems" wit
   with_roses(() => {
     _ = succeed("shipment TMP Freedom 2027-01-04 10 --days-left 2")
     _ = succeed("harvest H3 Freedom 2027-01-03 80")
-    before = state_commands.map(command => run_command(command))
-
-    expect run_command("db rename shipment TMP AWB-4471") == refusal(
-      "renaming shipment TMP to AWB-4471 would move stems, since the shipments of 2027-01-04 go in "
-        + "order of id: to move them, void it and enter it again with --days-left 2"
-    )
-    expect run_command("db rename harvest H2 H4") == refusal(
-      "renaming harvest H2 to H4 would move stems, since the harvests of 2027-01-03 go in "
-        + "order of id: to move them, void it and enter it again"
-    )
-    expect state_commands.map(command => run_command(command)) == before
+    expect_no_change(() => {
+      expect run_command("db rename shipment TMP AWB-4471") == refusal(
+        "renaming shipment TMP to AWB-4471 would move stems, since the shipments of 2027-01-04 go in "
+          + "order of id: to move them, void it and enter it again with --days-left 2"
+      )
+      expect run_command("db rename harvest H2 H4") == refusal(
+        "renaming harvest H2 to H4 would move stems, since the harvests of 2027-01-03 go in "
+          + "order of id: to move them, void it and enter it again"
+      )
+    })
   })
 }
 
@@ -508,7 +555,7 @@ test "pairings can be listed for a run of days, or traced from one row" with sce
 }
 
 test "ties go by id, byte by byte, in a load, a rename and each listing" with scenarios {
-  scenarios.run(main, autostart: false, () => {
+  with_machine(() => {
     expect run_command("db init") == CommandResult {}
     expect run_command("db variety Freedom 7 --marker-every 2")
       == CommandResult { stdout: report_header, stderr: "saved as change 1\n" }
@@ -589,9 +636,6 @@ test "when a mistyped year empties the stock, the balance names that date" with 
 // Few enough rows to take through the whole program.
 type ShortTrade = Trade where it.cut.size <= 6 and it.sent.size <= 6
 
-// The model's day 0 is 1970-01-01.
-fn january(day: Int) -> Text { "1970-01-{(day + 1).zero_pad(2)}" }
-
 fn lines(variety: Str, pairings: [Pairing]) -> Text {
   pairings
     .map(pairing => {
@@ -658,10 +702,9 @@ fn mentions(pairing: Pairing, kind: Kind, key: RowKey) -> Bool {
 
 // Makes a store with a variety for each, and returns the day of its latest row.
 fn load_trades(trades: [(Text, Trade)]) -> Int {
-  _ = succeed("init")
+  make_store("db", trades.map(((name, trade)) => "{name} {trade.shelf_life} --marker-every 2"))
   var file = copy dump_header, latest = 0
   for (name, trade) in trades {
-    _ = succeed("variety {name} {trade.shelf_life} --marker-every 2")
     for kind in Kind.all {
       for row in trade.table(kind, name) {
         days_left = if kind == :shipment { "{row.min_days_left}" } else { "" }
@@ -671,7 +714,7 @@ fn load_trades(trades: [(Text, Trade)]) -> Int {
     }
   }
 
-  expect run_command("db load -", input: file).exit_code == 0
+  _ = succeed("load -", input: file)
   expect succeed("dump") == file
   latest
 }
@@ -684,7 +727,7 @@ test "the listings print what the model says" (
 ) with scenarios {
   set_time_limit(120s)
   trades: List<(Text, Trade)> = [("Red", red), ("White", white)]
-  scenarios.run(main, autostart: false, () => {
+  with_machine(() => {
     latest = load_trades(trades)
     for (option, day) in [("", latest), ("--on {january(on)}", on)] {
       (of_red, of_white) = (red.pairings("Red", day), white.pairings("White", day))
@@ -716,7 +759,7 @@ test "on any day, stock counts the listed stems that the model ships later" (
   asked: Small,
 ) with scenarios {
   set_time_limit(120s)
-  scenarios.run(main, autostart: false, () => {
+  with_machine(() => {
     _ = load_trades([("Red", red), ("White", white)])
     for on in 0..=12 {
       expect run_command("db stock --on {january(on)}").stderr
@@ -736,7 +779,7 @@ test "a seller can ship what's listed and isn't said to be booked, and leave nob
   asked: Small,
 ) with scenarios {
   set_time_limit(120s)
-  scenarios.run(main, autostart: false, () => {
+  with_machine(() => {
     _ = load_trades([("Red", red)])
     short = last_number(succeed("balance").lines()[1])
     for on in 0..=12 {
@@ -764,8 +807,7 @@ test "a listing that isn't given a day names the one that it's as of" (
   from: rows.Day,
 ) with scenarios {
   set_time_limit(120s)
-  scenarios.run(main, autostart: false, () => {
-    for command in ["init", "variety Red 7", "variety White 7"] { _ = succeed(command) }
+  with_store(["Red 7", "White 7"], () => {
     _ = succeed("harvest R Red {date_of(red_day)} 10")
     for at, day in white_days { _ = succeed("shipment W{at} White {date_of(day)} 10") }
 
@@ -792,8 +834,7 @@ test "a listing that isn't given a day names the one that it's as of" (
 }
 
 test "only a store with no rows is listed without a day" with scenarios {
-  scenarios.run(main, autostart: false, () => {
-    for command in ["init", "variety Red 7"] { _ = succeed(command) }
+  with_store(["Red 7"], () => {
     expect run_command("db pairings") == CommandResult { stdout: pairings_header }
     expect run_command("db stock") == CommandResult { stdout: stock_header }
     expect run_command("db balance")
@@ -854,14 +895,11 @@ test "more stems can be booked than one row can hold" with scenarios {
   })
 }
 
-const five_column_header = "kind,id,variety,date,stems\n"
-const dump_header = "kind,id,variety,date,stems,days_left\n"
-
 test "a file is loaded in any order, and dumped as it can be loaded" with scenarios {
   with_roses(() => {
     late = "stems,kind,id,variety,date,note\r\n5,shipment,\"S,0\",Freedom,2026-12-31,rush\r\n"
       + "9,harvest,H0,Freedom,2026-12-30,\r\n"
-    expect run_command("db load -", input: late).exit_code == 0
+    _ = succeed("load -", input: late)
 
     dumped = succeed("dump")
     expect dumped == dump_header + """
@@ -885,7 +923,7 @@ test "a file that doesn't give a shipment's days left leaves them as they are" w
       == CommandResult { stdout: report_header }
 
     file = "{header}shipment,S2,Freedom,2027-01-05,75{end}shipment,S3,Freedom,2027-01-05,1{end}"
-    expect run_command("db load - --correct", input: file).exit_code == 0
+    _ = succeed("load - --correct", input: file)
     expect succeed("dump")
       .ends_with("S2,Freedom,2027-01-05,75,5\nshipment,S3,Freedom,2027-01-05,1,0\n")
   })
@@ -893,32 +931,30 @@ test "a file that doesn't give a shipment's days left leaves them as they are" w
 
 test "one bad days_left refuses the whole file" with scenarios {
   with_roses(() => {
-    before = succeed("dump")
-    for (bad_row, message) in [
-      ("shipment,S4,Freedom,2027-01-05,1,-1", "line 3"),
-      ("harvest,H3,Freedom,2027-01-05,1,0", "harvest H3 has days_left"),
-      ("shipment,S2,Freedom,2027-01-04,70,1", "with --days-left 0"),
-    ] {
-      file = "{dump_header}shipment,S3,Freedom,2027-01-05,1,2\n{bad_row}\n"
-      ran = run_command("db load -", input: file)
-      expect ran.exit_code == 1 and ran.stderr.contains(message)
-    }
-
-    expect succeed("dump") == before
+    expect_no_change(() => {
+      for (bad_row, message) in [
+        ("shipment,S4,Freedom,2027-01-05,1,-1", "line 3"),
+        ("harvest,H3,Freedom,2027-01-05,1,0", "harvest H3 has days_left"),
+        ("shipment,S2,Freedom,2027-01-04,70,1", "with --days-left 0"),
+      ] {
+        file = "{dump_header}shipment,S3,Freedom,2027-01-05,1,2\n{bad_row}\n"
+        ran = run_command("db load -", input: file)
+        expect ran.exit_code == 1 and ran.stderr.contains(message)
+      }
+    })
   })
 }
 
 test "columns that aren't needed are ignored, even if two have one name" with scenarios {
   with_roses(() => {
     file = "kind,id,note,variety,date,stems,note\nharvest,H3,a,Freedom,2027-01-05,1,b\n"
-    expect run_command("db load -", input: file).exit_code == 0
+    _ = succeed("load -", input: file)
     expect succeed("dump").contains("harvest,H3,Freedom,2027-01-05,1,\n")
   })
 }
 
 test "a file whose days left are under a misspelled heading is refused" with scenarios {
-  scenarios.run(main, autostart: false, () => {
-    for command in ["init", "variety Freedom 7"] { _ = succeed(command) }
+  with_store(["Freedom 7"], () => {
     file = """
       kind,id,variety,date,stems,days-left
       harvest,H1,Freedom,2027-01-01,100,
@@ -946,10 +982,8 @@ test "any row is dumped just as it was loaded" (record: Record, variety: NewName
     days_left.map(days => "{days}") else "",
   ]
   quoted = cells.map(cell => "\"" + cell.replace("\"", "\"\"") + "\"").join(",")
-  scenarios.run(main, autostart: false, () => {
-    _ = succeed("init")
-    _ = succeed(shlex.join(["variety", "--", variety, "7"]))
-    expect run_command("db load -", input: "{dump_header}{quoted}\n").exit_code == 0
+  with_store([shlex.join(["--", variety, "7"])], () => {
+    _ = succeed("load -", input: "{dump_header}{quoted}\n")
     expect sheet.parse(succeed("dump"))
       == [Draft.new(record.kind, id, variety, date, record.row.stems, days_left)]
   })
@@ -990,24 +1024,24 @@ test "no command adds a name with any kind of space at either end" with scenario
     .filter_map(code => Char.of(u32(code)))
     .filter(c => c.is_space())
   with_roses(() => {
-    before = (succeed("varieties"), succeed("dump"))
-    for space in spaces {
-      for name in ["{space}X", "X{space}", "{space}"] {
-        for command in [
-          "variety '{name}' 7",
-          "harvest '{name}' Freedom 2027-01-05 1",
-          "shipment '{name}' Freedom 2027-01-05 1",
-          "rename harvest H1 '{name}'",
-        ] {
-          expect run_command("db {command}").exit_code == 2
+    expect_no_change(() => {
+      for space in spaces {
+        for name in ["{space}X", "X{space}", "{space}"] {
+          for command in [
+            "variety '{name}' 7",
+            "harvest '{name}' Freedom 2027-01-05 1",
+            "shipment '{name}' Freedom 2027-01-05 1",
+            "rename harvest H1 '{name}'",
+          ] {
+            expect run_command("db {command}").exit_code == 2
+          }
+
+          file = "{five_column_header}harvest,\"{name}\",Freedom,2027-01-05,1\n"
+          expect run_command("db load -", input: file).exit_code == 1
         }
-
-        file = "{five_column_header}harvest,\"{name}\",Freedom,2027-01-05,1\n"
-        expect run_command("db load -", input: file).exit_code == 1
       }
-    }
+    })
 
-    expect (succeed("varieties"), succeed("dump")) == before
     _ = succeed("harvest 'H\u{a0}3' Freedom 2027-01-05 1")
   })
 }
@@ -1037,38 +1071,53 @@ test "a saved name with a no-break space at one end can still be read and cleare
 
 test "one bad row refuses the whole file" with scenarios {
   with_roses(() => {
-    before = succeed("dump")
-    for (bad_row, message) in [
-      ("harvest,H4,Freedom,2027-01-05,-1", "line 3"),
-      ("harvest,H4,Freedom,5 Jan,1", "line 3"),
-      ("return,H4,Freedom,2027-01-05,1", "line 3"),
-      ("harvest,H\u{0}4,Freedom,2027-01-05,1", "line 3"),
-      ("harvest,H4,Freedom", "line 3"),
-      ("harvest,H3,Freedom,2027-01-06,1", "harvest H3 is listed twice"),
-      ("harvest,H4,Fredom,2027-01-05,1", "there's no variety Fredom"),
-      ("harvest,H1,Freedom,2027-01-05,1", "harvest H1 is already"),
-    ] {
-      ran = run_command(
-        "db load -",
-        input: "{five_column_header}harvest,H3,Freedom,2027-01-05,1\n{bad_row}\n",
-      )
-      expect ran.exit_code == 1 and ran.stderr.contains(message)
-    }
+    expect_no_change(() => {
+      for (bad_row, message) in [
+        ("harvest,H4,Freedom,2027-01-05,-1", "line 3"),
+        ("harvest,H4,Freedom,5 Jan,1", "line 3"),
+        ("return,H4,Freedom,2027-01-05,1", "line 3"),
+        ("harvest,H\u{0}4,Freedom,2027-01-05,1", "line 3"),
+        ("harvest,H4,Freedom", "line 3"),
+        ("harvest,H3,Freedom,2027-01-06,1", "harvest H3 is listed twice"),
+        ("harvest,H4,Fredom,2027-01-05,1", "there's no variety Fredom"),
+        ("harvest,H1,Freedom,2027-01-05,1", "harvest H1 is already"),
+      ] {
+        ran = run_command(
+          "db load -",
+          input: "{five_column_header}harvest,H3,Freedom,2027-01-05,1\n{bad_row}\n",
+        )
+        expect ran.exit_code == 1 and ran.stderr.contains(message)
+      }
 
-    latin_1 = concat([five_column_header, "harvest,Ros", [0xe9], ",Freedom,2027-01-05,1\n"])
-    expect run_command("db load -", input: latin_1)
-      == refusal("the file can't be loaded: it isn't UTF-8")
-    expect succeed("dump") == before
+      latin_1 = concat([five_column_header, "harvest,Ros", [0xe9], ",Freedom,2027-01-05,1\n"])
+      expect run_command("db load -", input: latin_1)
+        == refusal("the file can't be loaded: it isn't UTF-8")
+    })
   })
+}
+
+fn saved_file(name: Str) -> List<u8> {
+  scenarios.read_file_bytes("db/{name}") else panic("the store has that file")
+}
+
+// Saves `sound` as the store's pages, with a bit flipped in the byte `at`.
+fn damage_pages(sound: [u8], at: Int) {
+  var damaged = copy sound
+  damaged[at] ^= 1
+  scenarios.write_file("db/pages.1", damaged)
+}
+
+// Only a report has an id between commas.
+fn damage_report(sound: [u8], id: Str) {
+  damage_pages(sound, sound.find_bytes(",{id},") else panic("the report is saved"))
 }
 
 test "check passes a sound store, and no command reads a damaged one" with scenarios {
   with_roses(() => {
     expect succeed("check") == "ok: 4 rows, 4 markers\n"
 
-    var saved = scenarios.read_file_bytes("db/pages.1") else panic("the store has pages")
-    saved[saved.size - 1] ^= 1
-    scenarios.write_file("db/pages.1", saved)
+    saved = saved_file("pages.1")
+    damage_pages(saved, saved.size - 1)
     for command in ["check", "pairings", "balance", "stock", "dump", "void harvest H1"] {
       ran = run_command("db {command}")
       expect ran.exit_code == 3 and ran.stderr.starts_with("fifm: db: the store is damaged")
@@ -1097,9 +1146,9 @@ test "wherever a store of many pages is damaged, a command is either right or re
       file.add("shipment,{"s".repeat(40)}{day},Freedom,{january(day)},7\n")
     }
 
-    expect run_command("db load -", input: file).exit_code == 0
-    saved = scenarios.read_file_bytes("db/pages.1") else panic("the store has pages")
-    head = scenarios.read_file_bytes("db/head") else panic("the store has a head")
+    _ = succeed("load -", input: file)
+    saved = saved_file("pages.1")
+    head = saved_file("head")
     commands = [
       "dump",
       "pairings",
@@ -1114,9 +1163,7 @@ test "wherever a store of many pages is damaged, a command is either right or re
     // The step is shorter than any leaf. Damage to a page that's now garbage harms nothing.
     var complaints = Set<Text>()
     for at in 0..saved.size by 1024 {
-      var damaged = copy saved
-      damaged[at] ^= 1
-      scenarios.write_file("db/pages.1", damaged)
+      damage_pages(saved, at)
       scenarios.write_file("db/head", head)
       checked = run_command("db check")
       is_passed = checked.exit_code == 0
@@ -1150,13 +1197,9 @@ test "damage to an old report is found by check, and stops nothing that doesn't 
     commands = ["changes", "report 7", "pairings", "dump"]
     sound_outputs = commands.map(command => succeed(command))
 
-    // Only the report has an id between commas.
-    saved = scenarios.read_file_bytes("db/pages.1") else panic("the store has pages")
+    saved = saved_file("pages.1")
     for id in [ids[50], ids[100], ids[150]] {
-      var damaged = copy saved
-      damaged[saved.find_bytes(",{id},") else panic("the report is saved")] ^= 1
-      scenarios.write_file("db/pages.1", damaged)
-
+      damage_report(saved, id)
       checked = run_command("db check")
       expect checked.exit_code == 3 and checked.stderr.starts_with("fifm: db: the store is damaged")
 
@@ -1173,10 +1216,8 @@ test "damage to an old report stops no change, even once the store is due to be 
   with_roses(() => {
     file = five_column_header
       + List.filled_by(1000, at => "shipment,L{at},Freedom,2026-01-01,1\n").join("")
-    expect run_command("db load -", input: file).exit_code == 0
-    var saved = scenarios.read_file_bytes("db/pages.1") else panic("the store has pages")
-    saved[saved.find_bytes(",L500,") else panic("the report is saved")] ^= 1
-    scenarios.write_file("db/pages.1", saved)
+    _ = succeed("load -", input: file)
+    damage_report(saved_file("pages.1"), "L500")
 
     for at in 0..60 {
       expect succeed("harvest N{at} Freedom 2027-01-04 1")
@@ -1192,17 +1233,6 @@ test "damage to an old report stops no change, even once the store is due to be 
     expect ["check", "report 6"].all(command => run_command("db {command}").exit_code == 3)
   })
 }
-
-// `with_roses` makes five changes, and a test makes up to three more.
-const state_commands: List<Text> = [
-  "db check",
-  "db dump",
-  "db pairings --on 2027-01-09",
-  "db changes",
-  "db report",
-  "db report 6",
-  "db report 7",
-]
 
 table Concurrent | arguments: Str {
   correction     | "db harvest H1 Freedom 2027-01-02 50 --correct"
@@ -1283,29 +1313,19 @@ test "the exit code says whether a change that met a failing disk may have been 
 
 test "a change whose report is lost is saved, and says so" with scenarios {
   with_roses(() => {
-    process = scenarios.start_command("db load -")
-    process.close_output()
-    process.type_text("{five_column_header}harvest,H3,Freedom,2027-01-05,1\n")
-    process.close_input()
-    expect process.wait_for_exit(10s) == 4
-    expect process.stderr().starts_with("fifm: the change is saved, but its report was lost")
+    file = five_column_header + "harvest,H3,Freedom,2027-01-05,1\n"
+    ran = run_with_no_output("db load -", input: file)
+    expect ran.exit_code == 4
+    expect ran.stderr.starts_with("fifm: the change is saved, but its report was lost")
     expect succeed("dump").contains("H3")
   })
 }
 
-// Runs a `load` that has nowhere to print its report, and returns its messages.
-fn load_and_lose_report(lines_of_file: Str) -> Text {
-  process = scenarios.start_command("db load - --correct")
-  process.close_output()
-  process.type_text(five_column_header + lines_of_file)
-  process.close_input()
-  expect process.wait_for_exit(10s) == 4
-  process.stderr()
-}
-
 test "a lost report can be printed again, as its message says" with scenarios {
   with_roses(() => {
-    message = load_and_lose_report("harvest,H1,Freedom,2027-01-01,50\n")
+    file = five_column_header + "harvest,H1,Freedom,2027-01-01,50\n"
+    ran = run_with_no_output("db load - --correct", input: file)
+    expect ran.exit_code == 4
     expect succeed("harvest H1 Freedom 2027-01-01 50 --correct") == report_header
     expect succeed("report 6") == report_header + """
       Freedom,2027-01-02,shipped,S1,H1,2027-01-01,60,50
@@ -1315,7 +1335,7 @@ test "a lost report can be printed again, as its message says" with scenarios {
       Freedom,,in_stock,,H2,2027-01-03,50,10
 
       """
-    expect message.ends_with("It's change 6, and `report 6` prints it\n")
+    expect ran.stderr.ends_with("It's change 6, and `report 6` prints it\n")
   })
 }
 
@@ -1335,7 +1355,7 @@ test "a number that no change has is refused, and anything else is a bad command
     // As with a row's stems, a plus sign and leading zeros are allowed.
     expect succeed("report +02") == succeed("report 2")
 
-    expect run_command("empty init").exit_code == 0
+    make_store("empty", [])
     expect run_command("empty changes") == CommandResult { stdout: history_header }
     expect run_command("empty report") == refusal("there are no changes yet")
     expect run_command("empty report 1") == refusal("there's no change 1")
@@ -1355,7 +1375,7 @@ test "a report of many pages is kept whole, and apart from the ones beside it" w
 }
 
 test "changes are listed, and an earlier one's report is as it was" with scenarios {
-  scenarios.run(main, autostart: false, () => {
+  with_machine(() => {
     expect run_command("db init") == CommandResult {}
     expect run_command("db variety Freedom 7")
       == CommandResult { stdout: report_header, stderr: "saved as change 1\n" }
@@ -1415,13 +1435,19 @@ test "a file is listed as it was given, even if its name couldn't be an id" with
   })
 }
 
+fn with_older_store(files: [(Str, [u8])], scene: fn()) {
+  with_machine(() => {
+    for (name, contents) in files { scenarios.write_file("db/{name}", contents) }
+    scene()
+  })
+}
+
 // The program wrote this before it kept reports. It has H1, of 100 stems, and S1, of 60.
 const store_without_changes = embed "golden/without_changes/"
 
 test "a store from before reports were kept lists no changes, and its next is number 1"
     with scenarios {
-  scenarios.run(main, autostart: false, () => {
-    for (name, contents) in store_without_changes { scenarios.write_file("db/{name}", contents) }
+  with_older_store(store_without_changes, () => {
     expect succeed("check") == "ok: 2 rows, 1 marker\n"
     expect succeed("harvest H1 Freedom 2027-01-01 100") == report_header
     expect succeed("changes") == history_header
@@ -1443,8 +1469,7 @@ test "a store from before reports were kept lists no changes, and its next is nu
 const store_without_days_left = embed "golden/without_days_left/"
 
 test "a store from before days left has the same pairings and reports" with scenarios {
-  scenarios.run(main, autostart: false, () => {
-    for (name, contents) in store_without_days_left { scenarios.write_file("db/{name}", contents) }
+  with_older_store(store_without_days_left, () => {
     expect succeed("check") == "ok: 4 rows, 2 markers\n"
     expect succeed("pairings") == pairings_header + """
       Freedom,2027-01-02,shipped,S1,H1,2027-01-01,60
@@ -1483,8 +1508,7 @@ test "a store from before days left has the same pairings and reports" with scen
 test "a row of an older store can be renamed" with scenarios {
   (files, number) = each((store_without_changes, 1), (store_without_days_left, 3))
   (kind, id) = each(("harvest", "H1"), ("shipment", "S1"))
-  scenarios.run(main, autostart: false, () => {
-    for (name, contents) in files { scenarios.write_file("db/{name}", contents) }
+  with_older_store(files, () => {
     listings = ["dump", "pairings", "stock", "check"]
     expected = listings.map(command => succeed(command).replace(id, "X"))
     expect run_command("db rename {kind} {id} X")
@@ -1542,40 +1566,28 @@ fn correcting(is_correction: Bool) -> Str {
   if is_correction { " --correct" } else { "" }
 }
 
-fn run_with_no_output(command: Str) -> CommandResult {
-  process = scenarios.start_command(command)
-  process.close_output()
-  exit_code = process.wait_for_exit(10s) else panic("a command ends")
-  CommandResult { exit_code, stderr: process.stderr() }
-}
-
 // The store `twin` gets the same commands, and shows what a lost report would have been.
 test "each command that alters the store takes the next number, and its report is kept for good" (
   steps: Steps,
 ) with scenarios {
   set_time_limit(120s)
-  scenarios.run(main, autostart: false, () => {
-    for name in ["db", "twin"] {
-      for command in ["init", "variety red 2"] {
-        expect run_command("{name} {command}").exit_code == 0
-      }
-    }
-
+  with_store(["red 2"], () => {
+    make_store("twin", ["red 2"])
     var printed: List<Text> = [report_header], listed = history_header + "1,variety,red,0\n"
     for (step, is_report_lost) in steps {
       command = step.prepare()
-      before = (succeed("varieties"), succeed("dump"))
+      before = varieties_and_rows()
       twin = run_command("twin {command}")
       if is_report_lost {
         ran = run_with_no_output("db {command}")
         expect ran.exit_code == if twin.exit_code == 0 { 4 } else { 1 }
         expect ran.stderr.contains("`report {printed.size + 1}`")
-          == ((succeed("varieties"), succeed("dump")) != before)
+          == (varieties_and_rows() != before)
       } else {
         expect run_command("db {command}") == twin
       }
 
-      if (succeed("varieties"), succeed("dump")) != before {
+      if varieties_and_rows() != before {
         printed.push(twin.stdout)
         listed.add("{printed.size},{step.cause()},{twin.stdout.count("\n") - 1}\n")
         expect twin.stderr.ends_with("saved as change {printed.size}\n")
@@ -1605,38 +1617,32 @@ test "after any history, a correction succeeds just if its row is there, and add
   corrections: DrawnRows,
 ) with scenarios {
   set_time_limit(120s)
-  scenarios.run(main, autostart: false, () => {
-    for command in ["init", "variety red 2", "variety white 2"] { _ = succeed(command) }
+  with_store(["red 2", "white 2"], () => {
     for (step, _) in steps { _ = run_command("db {step.prepare()}") }
 
     ids = dumped_ids()
     for row in corrections {
-      before = (succeed("dump"), succeed("changes"))
-      ran = run_command("db {Step.record(row, true).prepare()}")
-      expect dumped_ids() == ids
+      command = Step.record(row, true).prepare()
       if ids.has("{row.kind},R{row.id}") {
-        expect ran.exit_code == 0 and succeed("dump").contains("\n{row.cells().join(",")},")
+        _ = succeed(command)
+        expect succeed("dump").contains("\n{row.cells().join(",")},")
       } else {
-        expect ran == refusal("there's no {row.kind} R{row.id}")
-        expect (succeed("dump"), succeed("changes")) == before
+        expect_no_change(() => {
+          expect run_command("db {command}") == refusal("there's no {row.kind} R{row.id}")
+        })
       }
+
+      expect dumped_ids() == ids
     }
   })
 }
 
 test "of two commands that make one store at once, just one does" with scenarios {
-  scenarios.run(main, autostart: false, () => check_concurrent("db init", "db init", reads: [
-    "db check",
-  ]))
+  with_machine(() => check_concurrent("db init", "db init", reads: ["db check"]))
 }
 
 test "whatever fails, a store is made whole or not at all" with scenarios {
-  scenarios.run(main, autostart: false, () => check_all_or_nothing("db init", reads: ["db check"]))
-}
-
-// Two changes may each compact it.
-fn has_been_compacted() -> Bool {
-  [2, 3].any(generation => scenarios.read_file_bytes("db/pages.{generation}") is not none)
+  with_machine(() => check_all_or_nothing("db init", reads: ["db check"]))
 }
 
 // Voiding the row with the long id leaves enough garbage for the change to compact the store.
@@ -1699,9 +1705,8 @@ data TwoStores { first: Text, second: Text }
 
 fn TwoStores.new(prefix: Str, id: Str) -> TwoStores {
   for name in ["first", "second"] {
-    for command in ["init", "variety {name} 7", "shipment {id} {name} 2027-01-01 1"] {
-      expect run_command("{prefix}-{name} {command}").exit_code == 0
-    }
+    make_store("{prefix}-{name}", ["{name} 7"])
+    expect run_command("{prefix}-{name} shipment {id} {name} 2027-01-01 1").exit_code == 0
   }
 
   TwoStores { first: "{prefix}-first", second: "{prefix}-second" }
@@ -1727,7 +1732,7 @@ test "if a store is replaced during a command, it's as if that came before it or
   command = if is_change { "void shipment {id}" } else { "dump" }
   last_operation = 60
   operation = each(1..=last_operation)
-  scenarios.run(main, autostart: false, () => {
+  with_machine(() => {
     early = TwoStores("early", id)
     early.exchange()
     if_before = (run_command("{early.first} {command}"), early.contents())
