@@ -1,29 +1,30 @@
-// These tests run the real main on a simulated machine.
+// What the tests in commands/ share. They run the real main on a simulated machine, with a file for
+// each subject. The headers are spelled out here, so that a slip in output.stet fails a test.
 import shlex
 import sim
 import server/scenarios { CommandResult, check_all_or_nothing, check_concurrent, run_command }
 import ./fixtures { Small, Trade, drafts }
 import ./join { Pairing }
 
-const report_header = "variety,date,outcome,shipment,harvest,harvested_on,before,after\n"
-const pairings_header = "variety,date,outcome,shipment,harvest,harvested_on,stems\n"
-const balance_header = "variety,harvested,shipped,expired,in_stock,ordered,short\n"
-const stock_header = "variety,harvest,harvested_on,days_left,stems\n"
-const history_header = "change,command,subject,pairings\n"
-const dump_header = "kind,id,variety,date,stems,days_left\n"
-const five_column_header = "kind,id,variety,date,stems\n"
+pub const report_header = "variety,date,outcome,shipment,harvest,harvested_on,before,after\n"
+pub const pairings_header = "variety,date,outcome,shipment,harvest,harvested_on,stems\n"
+pub const balance_header = "variety,harvested,shipped,expired,in_stock,ordered,short\n"
+pub const stock_header = "variety,harvest,harvested_on,days_left,stems\n"
+pub const history_header = "change,command,subject,pairings\n"
+pub const dump_header = "kind,id,variety,date,stems,days_left\n"
+pub const five_column_header = "kind,id,variety,date,stems\n"
 
 // Running commands
 
 // Runs a command on the store `db`, and returns what it printed.
-fn succeed(command: Str, input: Str = "") -> Text {
+pub fn succeed(command: Str, input: Str = "") -> Text {
   ran = run_command("db {command}", input: input)
   expect ran.exit_code == 0
   ran.stdout
 }
 
 // Runs a command that has nowhere to print.
-fn run_with_no_output(command: Str, input: Str = "") -> CommandResult {
+pub fn run_with_no_output(command: Str, input: Str = "") -> CommandResult {
   process = scenarios.start_command(command)
   process.close_output()
   process.type_text(input)
@@ -32,26 +33,26 @@ fn run_with_no_output(command: Str, input: Str = "") -> CommandResult {
   CommandResult { exit_code, stderr: process.stderr() }
 }
 
-fn refusal(message: Str) -> CommandResult {
+pub fn refusal(message: Str) -> CommandResult {
   CommandResult { exit_code: 1, stderr: "fifm: {message}\n" }
 }
 
 // The model's day 0 is 1970-01-01.
-fn january(day: Int) -> Text { "1970-01-{(day + 1).zero_pad(2)}" }
+pub fn january(day: Int) -> Text { "1970-01-{(day + 1).zero_pad(2)}" }
 
 // Setting a scene
 
-fn with_machine(scene: fn()) { scenarios.run(main, autostart: false, scene) }
+pub fn with_machine(scene: fn()) { scenarios.run(main, autostart: false, scene) }
 
 // Each of `varieties` is what follows `variety` on a command line.
-fn make_store(folder: Str, varieties: [Text]) {
+pub fn make_store(folder: Str, varieties: [Text]) {
   expect run_command("{folder} init").exit_code == 0
   for variety in varieties {
     expect run_command("{folder} variety {variety}").exit_code == 0
   }
 }
 
-fn with_store(varieties: [Text], scene: fn()) {
+pub fn with_store(varieties: [Text], scene: fn()) {
   with_machine(() => {
     make_store("db", varieties)
     scene()
@@ -59,7 +60,7 @@ fn with_store(varieties: [Text], scene: fn()) {
 }
 
 // H1 fills S1 and part of S2, and H2 fills the rest of S2. There's a marker after almost every row.
-fn with_roses(scene: fn()) {
+pub fn with_roses(scene: fn()) {
   with_store(["Freedom 7 --marker-every 1"], () => {
     _ = succeed("harvest H1 Freedom 2027-01-01 100")
     _ = succeed("shipment S1 Freedom 2027-01-02 60")
@@ -72,7 +73,7 @@ fn with_roses(scene: fn()) {
 // Looking at the store
 
 // `with_roses` makes five changes, and a test makes up to three more.
-const state_commands: List<Text> = [
+pub const state_commands: List<Text> = [
   "db check",
   "db dump",
   "db pairings --on 2027-01-09",
@@ -82,16 +83,16 @@ const state_commands: List<Text> = [
   "db report 7",
 ]
 
-fn varieties_and_rows() -> (Text, Text) { (succeed("varieties"), succeed("dump")) }
+pub fn varieties_and_rows() -> (Text, Text) { (succeed("varieties"), succeed("dump")) }
 
-fn expect_no_change(action: fn()) {
+pub fn expect_no_change(action: fn()) {
   before = (varieties_and_rows(), state_commands.map(command => run_command(command)))
   action()
   expect (varieties_and_rows(), state_commands.map(command => run_command(command))) == before
 }
 
 // Two changes may each compact it.
-fn has_been_compacted() -> Bool {
+pub fn has_been_compacted() -> Bool {
   [2, 3].any(generation => scenarios.read_file_bytes("db/pages.{generation}") is not none)
 }
 
@@ -401,74 +402,6 @@ test "a file goes from a misspelled heading to corrections and booked stock" wit
   })
 }
 
-test "a renamed row keeps its stems and its days left, and the change reports nothing"
-    with scenarios {
-  with_store(["Freedom 7"], () => {
-    file = dump_header + """
-      harvest,H1,Freedom,2027-01-01,100,
-      harvest,H22,Freedom,2027-01-03,80,
-      shipment,TMP,Freedom,2027-01-05,60,4
-      shipment,S2,Freedom,2027-01-06,70,
-
-      """
-    loaded = run_command("db load -", input: file)
-    expect loaded.exit_code == 0
-    expect loaded.stdout == report_header + """
-      Freedom,2027-01-05,shipped,TMP,H22,2027-01-03,0,60
-      Freedom,2027-01-06,shipped,S2,H1,2027-01-01,0,70
-      Freedom,,in_stock,,H1,2027-01-01,0,30
-      Freedom,,in_stock,,H22,2027-01-03,0,20
-
-      """
-    dumped = succeed("dump")
-
-    expect run_command("db rename shipment TMP AWB-4471")
-      == CommandResult { stdout: report_header, stderr: "saved as change 3\n" }
-    expect run_command("db rename shipment S2 AWB-4471")
-      == refusal("there's already a shipment AWB-4471, of Freedom on 2027-01-05")
-    expect run_command("db rename harvest H22 H2")
-      == CommandResult { stdout: report_header, stderr: "saved as change 4\n" }
-
-    shipped = "Freedom,2027-01-05,shipped,AWB-4471,H2,2027-01-03,60\n"
-    expect succeed("pairings") == pairings_header + shipped + """
-      Freedom,2027-01-06,shipped,S2,H1,2027-01-01,70
-      Freedom,,in_stock,,H1,2027-01-01,30
-      Freedom,,in_stock,,H2,2027-01-03,20
-
-      """
-    expect succeed("trace shipment AWB-4471") == pairings_header + shipped
-    expect succeed("stock")
-      == stock_header + "Freedom,H1,2027-01-01,2,30\nFreedom,H2,2027-01-03,4,20\n"
-    expect succeed("dump") == dumped.replace("TMP", "AWB-4471").replace("H22", "H2")
-    expect succeed("changes") == history_header + """
-      1,variety,Freedom,0
-      2,load,-,4
-      3,rename shipment,TMP to AWB-4471,0
-      4,rename harvest,H22 to H2,0
-
-      """
-    expect succeed("report 2") == loaded.stdout and succeed("report 3") == report_header
-  })
-}
-
-test "corrections go by a row's new id, and its old one is free" with scenarios {
-  with_roses(() => {
-    _ = succeed("rename shipment S2 H2")
-    for command in ["void shipment S2", "trace shipment S2", "rename shipment S2 H2"] {
-      expect run_command("db {command}") == refusal("there's no shipment S2")
-    }
-
-    _ = succeed("shipment S2 Freedom 2027-01-05 1")
-    _ = succeed("shipment H2 Freedom 2027-01-04 75 --correct")
-    expect succeed("dump")
-      .ends_with("H2,Freedom,2027-01-04,75,0\nshipment,S2,Freedom,2027-01-05,1,0\n")
-
-    _ = succeed("void shipment H2")
-    expect succeed("dump")
-      .ends_with("S1,Freedom,2027-01-02,60,0\nshipment,S2,Freedom,2027-01-05,1,0\n")
-  })
-}
-
 test "a correction of an id that no row of its kind has is refused" with scenarios {
   with_roses(() => {
     _ = succeed("rename shipment S2 AWB-4471")
@@ -478,55 +411,6 @@ test "a correction of an id that no row of its kind has is refused" with scenari
           == refusal("there's no {row}")
       }
     })
-  })
-}
-
-test "a rename that's refused, or that gives the same id, changes nothing" with scenarios {
-  with_roses(() => {
-    for command in ["variety White 7", "harvest W1 White 2027-01-01 10"] { _ = succeed(command) }
-    expect_no_change(() => {
-      expect run_command("db rename harvest H1 H1") == CommandResult { stdout: report_header }
-      expect run_command("db rename harvest H1 W1")
-        == refusal("there's already a harvest W1, of White on 2027-01-01")
-      for new_id in ["H3", "H1", "S1"] {
-        expect run_command("db rename harvest S1 {new_id}") == refusal("there's no harvest S1")
-      }
-
-      for operands in ["harvest H1 ''", "harvest H1 'H\t3'", "harvest H1", "variety White Ivory"] {
-        expect run_command("db rename {operands}").exit_code == 2
-      }
-    })
-  })
-}
-
-test "a rename is refused if the row's new turn in its day would move stems" with scenarios {
-  with_roses(() => {
-    _ = succeed("shipment TMP Freedom 2027-01-04 10 --days-left 2")
-    _ = succeed("harvest H3 Freedom 2027-01-03 80")
-    expect_no_change(() => {
-      expect run_command("db rename shipment TMP AWB-4471") == refusal(
-        "renaming shipment TMP to AWB-4471 would move stems, since the shipments of 2027-01-04 go in "
-          + "order of id: to move them, void it and enter it again with --days-left 2"
-      )
-      expect run_command("db rename harvest H2 H4") == refusal(
-        "renaming harvest H2 to H4 would move stems, since the harvests of 2027-01-03 go in "
-          + "order of id: to move them, void it and enter it again"
-      )
-    })
-  })
-}
-
-test "a renamed row may pass another of its day, if no stems move" with scenarios {
-  with_roses(() => {
-    _ = succeed("shipment TMP Freedom 2027-01-02 10")
-    expect succeed("rename shipment TMP 'AWB, 1'") == report_header
-    expect succeed("pairings --on 2027-01-02") == pairings_header + """
-      Freedom,2027-01-02,shipped,"AWB, 1",H1,2027-01-01,10
-      Freedom,2027-01-02,shipped,S1,H1,2027-01-01,60
-      Freedom,,in_stock,,H1,2027-01-01,30
-
-      """
-    expect succeed("changes").ends_with("\n7,rename shipment,\"TMP to AWB, 1\",0\n")
   })
 }
 
@@ -1432,88 +1316,6 @@ test "a file is listed as it was given, even if its name couldn't be an id" with
     scenarios.write_file(name, five_column_header + "harvest,H3,Freedom,2027-01-04,1\n")
     _ = succeed(shlex.join(["load", name]))
     expect succeed("changes").ends_with("\n6,load,{cell},1\n")
-  })
-}
-
-fn with_older_store(files: [(Str, [u8])], scene: fn()) {
-  with_machine(() => {
-    for (name, contents) in files { scenarios.write_file("db/{name}", contents) }
-    scene()
-  })
-}
-
-// The program wrote this before it kept reports. It has H1, of 100 stems, and S1, of 60.
-const store_without_changes = embed "golden/without_changes/"
-
-test "a store from before reports were kept lists no changes, and its next is number 1"
-    with scenarios {
-  with_older_store(store_without_changes, () => {
-    expect succeed("check") == "ok: 2 rows, 1 marker\n"
-    expect succeed("harvest H1 Freedom 2027-01-01 100") == report_header
-    expect succeed("changes") == history_header
-    expect run_command("db report") == refusal("there are no changes yet")
-
-    voided = report_header + """
-      Freedom,2027-01-02,shipped,S1,H1,2027-01-01,60,0
-      Freedom,,in_stock,,H1,2027-01-01,40,100
-
-      """
-    expect succeed("void shipment S1") == voided
-    expect succeed("changes") == history_header + "1,void shipment,S1,2\n"
-    expect succeed("report 1") == voided
-  })
-}
-
-// The program wrote this before a shipment could ask for days left. It has the rows of
-// `with_roses`, which its second change loaded, and a marker between them.
-const store_without_days_left = embed "golden/without_days_left/"
-
-test "a store from before days left has the same pairings and reports" with scenarios {
-  with_older_store(store_without_days_left, () => {
-    expect succeed("check") == "ok: 4 rows, 2 markers\n"
-    expect succeed("pairings") == pairings_header + """
-      Freedom,2027-01-02,shipped,S1,H1,2027-01-01,60
-      Freedom,2027-01-04,shipped,S2,H1,2027-01-01,40
-      Freedom,2027-01-04,shipped,S2,H2,2027-01-03,30
-      Freedom,,in_stock,,H2,2027-01-03,50
-
-      """
-    expect succeed("report 2") == report_header + """
-      Freedom,2027-01-02,shipped,S1,H1,2027-01-01,0,60
-      Freedom,2027-01-04,shipped,S2,H1,2027-01-01,0,40
-      Freedom,2027-01-04,shipped,S2,H2,2027-01-03,0,30
-      Freedom,,in_stock,,H2,2027-01-03,0,50
-
-      """
-
-    dumped = succeed("dump")
-    expect dumped.ends_with("S1,Freedom,2027-01-02,60,0\nshipment,S2,Freedom,2027-01-04,70,0\n")
-    expect run_command("db load -", input: dumped) == CommandResult { stdout: report_header }
-
-    // The replay stops at a marker that the old program wrote, or carries on from one.
-    asked = run_command("db shipment S1 Freedom 2027-01-02 60 --days-left 6 --correct")
-    expect asked.stderr.contains("which matched; 0 pairings changed")
-    expect succeed("shipment S2 Freedom 2027-01-04 70 --days-left 5 --correct")
-      == report_header + """
-        Freedom,2027-01-04,shipped,S2,H1,2027-01-01,40,0
-        Freedom,2027-01-04,shipped,S2,H2,2027-01-03,30,70
-        Freedom,,in_stock,,H1,2027-01-01,0,40
-        Freedom,,in_stock,,H2,2027-01-03,50,10
-
-        """
-    expect succeed("check") == "ok: 4 rows, 2 markers\n"
-  })
-}
-
-test "a row of an older store can be renamed" with scenarios {
-  (files, number) = each((store_without_changes, 1), (store_without_days_left, 3))
-  (kind, id) = each(("harvest", "H1"), ("shipment", "S1"))
-  with_older_store(files, () => {
-    listings = ["dump", "pairings", "stock", "check"]
-    expected = listings.map(command => succeed(command).replace(id, "X"))
-    expect run_command("db rename {kind} {id} X")
-      == CommandResult { stdout: report_header, stderr: "saved as change {number}\n" }
-    expect listings.map(command => succeed(command)) == expected
   })
 }
 
