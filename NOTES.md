@@ -10,7 +10,7 @@ None.
 4. After any change, the pairings are what starting over would give. Replay stops early only where the remaining stock matches the saved marker exactly.
 5. A change reports every pairing that changed, and no other. `report N` prints, byte for byte, what change N printed or would have printed, whatever has changed since.
 6. A change is saved whole, with its report, or not at all, and isn't lost once it's acknowledged. A failed compaction never loses a saved change or blocks a sound one.
-7. Changes are numbered from 1 with no gaps and no repeats, even when commands run at once. A refused command changes nothing, and takes no number.
+7. Changes are numbered from 1 with no gaps and no repeats, even when commands run at once. A refused command changes nothing, and neither it nor one that alters nothing takes a number.
 8. Damaged data is refused, never shown.
 9. No two harvests, and no two shipments, ever share an id, whatever their varieties.
 10. A `harvest` or `shipment` with `--correct` never changes how many rows there are.
@@ -42,14 +42,14 @@ None.
 
 ### Reports and listings
 - A report lists varieties in order of name. It compares the old and new stock as of the latest row after the change, so stems that merely aged aren't in it, even if the change moves that day back. A pairing includes its dates, so moving a row shows as pairings that go to 0 and others that come from 0.
-- A report is printed after its change is saved. If printing it fails, even on a closed pipe, the command says so, gives the change's number and exits with 4.
+- A report is printed after its change is saved. If printing it fails, even on a closed pipe, the command says so, gives the change's number and exits with 4. A listing whose reader closes the pipe ends with 141, and no error message.
 - In `changes`, the command is `variety`, `harvest`, `shipment`, `void harvest`, `void shipment`, `rename harvest`, `rename shipment` or `load`. The subject is the variety's name, the id that the row had then, `OLD to NEW`, or the file as it was given.
 - `report` refuses a number that no change has, however large, and refuses to print the latest before the first change. Anything but a whole number from 1 up is a bad command line.
 - If `--from` is after the latest row, the listing is as of that day, and says so. In a store with no rows, a listing names no day.
-- `stock` lists by variety, then oldest first, then by id. Its count of the stems that later shipments take includes those that other harvests could replace. It isn't printed if the table's reader has closed the pipe.
+- `stock` lists by variety, then oldest first, then by id. Its count of the stems that later shipments take goes to standard error, for each variety that has any, and includes those that other harvests could replace. It isn't printed if the table's reader has closed the pipe.
 
 ### The store
-- Small corrections have to be fast on average, though the occasional one compacts the store. A command that alters nothing, such as a repeated `harvest`, also compacts it if that's due. If a compaction is killed, the next change removes the half-made copy.
+- Passing over older harvests adds no time for each one. Small corrections have to be fast on average, though the occasional one compacts the store. A command that alters nothing, such as a repeated `harvest`, also compacts it if that's due. If only compacting fails, the change keeps its usual report and exit code, says why on standard error and removes the half-made copy, and every later change tries again. If a compaction is killed, the next change removes the copy.
 - Damage is found as pages are read, so a listing may print sound lines before it fails. A store that has pages but no head is damaged, and `init` won't replace it.
 - A command stays with the folder that it opened, even if that's renamed or a link to it is changed. The store's files keep their permissions and group, and can't be symbolic links.
 - In a store from before days left, every shipment asks for 0. One from before reports were kept lists no changes, and its next change is number 1.
