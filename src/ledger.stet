@@ -76,6 +76,7 @@ pub fn record(edit db: Tree, take drafts: List<Draft>, way: Way) -> List<Repaire
 
   var removed = List<Record>(), added = List<Record>()
   for draft in take drafts {
+    // Replacing refuses a new id, so a row is only added once its old self has been removed.
     invariant way != :replace or added.size == removed.size
 
     found = tables.find_record(edit db, draft.kind, draft.key.id)
