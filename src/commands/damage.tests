@@ -2,7 +2,7 @@
 import server/scenarios { CommandResult, run_command }
 import ../main {
   balance_header, five_column_header, has_been_compacted, january, report_header, succeed,
-  with_roses,
+  with_roses, with_store,
 }
 
 fn saved_file(name: Str) -> List<u8> {
@@ -140,5 +140,26 @@ test "damage to an old report stops no change, even once the store is due to be 
     expect not has_been_compacted()
     expect succeed("balance") == balance_header + "Freedom,239,130,0,109,1130,1000\n"
     expect ["check", "report 6"].all(command => run_command("db {command}").exit_code == 3)
+  })
+}
+
+test "a correction that finds its row already right doesn't need the variety's page"
+    with scenarios {
+  with_store(["Freedom 7"], () => {
+    rows = List.filled_by(600, at => "harvest,H{at},Freedom,2027-01-01,5\n")
+    _ = succeed("load -", input: five_column_header + rows.join(""))
+
+    // A variety's key is "d" and its name. Only the last copy of its page is in use.
+    saved = saved_file("pages.1")
+    for at in reverse 0..saved.size {
+      if saved[at..].starts_with("dFreedom") {
+        damage_pages(saved, at)
+        break
+      }
+    }
+
+    expect run_command("db varieties").exit_code == 3
+    expect run_command("db harvest H5 Freedom 2027-01-01 5 --correct")
+      == CommandResult { stdout: report_header }
   })
 }
